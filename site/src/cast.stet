@@ -1,0 +1,26 @@
+// Who dances, for which troupe, and how late her shadow is.
+
+pub table Troupe | title: Str {
+  sun            | "Sun"
+  moon           | "Moon"
+}
+
+pub fn Troupe.rival(self) -> Troupe {
+  if self == :sun { :moon } else { :sun }
+}
+
+// How many of her troupe's cues a shadow runs behind its dancer.
+pub type Delay = Int where 1 <= it <= 3
+
+pub const cast_size = 8
+
+pub table Role | title: Str | troupe: Troupe | delay: Delay | entrance: Str {
+  aurora       | "Aurora"   | :sun           | 1            | "c1"
+  clara        | "Clara"    | :sun           | 2            | "b1"
+  kitri        | "Kitri"    | :sun           | 2            | "e1"
+  giselle      | "Giselle"  | :sun           | 3            | "d1"
+  odile        | "Odile"    | :moon          | 1            | "d6"
+  myrtha       | "Myrtha"   | :moon          | 2            | "e6"
+  sylvia       | "Sylvia"   | :moon          | 2            | "b6"
+  nikiya       | "Nikiya"   | :moon          | 3            | "c6"
+}
