@@ -1,5 +1,5 @@
 // A dancer and her late shadow.
-import ./cast { Role }
+import ./cast { Role, Troupe }
 import ./spot { Spot, Step, pause }
 
 // The trail is where she stood after each of her last few cues, oldest first. Her shadow is at one
@@ -48,3 +48,15 @@ pub fn Dancer.stands_on(self, spot: Spot) -> Bool { @is_on_stage and @spot() == 
 pub fn Dancer.ribbon_covers(self, spot: Spot) -> Bool {
   @is_on_stage and spot.is_between(@spot(), @shadow())
 }
+
+// Whether her ribbon would catch a dancer of that troupe who stood there.
+pub fn Dancer.catches(self, troupe: Troupe, spot: Spot) -> Bool {
+  troupe != @role.troupe and @ribbon_covers(spot)
+}
+
+// Nobody may land on her, and no rival on her ribbon. Her shadow itself is in nobody's way.
+pub fn Dancer.bars(self, troupe: Troupe, spot: Spot) -> Bool {
+  @stands_on(spot) or @catches(troupe, spot)
+}
+
+pub fn Dancer.is_in_spotlight(self) -> Bool { @is_on_stage and @spot().is_in_spotlight() }

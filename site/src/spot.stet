@@ -19,6 +19,10 @@ pub const all_spots: List<Spot> = List.filled_by(stage_size * stage_size, i => S
   row: stage_size - 1 - i / stage_size,
 })
 
+pub const danceable_steps: List<Step> = List
+  .filled_by(25, i => Step { right: i % 5 - 2, up: i / 5 - 2 })
+  .filter(step => step.is_danceable())
+
 pub fn Spot.at(column: Int, row: Int) -> Spot? {
   Spot { column: try Coordinate.of(column), row: try Coordinate.of(row) }
 }
