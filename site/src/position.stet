@@ -2,7 +2,7 @@
 import ./cast { Role, Troupe }
 import ./dancer { Dancer }
 import ./score { Outcome, Score }
-import ./spot { Spot, danceable_steps, mark }
+import ./spot { Spot, mark }
 
 // Each troupe has half of these.
 pub const max_turns = 48
@@ -63,24 +63,37 @@ fn Position.is_cued(self, dancer: Dancer) -> Bool {
 }
 
 pub fn Position.allows(self, move: Move) -> Bool {
-  @is_open(@to_move(), move.to) and @dancers.any(dancer => {
-    dancer.role == move.role and @is_cued(dancer) and dancer.spot().step_to(move.to).is_danceable()
-  })
+  @dancers.any(dancer => @allows_for(dancer, move))
+}
+
+fn Position.allows_for(self, dancer: Dancer, move: Move) -> Bool {
+  dancer.role == move.role
+    and @is_cued(dancer)
+    and dancer.spot().step_to(move.to).is_danceable()
+    and @is_open(@to_move(), move.to)
 }
 
 pub fn Position.moves(self) -> List<Move> {
-  claim every move in result { @allows(move) }
+  claim every move: Move { result.has(move) == @allows(move) }
 
   var moves = List<Move>()
-  for dancer in @dancers {
-    if not @is_cued(dancer) { continue }
-    for step in danceable_steps {
-      to = dancer.spot().after(step) else continue
-      if @is_open(@to_move(), to) { moves.push(Move { role: dancer.role, to }) }
+  for i, dancer in @dancers {
+    invariant every move: Move {
+      moves.has(move) == @dancers[..i].any(it => @allows_for(it, move))
     }
+
+    moves.append(@moves_of(dancer))
   }
 
   moves
+}
+
+fn Position.moves_of(self, dancer: Dancer) -> List<Move> {
+  claim every move: Move { result.has(move) == @allows_for(dancer, move) }
+
+  if not @is_cued(dancer) { return [] }
+  landings = dancer.spot().landings().filter(to => @is_open(@to_move(), to))
+  landings.map(to => Move { role: dancer.role, to })
 }
 
 // This is none for as long as there's a move to make.
@@ -91,10 +104,7 @@ pub fn Position.outcome(self) -> Outcome? {
 // One dancer steps and her partners pause, all their shadows advance, and then their ribbons catch.
 pub fn Position.after(self, move: Move) -> Position {
   proved require @allows(move)
-  claim result.turn == @turn + 1 and result.dancers.size == @dancers.size
-  claim every i, before in @dancers {
-    result.dancers[i].role == before.role and result.dancers[i].trail == trail_after(before, move)
-  }
+  claim result.follows(self, move)
 
   // A dancer leaves exactly when she's between a rival and that rival's own shadow.
   claim every i, dancer in result.dancers {
@@ -112,6 +122,16 @@ pub fn Position.after(self, move: Move) -> Position {
   catches = moved.count(dancer => dancer.is_on_stage) - dancers.count(dancer => dancer.is_on_stage)
   roses = dancers.count(dancer => dancer.role.troupe == troupe and dancer.is_in_spotlight())
   Position { dancers, turn: @turn + 1, score: @score.plus(troupe, catches, roses) }
+}
+
+// One turn has passed, and the moving troupe's trails, and no others, have each gone on by one
+// mark.
+pub spec fn Position.follows(self, earlier: Position, move: Move) -> Bool {
+  @turn == earlier.turn + 1
+    and @dancers.size == earlier.dancers.size
+    and every i, before in earlier.dancers {
+      @dancers[i].role == before.role and @dancers[i].trail == trail_after(before, move)
+    }
 }
 
 spec fn trail_after(dancer: Dancer, move: Move) -> [Spot] {

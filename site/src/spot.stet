@@ -19,10 +19,6 @@ pub const all_spots: List<Spot> = List.filled_by(stage_size * stage_size, i => S
   row: stage_size - 1 - i / stage_size,
 })
 
-pub const danceable_steps: List<Step> = List
-  .filled_by(25, i => Step { right: i % 5 - 2, up: i / 5 - 2 })
-  .filter(step => step.is_danceable())
-
 pub fn Spot.at(column: Int, row: Int) -> Spot? {
   Spot { column: try Coordinate.of(column), row: try Coordinate.of(row) }
 }
@@ -46,6 +42,13 @@ pub fn Spot.step_to(self, other: Spot) -> Step {
 
 // Returns none if the step would leave the stage.
 pub fn Spot.after(self, step: Step) -> Spot? { Spot.at(@column + step.right, @row + step.up) }
+
+// The marks that a dancer could reach from here in one cue, on an empty stage.
+pub fn Spot.landings(self) -> List<Spot> {
+  claim every to: Spot { result.has(to) == @step_to(to).is_danceable() }
+
+  all_spots.filter(to => @step_to(to).is_danceable())
+}
 
 pub fn Spot.is_in_spotlight(self) -> Bool { 2 <= @column <= 3 and 2 <= @row <= 3 }
 

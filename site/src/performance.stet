@@ -1,0 +1,98 @@
+// A whole match: every position so far, and the moves that led from each to the next.
+import ./dancer { Dancer }
+import ./position { Move, Position }
+import ./spot { Spot }
+
+// Play, Undo and the replay all read this, so none of them can show what the rules didn't produce.
+pub type Performance { pub readonly positions: List<Position>, pub readonly moves: List<Move> }
+  claim @positions.size == @moves.size + 1
+  claim every turn, move in @moves {
+    @positions[turn].allows(move) and @positions[turn + 1].follows(@positions[turn], move)
+  }
+
+pub fn Performance.new(take start: Position) -> Performance {
+  Performance { positions: [start], moves: [] }
+}
+
+pub fn Performance.now(self) -> read Position { @positions[@positions.size - 1] }
+
+// Returns false, and changes nothing, if the move isn't allowed.
+pub fn Performance.play(edit self, move: Move) -> Bool {
+  claim result == (old self).now().allows(move)
+  claim if result { @moves == old @moves + [move] } else { identical(self, old self) }
+
+  if not @now().allows(move) { return false }
+  next = @now().after(move)
+  @positions.push(next)
+  @moves.push(move)
+  true
+}
+
+// Keeps just the first `turns` moves.
+pub fn Performance.rewind(edit self, turns: Size) {
+  if turns >= @moves.size { return }
+  @moves.truncate(turns)
+  @positions.truncate(turns + 1)
+}
+
+// The mark that the dancer left, in the move of this turn.
+pub fn Performance.origin(self, turn: Size) -> Spot {
+  dancer = @positions[turn].dancer(@moves[turn].role) else panic("only the cast can move")
+  dancer.spot()
+}
+
+// The moves as pairs of marks, such as "c1c3d6d4".
+pub fn Performance.notation(self) -> Text {
+  var text = ""
+  for turn, move in @moves { text.add("{@origin(turn).name()}{move.to.name()}") }
+
+  text
+}
+
+// Plays the notation out from the opening. It's none if any of it is unreadable or against the
+// rules.
+pub fn Performance.read(notation: Str) -> Performance? {
+  if notation.size % 4 != 0 { return none }
+
+  var performance = Performance(Position.opening())
+  for pair in notation.bytes.chunks(4) {
+    role = (try performance.now().dancer_on(try Spot.parse(pair[..2]))).role
+    if not performance.play(Move { role, to: try Spot.parse(pair[2..]) }) { return none }
+  }
+
+  performance
+}
+
+spec fn Performance.dancer_at(self, turn: Int, index: Int) -> Dancer {
+  @positions[turn].dancers[index]
+}
+
+// At every turn of every match, a shadow stands where its dancer stood exactly `delay` cues before.
+// So it repeats all her steps and pauses, in order. Her troupe has a cue at every second turn.
+pub proof fn shadow_is_exactly_late(performance: Performance, turn: Size, index: Size) {
+  require turn < performance.positions.size and index < performance.positions[turn].dancers.size
+
+  spec dancer = performance.dancer_at(turn, index)
+
+  require turn + 2 * dancer.role.delay < performance.positions.size
+
+  claim performance.dancer_at(turn + 2 * dancer.role.delay, index).shadow() == dancer.spot()
+
+  trail_slides(performance, turn, index, dancer.role.delay)
+}
+
+// With each cue, the mark where she stood comes one place nearer to the shadow's end of her trail.
+proof fn trail_slides(performance: Performance, turn: Size, index: Size, cues: Size) {
+  require turn + 2 * cues < performance.positions.size
+  require index < performance.positions[turn].dancers.size
+
+  spec first = performance.dancer_at(turn, index)
+
+  require cues <= first.role.delay
+
+  claim index < performance.positions[turn + 2 * cues].dancers.size
+  claim performance.dancer_at(turn + 2 * cues, index).role == first.role
+  claim performance.dancer_at(turn + 2 * cues, index).trail[first.role.delay - cues] == first.spot()
+
+  if cues > 0 { trail_slides(performance, turn, index, cues - 1) }
+}
