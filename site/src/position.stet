@@ -56,7 +56,10 @@ pub fn Position.is_open(self, troupe: Troupe, spot: Spot) -> Bool {
   not @dancers.any(dancer => dancer.bars(troupe, spot))
 }
 
-fn Position.has_run_out(self) -> Bool { @turn >= max_turns or @score.is_decisive() }
+pub fn Position.turns_left(self) -> Int { max_turns - @turn }
+
+// Whether the cues or the catches have ended the match. It also ends if a troupe can't move.
+pub fn Position.has_run_out(self) -> Bool { @turn >= max_turns or @score.is_decisive() }
 
 fn Position.is_cued(self, dancer: Dancer) -> Bool {
   dancer.is_on_stage and dancer.role.troupe == @to_move() and not @has_run_out()

@@ -1,0 +1,118 @@
+// The opponent: an alpha-beta search over positions, with their pending steps.
+import random
+import ./judgment { estimate, final_value, win_value }
+import ./memory { Bound, Memory, Note }
+import ./position { Move, Position }
+import ./cast { cast_size }
+import ./spot { stage_size }
+
+// A level's depth is the most turns that it looks ahead.
+pub table Level | title: Str   | depth: Int {
+  understudy    | "Understudy" | 1
+  soloist       | "Soloist"    | 2
+  prima         | "Prima"      | 6
+}
+
+// The budget counts positions and not seconds, so a level is as strong on a phone as anywhere.
+const position_budget = 120_000
+
+pub data Choice { move: Move, value: Int, depth: Int, positions_seen: Int }
+
+type OutOfBudget {}
+
+type Search {
+  memory: Memory = Memory(),
+  // How often each move has refuted a line. Trying those first makes the search much smaller.
+  refutations: List<Int> = List.filled(cast_size * stage_size * stage_size, 0),
+  positions_seen: Int = 0,
+  budget: Int,
+}
+
+// Looks one turn further at a time, until it reaches max_depth or the budget is spent. The seed
+// picks among moves that are equally good.
+pub fn choose(
+  position: Position,
+  max_depth: Int,
+  seed: Int,
+  budget: Int = position_budget,
+) -> Choice? {
+  claim (result is none) == position.moves().is_empty()
+  claim if result is some(choice) { position.allows(choice.move) }
+
+  var moves = position.moves()
+  var rng = random.new(seed)
+  rng.shuffle(edit moves)
+  var choice = Choice { move: try moves.first(), value: 0, depth: 0, positions_seen: 0 }
+  var search = Search { budget }
+  for depth in 1..=max_depth {
+    invariant position.allows(choice.move)
+
+    (move, value) = search.best_of(position, choice.move, moves, depth) catch _ { break }
+    choice = Choice { move, value, depth, positions_seen: search.positions_seen }
+    if value.abs() > win_value / 2 or depth >= position.turns_left() { break }
+  }
+
+  choice
+}
+
+// Tries the favorite first, and keeps it unless another move is strictly better.
+fn Search.best_of(
+  edit self,
+  position: Position,
+  favorite: Move,
+  moves: [Move],
+  depth: Int,
+) -> (Move, Int) {
+  proved require position.allows(favorite) and every move in moves { position.allows(move) }
+  claim if succeeds { position.allows(result.0) }
+
+  var best = favorite
+  var best_value = -@value(position.after(favorite), depth - 1, -win_value, win_value)
+  for move in moves {
+    invariant position.allows(best)
+
+    if move == favorite { continue }
+    value = -@value(position.after(move), depth - 1, -win_value, -best_value)
+    if value > best_value { (best, best_value) = (move, value) }
+  }
+
+  (best, best_value)
+}
+
+// The position's value to the troupe that's to move. Outside low to high, it's only a bound.
+fn Search.value(edit self, position: Position, depth: Int, low: Int, high: Int) -> Int
+    fails OutOfBudget {
+  @positions_seen += 1
+  if @positions_seen > @budget { fail OutOfBudget {} }
+  if position.has_run_out() { return final_value(position) }
+  if depth <= 0 { return estimate(position) }
+
+  known = @memory.recall(position)
+  if known is some(note) and note.settles(depth, low, high) { return note.value }
+
+  moves = @in_promising_order(position, known?.best)
+  var best = moves.first() else return final_value(position)
+  var value = -win_value
+  for move in moves {
+    reply = -@value(position.after(move), depth - 1, -high, -max(low, value))
+    if reply > value { (best, value) = (move, reply) }
+    if value >= high {
+      @refutations[slot_of(move)] += depth * depth
+      break
+    }
+  }
+
+  bound: Bound = if value >= high { :at_least } else if value <= low { :at_most } else { :exact }
+  @memory.remember(position, Note { depth, value, bound, best })
+  value
+}
+
+fn Search.in_promising_order(self, position: Position, favorite: Move?) -> List<Move> {
+  claim every move in result { position.allows(move) }
+
+  position.moves().sorted_by(move => (favorite != move, -@refutations[slot_of(move)]))
+}
+
+fn slot_of(move: Move) -> Int {
+  (Int(move.role) * stage_size + move.to.row) * stage_size + move.to.column
+}
