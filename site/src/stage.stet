@@ -1,0 +1,36 @@
+// The canvas.
+import browser
+import ./paint/layout { picture_height, picture_width }
+import ./paint/theater
+
+pub view Stage() {
+  <div class="stage">
+    <canvas role="img" aria-label="The stage" on.mount={await keep_painted(element)}></canvas>
+  </div>
+}
+
+fn keep_painted(canvas: HTMLCanvasElement) {
+  pen = canvas.get_context("2d") else return
+  loop {
+    zoom = fit_to_screen(canvas)
+    pen.set_transform(zoom, 0, 0, zoom, 0, 0)
+    theater.paint_set(pen)
+    theater.paint_marks(pen)
+    theater.paint_proscenium(pen)
+    _ = await Window.next_frame()
+  }
+}
+
+// Gives the canvas a pixel for each of the screen's, and returns how many a unit of the picture
+// has.
+fn fit_to_screen(canvas: HTMLCanvasElement) -> F64 {
+  width = (F64(canvas.client_width) * window.device_pixel_ratio).to_int_clamped(1, 2000)
+  zoom = F64(width) / picture_width
+  height = (picture_height * zoom).to_int_clamped(1, 2000)
+  if canvas.width != width or canvas.height != height {
+    canvas.width = width
+    canvas.height = height
+  }
+
+  zoom
+}
