@@ -1,4 +1,5 @@
 // A whole match: every position so far, and the moves that led from each to the next.
+import ./cast { Role }
 import ./dancer { Dancer }
 import ./position { Move, Position }
 import ./spot { Spot }
@@ -33,6 +34,10 @@ pub fn Performance.rewind(edit self, turns: Size) {
   if turns >= @moves.size { return }
   @moves.truncate(turns)
   @positions.truncate(turns + 1)
+}
+
+pub fn Performance.caught_in(self, turn: Size) -> List<Role> {
+  @positions[turn].caught_by(@positions[turn + 1])
 }
 
 // The mark that the dancer left, in the move of this turn.

@@ -1,4 +1,3 @@
-import ./cast { Role }
 import ./spot { Step, mark, pause }
 
 pub fn improvise(choices: [u8]) -> Performance {

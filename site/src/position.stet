@@ -172,3 +172,8 @@ pub fn Position.caught_by(self, later: Position) -> List<Role> {
 
   caught
 }
+
+// Whether that dancer, who may come from the next position, would catch anyone here.
+pub fn Position.has_rival_on_ribbon(self, catcher: Dancer) -> Bool {
+  @dancers.any(other => other.is_on_stage and catcher.catches(other.role.troupe, other.spot()))
+}

@@ -1,7 +1,9 @@
 // The canvas.
 import browser
 import ./paint/layout { picture_height, picture_width }
-import ./paint/theater
+import ./paint/picture
+import ./performance { Performance }
+import ./position { Position }
 
 pub view Stage() {
   <div class="stage">
@@ -14,9 +16,9 @@ fn keep_painted(canvas: HTMLCanvasElement) {
   loop {
     zoom = fit_to_screen(canvas)
     pen.set_transform(zoom, 0, 0, zoom, 0, 0)
-    theater.paint_set(pen)
-    theater.paint_marks(pen)
-    theater.paint_proscenium(pen)
+    pen.line_cap = :round
+    pen.line_join = :round
+    picture.paint_game(pen, Performance(Position.opening()), 0.0)
     _ = await Window.next_frame()
   }
 }

@@ -1,6 +1,7 @@
 // The few shapes that the whole picture is made of.
 import browser
 import math { tau }
+import ../cast { Troupe }
 import ./layout { Point }
 
 pub type Pen = CanvasRenderingContext2D
@@ -10,6 +11,11 @@ pub data Color { red: Int, green: Int, blue: Int }
 pub fn rgb(red: Int, green: Int, blue: Int) -> Color { Color { red, green, blue } }
 
 pub const lamplight = rgb(255, 226, 170)
+
+pub table color_of(troupe: Troupe) -> Color {
+  :sun  => rgb(255, 184, 77)
+  :moon => rgb(143, 208, 255)
+}
 
 pub fn Color.css(self, opacity: F64 = 1.0) -> Text {
   "rgb({@red} {@green} {@blue} / {opacity.to_fixed(3)})"
@@ -38,6 +44,21 @@ pub fn fill_oval(pen: Pen, center: Point, half_width: F64, half_height: F64, col
   pen.ellipse(center.x, center.y, half_width, half_height, 0, 0, tau)
   pen.fill_style = color
   pen.fill()
+}
+
+pub fn stroke_oval(
+  pen: Pen,
+  center: Point,
+  half_width: F64,
+  half_height: F64,
+  color: Str,
+  width: F64,
+) {
+  pen.begin_path()
+  pen.ellipse(center.x, center.y, half_width, half_height, 0, 0, tau)
+  pen.stroke_style = color
+  pen.line_width = width
+  pen.stroke()
 }
 
 // A soft oval of light, which fades to nothing at its edge.
