@@ -1,3 +1,4 @@
+import ./prompter { Prompter }
 import ./stage { Stage }
 
 view Page() {
@@ -6,7 +7,7 @@ view Page() {
       <h1>"Your Shadow Is Late"</h1>
     </header>
     <main>
-      <div class="center"><Stage/></div>
+      <div class="center"><Stage/><Prompter/></div>
     </main>
   </div>
 }

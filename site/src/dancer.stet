@@ -1,6 +1,6 @@
 // A dancer and her late shadow.
 import ./cast { Role, Troupe }
-import ./spot { Spot, Step, pause }
+import ./spot { Spot, Step, all_spots, pause }
 
 // The trail is where she stood after each of her last few cues, oldest first. Her shadow is at one
 // end of it and she is at the other, so the pending steps can't help leading from one to the other.
@@ -48,6 +48,8 @@ pub fn Dancer.stands_on(self, spot: Spot) -> Bool { @is_on_stage and @spot() == 
 pub fn Dancer.ribbon_covers(self, spot: Spot) -> Bool {
   @is_on_stage and spot.is_between(@spot(), @shadow())
 }
+
+pub fn Dancer.has_ribbon(self) -> Bool { all_spots.any(spot => @ribbon_covers(spot)) }
 
 // Whether her ribbon would catch a dancer of that troupe who stood there.
 pub fn Dancer.catches(self, troupe: Troupe, spot: Spot) -> Bool {

@@ -1,25 +1,41 @@
-// The canvas.
+// The canvas, and the buttons that lie over it.
 import browser
+import ./game
+import ./marks { Marks }
+import ./paint/guides { Guides }
 import ./paint/layout { picture_height, picture_width }
 import ./paint/picture
-import ./performance { Performance }
-import ./position { Position }
+
+live guides = Guides {
+  is_players_turn: game.is_players_turn,
+  selected: game.selected,
+  aim: marks.aim,
+}
 
 pub view Stage() {
   <div class="stage">
     <canvas role="img" aria-label="The stage" on.mount={await keep_painted(element)}></canvas>
+    <Marks/>
   </div>
 }
 
 fn keep_painted(canvas: HTMLCanvasElement) {
   pen = canvas.get_context("2d") else return
   loop {
+    now = await Window.next_frame()
+
+    // Everything that only decorates moves by this clock, so stopping it keeps the picture still.
+    seconds = if Window.matches_media("(prefers-reduced-motion: reduce)") {
+      0.0
+    } else {
+      now / 1000.0
+    }
+
     zoom = fit_to_screen(canvas)
     pen.set_transform(zoom, 0, 0, zoom, 0, 0)
     pen.line_cap = :round
     pen.line_join = :round
-    picture.paint_game(pen, Performance(Position.opening()), 0.0)
-    _ = await Window.next_frame()
+    picture.paint_game(pen, game.performance, game.playhead, @guides, seconds)
   }
 }
 

@@ -87,6 +87,8 @@ fn stand(pen: Pen, stance: Stance, slant: F64 = 0.0, height: F64 = 1.0) {
 }
 
 fn paint_body(pen: Pen, pose: Pose, costume: Costume) {
+  pen.save()
+
   // Her hips are as high as her lower foot needs to reach the floor.
   pen.translate(0, -max(drop_of(pose.front_leg), drop_of(pose.back_leg)))
   paint_limb(pen, point(-3.5, 0.0), pose.back_leg, leg_bone, costume.tights, 6.5 + costume.bulk)
@@ -97,6 +99,7 @@ fn paint_body(pen: Pen, pose: Pose, costume: Costume) {
   paint_limb(pen, point(7.0, -29.0), pose.front_arm, arm_bone, costume.skin, 4.8 + costume.bulk)
   paint_head(pen, costume)
   paint_dress(pen, costume)
+  pen.restore()
 }
 
 fn bone(degrees: F64, length: F64) -> Point {

@@ -4,7 +4,7 @@ import math { pi, tau }
 import ../cast { Role }
 import ../dancer { Dancer }
 import ../performance { Performance }
-import ../spot { Spot, all_spots }
+import ../spot { Spot }
 import ./layout { Place, center_stage, place_of }
 import ./pose { Pose, arabesque, curtsy, leap, pirouette, resting }
 
@@ -31,12 +31,18 @@ pub fn turn_at(performance: Performance, playhead: F64) -> Int {
 }
 
 // A step takes one bar of music. A catch takes two more, for the curtsy and the exit.
-pub fn bars_in_turn(performance: Performance, turn: Int) -> F64 {
+fn bars_in_turn(performance: Performance, turn: Int) -> F64 {
   if turn < performance.moves.size and not performance.caught_in(turn).is_empty() {
     3.0
   } else {
     1.0
   }
+}
+
+// Moves a playhead on. It stops where the next turn starts, so even a long frame skips none.
+pub fn advance(performance: Performance, playhead: F64, bars: F64) -> F64 {
+  turn = turn_at(performance, playhead)
+  min(playhead + bars / bars_in_turn(performance, turn), F64(min(turn + 1, performance.moves.size)))
 }
 
 pub fn scene_at(performance: Performance, playhead: F64) -> Scene {
@@ -78,7 +84,7 @@ fn stepping(before: Dancer, after: Dancer, progress: F64) -> Figure {
 }
 
 fn ribbon_of(dancer: Dancer) -> F64 {
-  if all_spots.any(spot => dancer.ribbon_covers(spot)) { 1.0 } else { 0.0 }
+  if dancer.has_ribbon() { 1.0 } else { 0.0 }
 }
 
 // A short step is a pirouette, and a long one is a leap. Since the step alone decides, a shadow

@@ -1,0 +1,70 @@
+// The game that's being played, and the dancer that has been chosen in it.
+import ./cast { Role }
+import ./narration
+import ./paint/scene
+import ./performance { Performance }
+import ./position { Move, Position }
+import ./spot { Spot }
+
+const seconds_per_bar = 0.75
+
+pub var performance = Performance(Position.opening())
+
+// A move counts at once, and the picture catches up with it.
+pub var playhead = 0.0
+pub var selected: Role? = none
+pub var remark: Text? = none
+
+pub live position = @performance.now()
+pub live shown_turn = scene.turn_at(@performance, @playhead)
+pub live is_settled = @shown_turn == @performance.moves.size
+pub live is_over = @position.outcome() is not none
+pub live is_players_turn = not @is_over
+
+// Selects the dancer on that mark, or sends the selected one there.
+pub fn choose(spot: Spot) {
+  if not @is_players_turn { return }
+  skip_to_end()
+  @remark = none
+  if own_dancer_on(spot) is some(role) {
+    @selected = if @selected == role { none } else { role }
+  } else if move_to(spot) is some(move) {
+    play(move)
+  } else {
+    @remark = narration.explain_refusal(@position, @selected, spot)
+  }
+}
+
+pub fn own_dancer_on(spot: Spot) -> Role? {
+  role = (try @position.dancer_on(spot)).role
+  if @is_players_turn and role.troupe == @position.to_move() { role } else { none }
+}
+
+// The selected dancer's move to that mark, if it's allowed.
+pub fn move_to(spot: Spot) -> Move? {
+  move = Move { role: try @selected, to: spot }
+  if @position.allows(move) { move } else { none }
+}
+
+pub fn deselect() {
+  @selected = none
+  @remark = none
+}
+
+fn play(move: Move) {
+  if @performance.play(move) { deselect() }
+}
+
+fn skip_to_end() { @playhead = F64(@performance.moves.size) }
+
+task animate {
+  run while not @is_settled
+
+  var last_frame = await Window.next_frame()
+  loop {
+    now = await Window.next_frame()
+    @playhead =
+      scene.advance(@performance, @playhead, (now - last_frame) / 1000.0 / seconds_per_bar)
+    last_frame = now
+  }
+}

@@ -1,0 +1,38 @@
+// Steps and questions that the page tests share.
+import test_tabs { BrowserTab, TestColor, css, open_blank_tab, wait }
+import ./paint/layout { picture_width, place_of }
+import ./spot { mark }
+
+// Few frames make for quick tests.
+pub fn open_page(address: Str = "/", browser: Str = "tab") -> BrowserTab {
+  tab = open_blank_tab(browser: browser)
+  tab.set_frame_rate(4)
+  tab.visit(address)
+  tab
+}
+
+pub fn square(name: Str) -> Text { css("[data-mark={name}]") }
+
+// Clicks each square of a list such as "c1 c3".
+pub fn click_squares(tab: BrowserTab, names: Str) {
+  for name in names.split(' ') { tab.click(square(name)) }
+}
+
+pub fn headline_of(tab: BrowserTab) -> Text { tab.texts(css(".headline")).join("") }
+pub fn detail_of(tab: BrowserTab) -> Text { tab.texts(css(".detail")).join("") }
+
+// The canvas's color at a mark, or so many units of the picture away from it.
+pub fn color_near(tab: BrowserTab, name: Str, right: F64 = 0.0, up: F64 = 0.0) -> TestColor {
+  wait(300ms)
+  zoom = tab.bounding_box(css("canvas")).width / picture_width
+  point = place_of(mark(name)).point()
+  tab.color_at(css("canvas"), (point.x + right) * zoom, (point.y - up) * zoom)
+}
+
+pub fn tutu_on(tab: BrowserTab, name: Str) -> TestColor {
+  color_near(tab, name, right: -13.0, up: 49.0)
+}
+
+pub fn is_amber(color: TestColor) -> Bool { color.r > 230 and color.r - color.b > 60 }
+pub fn is_blue(color: TestColor) -> Bool { color.b > 230 and color.b > color.r }
+pub fn brightness(color: TestColor) -> Int { color.r + color.g + color.b }

@@ -1,0 +1,82 @@
+import test_tabs { css, wait }
+import ./helpers {
+  brightness, click_squares, color_near, detail_of, headline_of, is_amber, is_blue, open_page,
+  square, tutu_on,
+}
+
+with test_tabs
+
+test "a dancer leaves her shadow behind, and it follows two cues later" {
+  tab = open_page()
+  click_squares(tab, "b1 b3")
+  wait(2s)
+  expect detail_of(tab) == "Clara leaps to b3."
+  expect is_amber(tutu_on(tab, "b3")) and not is_amber(tutu_on(tab, "b1"))
+  expect is_amber(color_near(tab, "b2"))
+  expect brightness(color_near(tab, "b1", right: 29.0, up: 35.0)) < 90
+
+  click_squares(tab, "e6 f6 e1 f1")
+  expect tab.name_of(square("b1")) == "b1, Clara's shadow"
+  expect tab.name_of(square("b2")) == "b2, Clara's ribbon"
+
+  click_squares(tab, "f6 e6 f1 e1")
+  wait(2s)
+  expect tab.name_of(square("b1")) == "b1" and not is_amber(color_near(tab, "b2"))
+  expect brightness(color_near(tab, "b1", right: 29.0, up: 35.0)) > 150
+}
+
+test "a rival who is caught leaves the stage" {
+  tab = open_page()
+  click_squares(tab, "c1 c3 d6 d4 c3")
+  expect is_blue(tutu_on(tab, "d4"))
+  click_squares(tab, "e5")
+  expect detail_of(tab) == "Aurora leaps to e5. Aurora and her shadow catch Odile!"
+  wait(3s)
+  expect not is_blue(tutu_on(tab, "d4"))
+}
+
+test "each mistake is explained, and costs no turn" {
+  tab = open_page()
+  click_squares(tab, "d6")
+  expect detail_of(tab) == "Choose one of Sun's dancers first."
+  click_squares(tab, "c1 c4")
+  expect detail_of(tab) == "Aurora moves one or two squares, along a row, a column or a diagonal."
+  click_squares(tab, "c3 c6 c4 c3 c4")
+  expect detail_of(tab) == "You can't land on Nikiya. Get her between a dancer and her shadow."
+  click_squares(tab, "c5")
+  expect detail_of(tab) == "Nikiya's ribbon is there. You may leap it, but not land on it."
+  expect headline_of(tab) == "Where should Aurora go?"
+}
+
+test "a chosen dancer's squares are ringed, until she's chosen again" {
+  tab = open_page()
+  bare = color_near(tab, "b3", right: 14.0)
+  click_squares(tab, "b1")
+
+  // They are a1, a2, b2, b3, c2 and d3.
+  expect tab.count(css(".target")) == 6
+  expect color_near(tab, "b3", right: 14.0).r > bare.r + 20
+  click_squares(tab, "b1")
+  expect tab.count(css(".target")) == 0 and color_near(tab, "b3", right: 14.0) == bare
+}
+
+test "the keyboard can make a move" {
+  tab = open_page()
+  tab.press_in(square("c1"), "enter")
+  for key in ["down", "up", "right", "enter"] { tab.press(key) }
+
+  expect detail_of(tab) == "Aurora twirls to d2."
+}
+
+test "a dancer can be dragged, but a drag that leaves the stage is dropped" {
+  tab = open_page()
+  tab.hover(square("c1"))
+  tab.pointer_down()
+  tab.point_at(css("h1"), 5.0, 5.0)
+  tab.point_at(square("c3"), 30.0, 30.0)
+  tab.pointer_up()
+  expect tab.name_of(square("c1")) == "c1, Aurora of Sun"
+
+  tab.drag(square("b1"), square("b3"))
+  expect detail_of(tab) == "Clara leaps to b3."
+}

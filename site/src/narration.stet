@@ -1,0 +1,66 @@
+// What the page says about a match.
+import ./cast { Role }
+import ./performance { Performance }
+import ./position { Position }
+import ./score { Score }
+import ./spot { Spot }
+
+pub fn names_of(roles: [Role]) -> Text {
+  names = roles.map(role => role.title)
+  if names.size <= 2 { return names.join(" and ") }
+  "{names[..names.size - 1].join(", ")} and {names[names.size - 1]}"
+}
+
+pub fn describe_turn(performance: Performance, turn: Size) -> Text {
+  move = performance.moves[turn]
+  verb = if performance.origin(turn).step_to(move.to).length() == 1 { "twirls" } else { "leaps" }
+  step = "{move.role.title} {verb} to {move.to.name()}."
+  caught = performance.caught_in(turn)
+  if caught.is_empty() { return step }
+
+  catchers = performance.positions[turn + 1].dancers
+    .filter(dancer => performance.positions[turn].has_rival_on_ribbon(dancer))
+    .map(dancer => dancer.role)
+  shadows = if catchers.size == 1 { "her shadow" } else { "their shadows" }
+  "{step} {names_of(catchers)} and {shadows} catch {names_of(caught)}!"
+}
+
+pub fn describe_result(score: Score) -> Text {
+  :won(winner) = score.outcome() else return "It's a draw, on catches and on roses."
+  (won, lost) = (score.of(winner), score.of(winner.rival()))
+  if won.catches > lost.catches {
+    "{winner.title} wins by {won.catches.with_noun("catch", "catches")} to {lost.catches}."
+  } else {
+    "{winner.title} wins by {won.roses.with_noun("rose", "roses")} to {lost.roses}."
+  }
+}
+
+// All that the picture shows on a mark, for someone who can't see it.
+pub fn describe_spot(position: Position, spot: Spot) -> Text {
+  var text = spot.name()
+  if position.dancer_on(spot) is some(dancer) {
+    text.add(", {dancer.role.title} of {dancer.role.troupe.title}")
+  }
+
+  for dancer in position.dancers {
+    if not dancer.is_on_stage or dancer.spot() == spot { continue }
+    if dancer.shadow() == spot { text.add(", {dancer.role.title}'s shadow") }
+    if dancer.ribbon_covers(spot) { text.add(", {dancer.role.title}'s ribbon") }
+  }
+
+  text
+}
+
+// Why choosing that mark did nothing.
+pub fn explain_refusal(position: Position, selected: Role?, spot: Spot) -> Text {
+  role = selected else return "Choose one of {position.to_move().title}'s dancers first."
+  if position.dancer_on(spot) is some(other) {
+    return "You can't land on {other.role.title}. Get her between a dancer and her shadow."
+  }
+
+  if position.dancers.first_where(other => other.catches(role.troupe, spot)) is some(other) {
+    return "{other.role.title}'s ribbon is there. You may leap it, but not land on it."
+  }
+
+  "{role.title} moves one or two squares, along a row, a column or a diagonal."
+}

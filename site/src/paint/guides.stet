@@ -1,0 +1,106 @@
+// The chalk on the floor, which helps a player and which an audience doesn't see.
+import browser
+import ../cast { Role }
+import ../dancer { Dancer }
+import ../position { Move, Position }
+import ../spot { Spot }
+import ./ballerina { paint_dancer, paint_shadow }
+import ./brush { Pen, color_of, fill_oval, fill_shape, glow, stroke_lines, stroke_oval, write }
+import ./layout { Point, place_of, point }
+import ./pose { crown }
+import ./scene { Scene, Stance }
+
+pub data Guides { is_players_turn: Bool, selected: Role?, aim: Spot? }
+
+fn point_of(spot: Spot) -> Point { place_of(spot).point() }
+
+// Each step that a shadow has yet to take, with the number of cues until it does.
+pub fn paint_pending_steps(pen: Pen, position: Position) {
+  for dancer in position.dancers {
+    if not dancer.is_on_stage { continue }
+    color = color_of(dancer.role.troupe).css()
+    for cues in 1..dancer.trail.size {
+      (from, to) = (dancer.trail[cues - 1], dancer.trail[cues])
+      if from != to {
+        paint_arrow(pen, point_of(from), point_of(to), "in {cues}", color)
+      }
+    }
+  }
+}
+
+// The arrow bows to one side, so that it can't be mistaken for a ribbon or hidden by one.
+fn paint_arrow(pen: Pen, from: Point, to: Point, label: Str, color: Str) {
+  along = to - from
+  aside = point(-along.y, along.x) * (46.0 / along.x.hypot(along.y))
+  arc = List.filled_by(13, i => {
+    share = F64(i + 1) / 15.0
+    from + along * share + aside * (4.0 * share * (1.0 - share))
+  })
+
+  pen.set_line_dash([1.0, 9.0])
+  stroke_lines(pen, arc, color, 3.5)
+  pen.set_line_dash(List<F64>())
+  last = arc[12] - arc[11]
+  tip = last * (7.0 / last.x.hypot(last.y))
+  barb = point(-tip.y, tip.x)
+  fill_shape(pen, [arc[12] + tip * 1.8, arc[12] + barb, arc[12] - barb], color)
+  fill_oval(pen, arc[5], 23.0, 14.0, "#1d1020")
+  write(pen, label, arc[5], 16.0, color)
+}
+
+// Under each dancer is her name, and how late her shadow is.
+pub fn paint_name_tags(pen: Pen, scene: Scene) {
+  for figure in scene.figures {
+    center = figure.body.place.point() + point(0.0, 25.0)
+    pen.global_alpha = figure.opacity
+    stroke_lines(pen, [center - point(36.0, 0.0), center + point(36.0, 0.0)], "#1d1020cc", 22.0)
+    write(
+      pen,
+      figure.role.title,
+      center - point(11.0, 0.0),
+      15.0,
+      color_of(figure.role.troupe).css(),
+    )
+    fill_oval(pen, center + point(36.0, 0.0), 12.5, 12.5, color_of(figure.role.troupe).css())
+    write(pen, "{figure.role.delay}", center + point(36.0, 1.0), 19.0, "#1d1020")
+  }
+
+  pen.global_alpha = 1
+}
+
+pub fn paint_targets(pen: Pen, position: Position, guides: Guides) {
+  role = guides.selected else return
+  dancer = position.dancer(role) else return
+  color = color_of(role.troupe)
+  glow(pen, point_of(dancer.spot()), 70.0, 45.0, color, 0.6)
+  for move in position.moves() {
+    if move.role == role { paint_ring(pen, move.to, color.css(0.25), color.css()) }
+  }
+}
+
+fn paint_ring(pen: Pen, spot: Spot, fill: Str, edge: Str) {
+  size = place_of(spot).scale()
+  fill_oval(pen, point_of(spot), 30.0 * size, 19.0 * size, fill)
+  stroke_oval(pen, point_of(spot), 30.0 * size, 19.0 * size, edge, 3.0)
+}
+
+// Shows how the troupe, its shadows and its ribbons would stand after the move that's aimed at.
+pub fn paint_preview(pen: Pen, position: Position, guides: Guides) {
+  (some(role), some(to)) = (guides.selected, guides.aim) else return
+  move = Move { role, to }
+  if not position.allows(move) { return }
+  for dancer in position.after(move).dancers {
+    if dancer.is_on_stage and dancer.role.troupe == role.troupe { paint_next_shadow(pen, dancer) }
+  }
+
+  paint_dancer(pen, role.troupe, Stance { place: place_of(to), pose: crown }, 0.55)
+}
+
+fn paint_next_shadow(pen: Pen, dancer: Dancer) {
+  if dancer.shadow() == dancer.spot() { return }
+  paint_shadow(pen, dancer.role.troupe, Stance { place: place_of(dancer.shadow()) }, 0.4, 0.8)
+  if not dancer.has_ribbon() { return }
+  pen.set_line_dash([10.0, 12.0])
+  stroke_lines(pen, [point_of(dancer.shadow()), point_of(dancer.spot())], "#ffffffdd", 4.0)
+  pen.set_line_dash(List<F64>())
+}

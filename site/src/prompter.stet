@@ -1,0 +1,25 @@
+// The two lines under the stage, which say what to do and what has just happened.
+import ./game
+import ./narration { describe_result, describe_turn }
+
+pub view Prompter() {
+  <div class="prompter" role="status">
+    <p class="headline">{headline()}</p>
+    <p class="detail">{detail()}</p>
+  </div>
+}
+
+fn headline() -> Text {
+  if game.is_over { return describe_result(game.position.score) }
+  if game.selected is some(role) { return "Where should {role.title} go?" }
+  "{game.position.to_move().title}'s cue. Choose a dancer."
+}
+
+fn detail() -> Text {
+  if game.remark is some(remark) { return remark }
+  if game.performance.moves.is_empty() {
+    return "Catch a rival on a straight line between a dancer and her late shadow."
+  }
+
+  describe_turn(game.performance, game.performance.moves.size - 1)
+}
