@@ -1,3 +1,6 @@
+import ./cast { Troupe }
+import ./cue_sheet { CueSheet }
+import ./game
 import ./prompter { Prompter }
 import ./stage { Stage }
 
@@ -8,6 +11,7 @@ view Page() {
     </header>
     <main>
       <div class="center"><Stage/><Prompter/></div>
+      for troupe in Troupe.all { <CueSheet position={game.position} troupe={troupe}/> }
     </main>
   </div>
 }

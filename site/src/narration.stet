@@ -3,12 +3,25 @@ import ./cast { Role }
 import ./performance { Performance }
 import ./position { Position }
 import ./score { Score }
-import ./spot { Spot }
+import ./spot { Spot, Step }
 
 pub fn names_of(roles: [Role]) -> Text {
   names = roles.map(role => role.title)
   if names.size <= 2 { return names.join(" and ") }
   "{names[..names.size - 1].join(", ")} and {names[names.size - 1]}"
+}
+
+pub fn describe_step(step: Step) -> Text {
+  var ways = List<Text>()
+  if step.up != 0 {
+    ways.push(if step.up > 0 { "up" } else { "down" })
+  }
+
+  if step.right != 0 {
+    ways.push(if step.right > 0 { "right" } else { "left" })
+  }
+
+  "{step.length()} {ways.join(" and ")}"
 }
 
 pub fn describe_turn(performance: Performance, turn: Size) -> Text {
