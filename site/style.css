@@ -1,6 +1,6 @@
 @import "stet/look";
 
-@palette { color: #e9b44c; gray: warm }
+@palette { color: #b0578d; buttons: ink }
 
 :root {
   --font-heading: "Didot", "Bodoni 72", "Playfair Display", Georgia, "Liberation Serif", serif;
@@ -14,3 +14,7 @@ body { min-height: 100dvh; background: radial-gradient(ellipse at 50% 30%, #2a10
 
 .sun { --troupe: #ffb84d }
 .moon { --troupe: #8fd0ff }
+
+.controls { display: flex; flex-wrap: wrap; align-items: center; justify-content: center; gap: 0.4rem }
+
+dialog h2 { font: italic 1.7rem var(--font-heading); color: var(--gold) }

@@ -31,6 +31,8 @@ main {
 
 .center { grid-area: center; display: grid; gap: 0.5rem }
 
+.search { margin: 0; padding: 0.6rem 0; border-top: 1px solid var(--panel-edge); font-size: 0.8rem; color: #bba7b5 }
+
 @media (max-width: 62rem) {
   .house { max-width: 44rem; padding-inline: 0.4rem }
   header { justify-content: center }

@@ -1,17 +1,58 @@
+import icons { Icon }
 import ./cast { Troupe }
+import ./controls { Controls }
 import ./cue_sheet { CueSheet }
 import ./game
+import ./new_match { NewMatch }
+import ./opponent
 import ./prompter { Prompter }
 import ./stage { Stage }
 
+type Overlay = nothing | new_match
+
+var overlay = Overlay.nothing
+
 view Page() {
   <div class="house dark">
-    <header>
-      <h1>"Your Shadow Is Late"</h1>
-    </header>
+    <Masthead/>
     <main>
-      <div class="center"><Stage/><Prompter/></div>
-      for troupe in Troupe.all { <CueSheet position={game.position} troupe={troupe}/> }
+      <div class="center">
+        <Stage/>
+        <Prompter/>
+        <Controls/>
+      </div>
+      for troupe in Troupe.all { <Wing troupe={troupe}/> }
     </main>
+    match @overlay {
+      :nothing => {}
+      :new_match => <NewMatch on.close={@overlay = :nothing}/>
+    }
   </div>
+}
+
+view Masthead() {
+  <header>
+    <h1>"Your Shadow Is Late"</h1>
+    <div class="controls">
+      <button class="ghost" on.click={@overlay = :new_match}>
+        <Icon name={icons.drama}/>"New match"
+      </button>
+    </div>
+  </header>
+}
+
+view Wing(troupe: Troupe) {
+  live player = match game.opponent {
+    none => ""
+    some(rival) => if rival.troupe == troupe { "The {rival.level.title}" } else { "You" }
+  }
+
+  <CueSheet position={game.position} troupe={troupe} player={@player}>
+    if game.opponent?.troupe == troupe and opponent.last_choice is some(choice) {
+      <p class="search">
+        "She weighed {choice.positions_seen.with_commas()} positions with their queues, "
+        "{choice.depth.with_noun("turn", "turns")} ahead."
+      </p>
+    }
+  </CueSheet>
 }

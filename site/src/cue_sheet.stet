@@ -6,7 +6,7 @@ import ./narration { describe_step }
 import ./position { Position }
 import ./spot { Step, pause }
 
-pub view CueSheet(position: Position, troupe: Troupe) {
+pub view CueSheet(position: Position, troupe: Troupe, player: Str, children: view()) {
   live tally = position.score.of(troupe)
 
   <section
@@ -17,6 +17,8 @@ pub view CueSheet(position: Position, troupe: Troupe) {
     <h2>
       <Icon name={if troupe == :sun { icons.sun } else { icons.moon }}/>
       {troupe.title}
+      " "
+      <small>{player}</small>
     </h2>
     <dl>
       <div><dt>"Catches"</dt><dd>"{@tally.catches}"</dd></div>
@@ -30,6 +32,7 @@ pub view CueSheet(position: Position, troupe: Troupe) {
         }
       }
     </ul>
+    children()
   </section>
 }
 

@@ -1,5 +1,5 @@
 import test_tabs { BrowserTab, css }
-import ./helpers { click_squares, open_page }
+import ./helpers { click_squares, open_duet }
 
 with test_tabs
 
@@ -8,7 +8,7 @@ fn queue_of(tab: BrowserTab, dancer: Str) -> List<Text> {
 }
 
 test "every pending step and pause of both troupes shows, in order" {
-  tab = open_page()
+  tab = open_duet()
   expect tab.count(css(".step")) == 16
   click_squares(tab, "d1 d3 e6 c4 c1 c2 d6 d5 d3 e4")
 
@@ -20,7 +20,7 @@ test "every pending step and pause of both troupes shows, in order" {
 }
 
 test "each sheet has its own troupe's catches, roses and cues" {
-  tab = open_page()
+  tab = open_duet()
   click_squares(tab, "c1 c3 b6 a6 b1 a1 d6 d4 c3 e5")
   expect tab.texts(css(".sun dd")) == ["1", "2", "21"]
   expect tab.texts(css(".moon dd")) == ["0", "1", "22"]

@@ -1,13 +1,18 @@
 // The game that's being played, and the dancer that has been chosen in it.
-import ./cast { Role }
+import ./cast { Role, Troupe }
 import ./narration
 import ./paint/scene
 import ./performance { Performance }
 import ./position { Move, Position }
+import ./search { Level }
 import ./spot { Spot }
 
 const seconds_per_bar = 0.75
 
+pub data Opponent { level: Level, troupe: Troupe }
+
+// This is none when two people are playing.
+pub var opponent: Opponent? = Opponent { level: :understudy, troupe: :moon }
 pub var performance = Performance(Position.opening())
 
 // A move counts at once, and the picture catches up with it.
@@ -19,7 +24,30 @@ pub live position = @performance.now()
 pub live shown_turn = scene.turn_at(@performance, @playhead)
 pub live is_settled = @shown_turn == @performance.moves.size
 pub live is_over = @position.outcome() is not none
-pub live is_players_turn = not @is_over
+pub live is_opponents_turn = not @is_over and @opponent?.troupe == @position.to_move()
+pub live is_players_turn = not @is_over and not @is_opponents_turn
+
+live last_players_turn =
+  @performance.moves.find_last_where(move => @opponent?.troupe != move.role.troupe)
+
+pub live can_undo = @last_players_turn is not none
+
+pub fn start(against: Opponent?) {
+  @opponent = against
+  @performance = Performance(Position.opening())
+  settle()
+}
+
+// Takes back a person's last move, along with the page's answer to it.
+pub fn undo() {
+  @performance.rewind(@last_players_turn else return)
+  settle()
+}
+
+fn settle() {
+  skip_to_end()
+  deselect()
+}
 
 // Selects the dancer on that mark, or sends the selected one there.
 pub fn choose(spot: Spot) {
@@ -51,7 +79,7 @@ pub fn deselect() {
   @remark = none
 }
 
-fn play(move: Move) {
+pub fn play(move: Move) {
   if @performance.play(move) { deselect() }
 }
 

@@ -36,3 +36,17 @@ pub fn tutu_on(tab: BrowserTab, name: Str) -> TestColor {
 pub fn is_amber(color: TestColor) -> Bool { color.r > 230 and color.r - color.b > 60 }
 pub fn is_blue(color: TestColor) -> Bool { color.b > 230 and color.b > color.r }
 pub fn brightness(color: TestColor) -> Int { color.r + color.g + color.b }
+
+// `against` is a level's name, or "friend".
+pub fn start_match(tab: BrowserTab, against: Str, side: Str? = none) {
+  tab.click("New match")
+  tab.click(css("input[value={against}]"))
+  if side is some(troupe) { tab.click(css("input[value={troupe}]")) }
+  tab.click("Raise the curtain")
+}
+
+pub fn open_duet() -> BrowserTab {
+  tab = open_page()
+  start_match(tab, "friend")
+  tab
+}

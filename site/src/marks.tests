@@ -1,13 +1,13 @@
 import test_tabs { css, wait }
 import ./helpers {
-  brightness, click_squares, color_near, detail_of, headline_of, is_amber, is_blue, open_page,
+  brightness, click_squares, color_near, detail_of, headline_of, is_amber, is_blue, open_duet,
   square, tutu_on,
 }
 
 with test_tabs
 
 test "a dancer leaves her shadow behind, and it follows two cues later" {
-  tab = open_page()
+  tab = open_duet()
   click_squares(tab, "b1 b3")
   wait(2s)
   expect detail_of(tab) == "Clara leaps to b3."
@@ -26,7 +26,7 @@ test "a dancer leaves her shadow behind, and it follows two cues later" {
 }
 
 test "a rival who is caught leaves the stage" {
-  tab = open_page()
+  tab = open_duet()
   click_squares(tab, "c1 c3 d6 d4 c3")
   expect is_blue(tutu_on(tab, "d4"))
   click_squares(tab, "e5")
@@ -36,7 +36,7 @@ test "a rival who is caught leaves the stage" {
 }
 
 test "each mistake is explained, and costs no turn" {
-  tab = open_page()
+  tab = open_duet()
   click_squares(tab, "d6")
   expect detail_of(tab) == "Choose one of Sun's dancers first."
   click_squares(tab, "c1 c4")
@@ -49,7 +49,7 @@ test "each mistake is explained, and costs no turn" {
 }
 
 test "a chosen dancer's squares are ringed, until she's chosen again" {
-  tab = open_page()
+  tab = open_duet()
   bare = color_near(tab, "b3", right: 14.0)
   click_squares(tab, "b1")
 
@@ -61,7 +61,7 @@ test "a chosen dancer's squares are ringed, until she's chosen again" {
 }
 
 test "the keyboard can make a move" {
-  tab = open_page()
+  tab = open_duet()
   tab.press_in(square("c1"), "enter")
   for key in ["down", "up", "right", "enter"] { tab.press(key) }
 
@@ -69,7 +69,7 @@ test "the keyboard can make a move" {
 }
 
 test "a dancer can be dragged, but a drag that leaves the stage is dropped" {
-  tab = open_page()
+  tab = open_duet()
   tab.hover(square("c1"))
   tab.pointer_down()
   tab.point_at(css("h1"), 5.0, 5.0)

@@ -11,8 +11,17 @@ pub view Prompter() {
 
 fn headline() -> Text {
   if game.is_over { return describe_result(game.position.score) }
+  if game.opponent is some(rival) and game.is_opponents_turn {
+    return "The {rival.level.title} is thinking…"
+  }
+
   if game.selected is some(role) { return "Where should {role.title} go?" }
-  "{game.position.to_move().title}'s cue. Choose a dancer."
+  troupe = game.position.to_move().title
+  if game.opponent is none {
+    "{troupe}'s cue. Choose a dancer."
+  } else {
+    "Your cue, {troupe}. Choose a dancer."
+  }
 }
 
 fn detail() -> Text {

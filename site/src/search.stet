@@ -7,10 +7,11 @@ import ./cast { cast_size }
 import ./spot { stage_size }
 
 // A level's depth is the most turns that it looks ahead.
-pub table Level | title: Str   | depth: Int {
-  understudy    | "Understudy" | 1
-  soloist       | "Soloist"    | 2
-  prima         | "Prima"      | 6
+pub table Level | title: Str   | depth: Int | reputation: Str {
+  understudy    | "Understudy" | 1          | "takes a catch, but never sees one coming."
+  soloist       | "Soloist"    | 2          | "thinks about your reply."
+  principal     | "Principal"  | 3          | "lays traps."
+  prima         | "Prima"      | 6          | "looks up to six turns ahead."
 }
 
 // The budget counts positions and not seconds, so a level is as strong on a phone as anywhere.

@@ -1,0 +1,71 @@
+// The dialog in which a match is set up.
+import widgets/dialog
+import ./cast { Troupe }
+import ./game { Opponent }
+import ./search { Level }
+
+pub view NewMatch(on.close) {
+  var level = game.opponent?.level
+  var side = game.opponent?.troupe.rival() else Troupe.sun
+
+  fn begin() {
+    troupe = @side.rival()
+    game.start(@level.map(chosen => Opponent { level: chosen, troupe }))
+    on.close()
+  }
+
+  <dialog.Dialog aria-label="Set up a match" on.close={on.close()}>
+    <form on.submit={begin()}>
+      <h2>"Tonight's performance"</h2>
+      <fieldset>
+        <legend>"Dance against"</legend>
+        for choice in Level.all {
+          <label>
+            <input
+              type="radio"
+              name="level"
+              value={choice.name}
+              checked={@level == choice}
+              on.change={@level = choice}
+            />
+            <span>"The {choice.title} " <small>{choice.reputation}</small></span>
+          </label>
+        }
+        <label>
+          <input
+            type="radio"
+            name="level"
+            value="friend"
+            checked={@level is none}
+            on.change={@level = none}
+          />
+          <span>"A friend " <small>"takes turns with you at this screen."</small></span>
+        </label>
+      </fieldset>
+      <fieldset disabled={@level is none}>
+        <legend>"Your troupe"</legend>
+        for troupe in Troupe.all {
+          <label>
+            <input
+              type="radio"
+              name="side"
+              value={troupe.name}
+              checked={@side == troupe}
+              on.change={@side = troupe}
+            />
+            <span>
+              "{troupe.title} "
+              <small>
+                if troupe == :sun { "moves first." } else { "moves second." }
+              </small>
+            </span>
+          </label>
+        }
+      </fieldset>
+      <footer>
+        <button type="button" on.click={on.close()}>"Cancel"</button>
+        <button class="primary">"Raise the curtain"</button>
+      </footer>
+    </form>
+  </dialog.Dialog>
+}

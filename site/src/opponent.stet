@@ -1,0 +1,36 @@
+// The page's own turns.
+import worker
+import ./game
+import ./position { Position }
+import ./search { Choice }
+
+// Searches on another core, so that the dancing goes on meanwhile.
+pub fn think(position: Position, depth: Int) -> Choice? {
+  seed = Random.below(1_000_000)
+  if await worker.run(() => search.choose(position, depth, seed)) is some(choice) { return choice }
+
+  // This browser has no worker to give, and a stutter is better than no answer.
+  search.choose(position, depth, seed)
+}
+
+var last_search: (Position, Choice)? = none
+
+// The search behind the move that has just been made, if the page made it.
+pub live last_choice = if @last_search is some((reached, choice)) and reached == game.position {
+  some(choice)
+} else {
+  none
+}
+
+// Undo or a new match stops this, so an answer is never played in a position that it wasn't for.
+task answer {
+  run while game.is_opponents_turn
+  restart on game.position, game.opponent
+
+  opponent = game.opponent else return
+  choice = await think(game.position, opponent.level.depth) else return
+  await until game.is_settled
+  await sleep(300ms)
+  game.play(choice.move)
+  @last_search = (game.position, choice)
+}
