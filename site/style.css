@@ -16,5 +16,6 @@ body { min-height: 100dvh; background: radial-gradient(ellipse at 50% 30%, #2a10
 .moon { --troupe: #8fd0ff }
 
 .controls { display: flex; flex-wrap: wrap; align-items: center; justify-content: center; gap: 0.4rem }
+.controls label { margin: 0 0.5rem }
 
 dialog h2 { font: italic 1.7rem var(--font-heading); color: var(--gold) }

@@ -74,6 +74,11 @@ pub fn move_to(spot: Spot) -> Move? {
   if @position.allows(move) { move } else { none }
 }
 
+pub fn select(role: Role) {
+  settle()
+  @selected = role
+}
+
 pub fn deselect() {
   @selected = none
   @remark = none

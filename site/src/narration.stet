@@ -1,14 +1,15 @@
 // What the page says about a match.
 import ./cast { Role }
+import ./foresight { Prospect }
 import ./performance { Performance }
 import ./position { Position }
 import ./score { Score }
 import ./spot { Spot, Step }
 
-pub fn names_of(roles: [Role]) -> Text {
+pub fn names_of(roles: [Role], joiner: Str = "and") -> Text {
   names = roles.map(role => role.title)
-  if names.size <= 2 { return names.join(" and ") }
-  "{names[..names.size - 1].join(", ")} and {names[names.size - 1]}"
+  if names.size <= 2 { return names.join(" {joiner} ") }
+  "{names[..names.size - 1].join(", ")} {joiner} {names[names.size - 1]}"
 }
 
 pub fn describe_step(step: Step) -> Text {
@@ -36,6 +37,14 @@ pub fn describe_turn(performance: Performance, turn: Size) -> Text {
     .map(dancer => dancer.role)
   shadows = if catchers.size == 1 { "her shadow" } else { "their shadows" }
   "{step} {names_of(catchers)} and {shadows} catch {names_of(caught)}!"
+}
+
+pub fn describe_prospect(prospect: Prospect) -> Text {
+  role = prospect.move.role
+  gain = if prospect.catches.is_empty() { "" } else { " catches {names_of(prospect.catches)}" }
+  text = "{role.title} to {prospect.move.to.name()}{gain}."
+  if prospect.risks.is_empty() { return text }
+  "{text} {role.troupe.rival().title} could then catch {names_of(prospect.risks, joiner: "or")}."
 }
 
 pub fn describe_result(score: Score) -> Text {

@@ -1,6 +1,7 @@
 // The two lines under the stage, which say what to do and what has just happened.
+import ./coach
 import ./game
-import ./narration { describe_result, describe_turn }
+import ./narration { describe_prospect, describe_result, describe_turn, names_of }
 
 pub view Prompter() {
   <div class="prompter" role="status">
@@ -15,6 +16,7 @@ fn headline() -> Text {
     return "The {rival.level.title} is thinking…"
   }
 
+  if coach.hint is some(move) { return "Try {move.role.title} to {move.to.name()}." }
   if game.selected is some(role) { return "Where should {role.title} go?" }
   troupe = game.position.to_move().title
   if game.opponent is none {
@@ -26,9 +28,15 @@ fn headline() -> Text {
 
 fn detail() -> Text {
   if game.remark is some(remark) { return remark }
+  if coach.aimed_at is some(prospect) { return describe_prospect(prospect) }
   if game.performance.moves.is_empty() {
     return "Catch a rival on a straight line between a dancer and her late shadow."
   }
 
-  describe_turn(game.performance, game.performance.moves.size - 1)
+  last_turn = describe_turn(game.performance, game.performance.moves.size - 1)
+  if coach.endangered.is_empty() {
+    last_turn
+  } else {
+    "{last_turn} Look after {names_of(coach.endangered)}."
+  }
 }

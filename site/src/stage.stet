@@ -1,5 +1,6 @@
 // The canvas, and the buttons that lie over it.
 import browser
+import ./coach
 import ./game
 import ./marks { Marks }
 import ./paint/guides { Guides }
@@ -10,6 +11,9 @@ live guides = Guides {
   is_players_turn: game.is_players_turn,
   selected: game.selected,
   aim: marks.aim,
+  prospects: coach.prospects,
+  endangered: coach.endangered,
+  hint: coach.hint,
 }
 
 pub view Stage() {

@@ -1,16 +1,29 @@
 // The chalk on the floor, which helps a player and which an audience doesn't see.
 import browser
+import math { tau }
 import ../cast { Role }
 import ../dancer { Dancer }
+import ../foresight { Prospect }
 import ../position { Move, Position }
 import ../spot { Spot }
 import ./ballerina { paint_dancer, paint_shadow }
-import ./brush { Pen, color_of, fill_oval, fill_shape, glow, stroke_lines, stroke_oval, write }
+import ./brush {
+  Pen, color_of, fill_oval, fill_shape, glow, lamplight, rgb, stroke_lines, stroke_oval, write,
+}
 import ./layout { Point, place_of, point }
 import ./pose { crown }
 import ./scene { Scene, Stance }
 
-pub data Guides { is_players_turn: Bool, selected: Role?, aim: Spot? }
+pub data Guides {
+  is_players_turn: Bool,
+  selected: Role?,
+  aim: Spot?,
+  prospects: List<Prospect>,
+  endangered: List<Role>,
+  hint: Move?,
+}
+
+const alarm = rgb(255, 72, 104)
 
 fn point_of(spot: Spot) -> Point { place_of(spot).point() }
 
@@ -73,15 +86,39 @@ pub fn paint_targets(pen: Pen, position: Position, guides: Guides) {
   dancer = position.dancer(role) else return
   color = color_of(role.troupe)
   glow(pen, point_of(dancer.spot()), 70.0, 45.0, color, 0.6)
-  for move in position.moves() {
-    if move.role == role { paint_ring(pen, move.to, color.css(0.25), color.css()) }
+  if guides.hint is some(move) { glow(pen, point_of(move.to), 70.0, 45.0, lamplight, 0.8) }
+  for prospect in guides.prospects {
+    if prospect.move.role == role { paint_target(pen, prospect) }
   }
 }
 
-fn paint_ring(pen: Pen, spot: Spot, fill: Str, edge: Str) {
-  size = place_of(spot).scale()
-  fill_oval(pen, point_of(spot), 30.0 * size, 19.0 * size, fill)
-  stroke_oval(pen, point_of(spot), 30.0 * size, 19.0 * size, edge, 3.0)
+// A star marks a catch and a broken red ring marks a risk, so neither depends on color alone.
+fn paint_target(pen: Pen, prospect: Prospect) {
+  center = point_of(prospect.move.to)
+  size = place_of(prospect.move.to).scale()
+  is_risky = not prospect.risks.is_empty()
+  color = if is_risky { alarm } else { color_of(prospect.move.role.troupe) }
+  fill_oval(pen, center, 32.0 * size, 20.0 * size, color.css(0.25))
+  if is_risky { pen.set_line_dash([6.0, 9.0]) }
+  stroke_oval(pen, center, 32.0 * size, 20.0 * size, color.css(), 3.0)
+  pen.set_line_dash(List<F64>())
+  if not prospect.catches.is_empty() { fill_shape(pen, star(center, 24.0 * size), "#fff") }
+}
+
+fn star(center: Point, radius: F64) -> List<Point> {
+  List.filled_by(10, i => {
+    angle = tau * F64(i) / 10.0
+    center + point(angle.sin(), -angle.cos()) * (if i % 2 == 0 { radius } else { radius * 0.45 })
+  })
+}
+
+pub fn paint_warnings(pen: Pen, scene: Scene, guides: Guides) {
+  for figure in scene.figures {
+    if not guides.endangered.has(figure.role) { continue }
+    center = figure.body.place.point() + point(32.0, -84.0)
+    fill_oval(pen, center, 14.0, 14.0, alarm.css())
+    write(pen, "!", center + point(0.0, 1.0), 21.0, "#fff")
+  }
 }
 
 // Shows how the troupe, its shadows and its ribbons would stand after the move that's aimed at.

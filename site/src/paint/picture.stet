@@ -4,7 +4,9 @@ import ../performance { Performance }
 import ../position { Position }
 import ./brush { Pen }
 import ./company
-import ./guides { Guides, paint_name_tags, paint_pending_steps, paint_preview, paint_targets }
+import ./guides {
+  Guides, paint_name_tags, paint_pending_steps, paint_preview, paint_targets, paint_warnings,
+}
 import ./pose { crown, ready }
 import ./scene { Scene, scene_at, turn_at }
 import ./theater
@@ -23,6 +25,7 @@ pub fn paint_game(pen: Pen, performance: Performance, playhead: F64, guides: Gui
   paint_name_tags(pen, scene)
   paint_preview(pen, position, guides)
   company.paint_dancers(pen, scene)
+  if is_settled { paint_warnings(pen, scene, guides) }
   theater.paint_proscenium(pen)
 }
 

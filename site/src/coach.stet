@@ -1,0 +1,43 @@
+// Warnings and hints for the person who is to move.
+import ./foresight { Prospect }
+import ./game
+import ./marks
+import ./opponent
+import ./position { Move, Position }
+
+const hint_depth = 4
+
+pub var gives_warnings = true
+var last_hint: (Position, Move)? = none
+
+pub live prospects: List<Prospect> = if not game.is_players_turn {
+  []
+} else if @gives_warnings {
+  foresight.prospects_in(game.position)
+} else {
+  foresight.prospects_in(game.position).map(it => Prospect { ..it, risks: [] })
+}
+
+pub live endangered = foresight.endangered(@prospects)
+
+pub live aimed_at =
+  @prospects.first_where(it => game.selected == it.move.role and marks.aim == it.move.to)
+
+// A hint holds only in the position that it was for, and while its dancer is the chosen one.
+pub live hint: Move? = match @last_hint {
+  some((position, move)) if position == game.position and game.selected == move.role => move
+  else => none
+}
+
+pub fn toggle_warnings() { @gives_warnings = not @gives_warnings }
+
+pub action give_hint() {
+  skip if running
+
+  if not game.is_players_turn { return }
+  position = copy game.position
+  choice = await opponent.think(position, hint_depth) else return
+  if position != game.position or not game.is_players_turn { return }
+  game.select(choice.move.role)
+  @last_hint = (position, choice.move)
+}
