@@ -18,4 +18,10 @@ body { min-height: 100dvh; background: radial-gradient(ellipse at 50% 30%, #2a10
 .controls { display: flex; flex-wrap: wrap; align-items: center; justify-content: center; gap: 0.4rem }
 .controls label { margin: 0 0.5rem }
 
+.controls button:not(.ghost, .primary), .controls select { background-color: #33203a }
+button.primary { background: var(--gold); color: #26140a }
+button.primary:hover { background: #ffe3a8 }
+
+dialog { background: var(--panel); border: 1px solid var(--panel-edge) }
+dialog small { color: #bba7b5 }
 dialog h2 { font: italic 1.7rem var(--font-heading); color: var(--gold) }

@@ -1,11 +1,12 @@
 import icons { Icon }
+import ./ballet
 import ./cast { Troupe }
-import ./controls { Controls }
+import ./controls { BalletControls, GameControls }
 import ./cue_sheet { CueSheet }
 import ./game
 import ./new_match { NewMatch }
 import ./opponent
-import ./prompter { Prompter }
+import ./prompter { Prompter, Surtitles }
 import ./stage { Stage }
 
 type Overlay = nothing | new_match
@@ -18,10 +19,21 @@ view Page() {
     <main>
       <div class="center">
         <Stage/>
-        <Prompter/>
-        <Controls/>
+        if ballet.show is some(show) {
+          <Surtitles show={show}/>
+          <BalletControls/>
+        } else {
+          <Prompter/>
+          <GameControls/>
+        }
       </div>
-      for troupe in Troupe.all { <Wing troupe={troupe}/> }
+      for troupe in Troupe.all {
+        if ballet.show is some(show) {
+          <CueSheet position={show.positions[ballet.turn]} troupe={troupe} player=""/>
+        } else {
+          <PlayersSheet troupe={troupe}/>
+        }
+      }
     </main>
     match @overlay {
       :nothing => {}
@@ -41,7 +53,7 @@ view Masthead() {
   </header>
 }
 
-view Wing(troupe: Troupe) {
+view PlayersSheet(troupe: Troupe) {
   live player = match game.opponent {
     none => ""
     some(rival) => if rival.troupe == troupe { "The {rival.level.title}" } else { "You" }

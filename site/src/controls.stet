@@ -1,9 +1,10 @@
-// The buttons under the stage during a game.
+// The buttons under the stage.
 import icons { Icon }
+import ./ballet
 import ./coach
 import ./game
 
-pub view Controls() {
+pub view GameControls() {
   <div class="controls">
     <button disabled={not game.can_undo} on.click={game.undo()}>
       <Icon name={icons.undo_2}/>"Undo"
@@ -11,7 +12,14 @@ pub view Controls() {
     <button disabled={not game.is_players_turn} on.click={coach.give_hint()}>
       <Icon name={icons.lightbulb}/>"Hint"
     </button>
-    <label class="switch">
+    <button
+      class.primary={game.is_over}
+      disabled={game.performance.moves.is_empty()}
+      on.click={ballet.open(game.performance)}
+    >
+      <Icon name={icons.sparkles}/>"Watch the ballet"
+    </button>
+    <label>
       <input
         type="checkbox"
         role="switch"
@@ -20,5 +28,30 @@ pub view Controls() {
       />
       "Warnings"
     </label>
+  </div>
+}
+
+pub view BalletControls() {
+  <div class="controls">
+    <button
+      class="icon"
+      autofocus
+      aria-label={if ballet.is_playing { "Pause" } else { "Play" }}
+      on.click={ballet.play_or_pause()}
+    >
+      <Icon name={if ballet.is_playing { icons.pause } else { icons.play }}/>
+    </button>
+    <input
+      type="range"
+      aria-label="Turn"
+      min="0"
+      max={ballet.length}
+      value={ballet.turn}
+      on.input={ballet.seek(value)}
+    />
+    <select aria-label="Tempo" value={ballet.tempo} on.change={ballet.set_tempo(value)}>
+      for tempo in ballet.Tempo.all { <option value={tempo.name}>{tempo.title}</option> }
+    </select>
+    <button on.click={ballet.close()}>"Back to the game"</button>
   </div>
 }

@@ -50,3 +50,6 @@ pub fn open_duet() -> BrowserTab {
   start_match(tab, "friend")
   tab
 }
+
+// Aurora catches Odile, Myrtha and Nikiya, with one leap each. Each troupe earns a rose.
+pub const quick_win = "c1 c3 d6 d4 c3 e5 e6 d5 e5 c5 c6 b5 c5 a5"

@@ -1,5 +1,6 @@
 // The dialog in which a match is set up.
 import widgets/dialog
+import ./ballet
 import ./cast { Troupe }
 import ./game { Opponent }
 import ./search { Level }
@@ -10,6 +11,7 @@ pub view NewMatch(on.close) {
 
   fn begin() {
     troupe = @side.rival()
+    ballet.close()
     game.start(@level.map(chosen => Opponent { level: chosen, troupe }))
     on.close()
   }

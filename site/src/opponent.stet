@@ -1,5 +1,6 @@
 // The page's own turns.
 import worker
+import ./ballet
 import ./game
 import ./position { Position }
 import ./search { Choice }
@@ -24,7 +25,7 @@ pub live last_choice = if @last_search is some((reached, choice)) and reached ==
 
 // Undo or a new match stops this, so an answer is never played in a position that it wasn't for.
 task answer {
-  run while game.is_opponents_turn
+  run while game.is_opponents_turn and ballet.show is none
   restart on game.position, game.opponent
 
   opponent = game.opponent else return

@@ -1,12 +1,29 @@
 // The two lines under the stage, which say what to do and what has just happened.
+import ./ballet
 import ./coach
 import ./game
 import ./narration { describe_prospect, describe_result, describe_turn, names_of }
+import ./performance { Performance }
 
 pub view Prompter() {
   <div class="prompter" role="status">
     <p class="headline">{headline()}</p>
     <p class="detail">{detail()}</p>
+  </div>
+}
+
+pub view Surtitles(show: Performance) {
+  <div class="prompter">
+    if ballet.turn < show.moves.size {
+      <p class="headline">{describe_turn(show, ballet.turn)}</p>
+      <p class="detail">"Turn {ballet.turn + 1} of {show.moves.size}"</p>
+    } else if show.now().outcome() is none {
+      <p class="headline">"Intermission"</p>
+      <p class="detail">"The rest hasn't been danced yet."</p>
+    } else {
+      <p class="headline">{describe_result(show.now().score)}</p>
+      <p class="detail">"Curtain call"</p>
+    }
   </div>
 }
 

@@ -1,5 +1,6 @@
 // The canvas, and the buttons that lie over it.
 import browser
+import ./ballet
 import ./coach
 import ./game
 import ./marks { Marks }
@@ -19,7 +20,7 @@ live guides = Guides {
 pub view Stage() {
   <div class="stage">
     <canvas role="img" aria-label="The stage" on.mount={await keep_painted(element)}></canvas>
-    <Marks/>
+    if ballet.show is none { <Marks/> }
   </div>
 }
 
@@ -39,7 +40,10 @@ fn keep_painted(canvas: HTMLCanvasElement) {
     pen.set_transform(zoom, 0, 0, zoom, 0, 0)
     pen.line_cap = :round
     pen.line_join = :round
-    picture.paint_game(pen, game.performance, game.playhead, @guides, seconds)
+    match ballet.show {
+      some(show) => picture.paint_ballet(pen, show, ballet.playhead, seconds)
+      none => picture.paint_game(pen, game.performance, game.playhead, @guides, seconds)
+    }
   }
 }
 

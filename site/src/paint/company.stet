@@ -8,8 +8,7 @@ import ./scene { Burst, Figure, Scene }
 pub fn paint_shadows(pen: Pen, scene: Scene) {
   for figure in scene.figures {
     // At her feet it's an ordinary shadow. It stands out once it has been left behind.
-    gap = figure.body.place - figure.shadow.place
-    apart = min(gap.column.abs() + gap.row.abs(), 1.0)
+    apart = figure.separation()
     paint_shadow(
       pen,
       figure.role.troupe,

@@ -1,21 +1,28 @@
-// Puts the picture of a game together, from the back to the front.
+// Puts each picture together, from the back to the front.
 import browser
 import ../performance { Performance }
-import ../position { Position }
+import ../score { Outcome }
+import ./acting
 import ./brush { Pen }
 import ./company
 import ./guides {
   Guides, paint_name_tags, paint_pending_steps, paint_preview, paint_targets, paint_warnings,
 }
-import ./pose { crown, ready }
-import ./scene { Scene, scene_at, turn_at }
+import ./lighting
+import ./pose { resting }
+import ./scene { ease, lead_at, scene_at, turn_at }
 import ./theater
 
 pub fn paint_game(pen: Pen, performance: Performance, playhead: F64, guides: Guides, seconds: F64) {
   position = performance.now()
   is_settled = turn_at(performance, playhead) == performance.moves.size
-  var scene = scene_at(performance, playhead)
-  if is_settled and guides.is_players_turn { stand_ready(edit scene, position, guides, seconds) }
+  ending = ending_at(performance, playhead)
+  var scene = scene_at(performance, playhead, _ => resting)
+  if ending is some(outcome) {
+    acting.take_bows(edit scene, outcome, seconds)
+  } else if is_settled and guides.is_players_turn {
+    acting.stand_ready(edit scene, position.to_move(), guides.selected, seconds)
+  }
 
   theater.paint_set(pen)
   theater.paint_marks(pen)
@@ -26,17 +33,29 @@ pub fn paint_game(pen: Pen, performance: Performance, playhead: F64, guides: Gui
   paint_preview(pen, position, guides)
   company.paint_dancers(pen, scene)
   if is_settled { paint_warnings(pen, scene, guides) }
+  if ending is not none { lighting.paint_petals(pen, seconds) }
   theater.paint_proscenium(pen)
 }
 
-// The dancers who may move raise an arm, and the one who has been chosen raises both.
-fn stand_ready(edit scene: Scene, position: Position, guides: Guides, seconds: F64) {
-  for edit figure in scene.figures {
-    if guides.selected == figure.role {
-      figure.body.pose = crown
-    } else if figure.role.troupe == position.to_move() {
-      breath = (2.0 * seconds + F64(Int(figure.role))).sin()
-      figure.body.pose = figure.body.pose.toward(ready, 0.92 + 0.08 * breath)
-    }
-  }
+// A playhead below 0 has the curtain on its way up.
+pub fn paint_ballet(pen: Pen, performance: Performance, playhead: F64, seconds: F64) {
+  lead = lead_at(performance, playhead)
+  ending = ending_at(performance, playhead)
+  var scene = scene_at(performance, playhead, acting.corps_pose)
+  if ending is some(outcome) { acting.take_bows(edit scene, outcome, seconds) }
+
+  theater.paint_set(pen)
+  lighting.dim_house(pen)
+  lighting.paint_tracery(pen, performance, playhead)
+  lighting.paint_spotlights(pen, scene, lead)
+  company.paint_shadows(pen, scene)
+  company.paint_dancers(pen, scene)
+  lighting.paint_gloom(pen, lead)
+  if ending is not none { lighting.paint_petals(pen, seconds) }
+  if playhead < 0.0 { theater.paint_front_curtain(pen, ease(playhead + 1.0)) }
+  theater.paint_proscenium(pen)
+}
+
+fn ending_at(performance: Performance, playhead: F64) -> Outcome? {
+  performance.positions[turn_at(performance, playhead)].outcome()
 }

@@ -21,6 +21,12 @@ pub data Figure {
   flare: F64 = 0.0,
 }
 
+// From 0 when her shadow is at her feet, to 1 when it's a whole mark away or more.
+pub fn Figure.separation(self) -> F64 {
+  gap = @body.place - @shadow.place
+  min(gap.column.abs() + gap.row.abs(), 1.0)
+}
+
 // Sparks fly from where a dancer was caught.
 pub data Burst { role: Role, place: Place, progress: F64 }
 
@@ -45,7 +51,18 @@ pub fn advance(performance: Performance, playhead: F64, bars: F64) -> F64 {
   min(playhead + bars / bars_in_turn(performance, turn), F64(min(turn + 1, performance.moves.size)))
 }
 
-pub fn scene_at(performance: Performance, playhead: F64) -> Scene {
+// Where the main spotlight is. As a turn begins, it swings over from the last dancer to this one.
+pub fn lead_at(performance: Performance, playhead: F64) -> Place {
+  turn = turn_at(performance, playhead)
+  last = if turn == 0 { center_stage } else { place_of(performance.moves[turn - 1].to) }
+  move = performance.moves.get(turn) else return last
+  bars = (playhead - F64(turn)) * bars_in_turn(performance, turn)
+  dancer = place_of(performance.origin(turn)).toward(place_of(move.to), ease(bars))
+  last.toward(dancer, ease(bars * 3.0))
+}
+
+// `idle_at` gives the pose, at any playhead, of those who aren't taking a step.
+pub fn scene_at(performance: Performance, playhead: F64, idle_at: fn(F64) -> Pose) -> Scene {
   turn = turn_at(performance, playhead)
   before = performance.positions[turn]
   after = performance.positions[min(turn + 1, performance.moves.size)]
@@ -55,7 +72,9 @@ pub fn scene_at(performance: Performance, playhead: F64) -> Scene {
   for i, dancer in before.dancers {
     if not dancer.is_on_stage { continue }
     later = after.dancers[i]
-    var figure = stepping(dancer, later, min(bars, 1.0))
+    idle = idle_at(playhead)
+    shadow_idle = idle_at(playhead - F64(2 * dancer.role.delay))
+    var figure = stepping(dancer, later, min(bars, 1.0), idle, shadow_idle)
     if bars > 1.0 and not later.is_on_stage {
       figure.make_exit(bars - 1.0)
       scene.bursts.push(Burst {
@@ -65,7 +84,7 @@ pub fn scene_at(performance: Performance, playhead: F64) -> Scene {
       })
     } else if bars > 1.0 and before.has_rival_on_ribbon(later) {
       figure.flare = swell((bars - 1.0) / 2.0)
-      figure.body.pose = resting.toward(arabesque, figure.flare)
+      figure.body.pose = idle.toward(arabesque, figure.flare)
     }
 
     scene.figures.push(figure)
@@ -74,11 +93,11 @@ pub fn scene_at(performance: Performance, playhead: F64) -> Scene {
   scene
 }
 
-fn stepping(before: Dancer, after: Dancer, progress: F64) -> Figure {
+fn stepping(before: Dancer, after: Dancer, progress: F64, idle: Pose, shadow_idle: Pose) -> Figure {
   Figure {
     role: before.role,
-    body: stance_between(before.spot(), after.spot(), progress),
-    shadow: stance_between(before.shadow(), after.shadow(), progress),
+    body: stance_between(before.spot(), after.spot(), progress, idle),
+    shadow: stance_between(before.shadow(), after.shadow(), progress, shadow_idle),
     ribbon: ribbon_of(before) + (ribbon_of(after) - ribbon_of(before)) * ease(progress),
   }
 }
@@ -89,20 +108,20 @@ fn ribbon_of(dancer: Dancer) -> F64 {
 
 // A short step is a pirouette, and a long one is a leap. Since the step alone decides, a shadow
 // dances it just as its dancer did.
-fn stance_between(from: Spot, to: Spot, progress: F64) -> Stance {
+fn stance_between(from: Spot, to: Spot, progress: F64, idle: Pose) -> Stance {
   place = place_of(from).toward(place_of(to), ease(progress))
   match from.step_to(to).length() {
-    0 => Stance { place }
+    0 => Stance { place, pose: idle }
     1 => Stance {
       place,
-      pose: resting.toward(pirouette, swell(progress)),
+      pose: idle.toward(pirouette, swell(progress)),
       facing: (tau * ease(progress)).cos(),
     }
     else => Stance {
       place,
-      pose: resting.toward(leap, swell(progress)),
+      pose: idle.toward(leap, swell(progress)),
       lift: 75.0 * (pi * ease(progress)).sin(),
-      facing: if to.column < from.column { -1.0 } else { 1.0 },
+      facing: if to.column < from.column { 1.0 - 2.0 * swell(progress) } else { 1.0 },
     }
   }
 }
@@ -111,7 +130,7 @@ fn stance_between(from: Spot, to: Spot, progress: F64) -> Stance {
 fn Figure.make_exit(edit self, bars: F64) {
   side = if @body.place.column < center_stage.column { -1.0 } else { 1.0 }
   gone = ease(bars - 1.0)
-  @body.pose = resting.toward(curtsy, ease(bars * 2.0)).toward(leap, ease((bars - 1.0) * 3.0))
+  @body.pose = @body.pose.toward(curtsy, ease(bars * 2.0)).toward(leap, ease((bars - 1.0) * 3.0))
   @body.facing = side
   @body.place.column += side * 3.0 * gone
   @body.lift = 70.0 * (pi * gone).sin()

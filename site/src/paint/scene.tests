@@ -1,11 +1,12 @@
 import ../spot { mark }
+import ./acting { corps_pose }
 
 fn performed(notation: Str) -> Performance {
   Performance.read(notation) else panic("that isn't a match")
 }
 
 fn figure_at(notation: Str, playhead: F64, role: Role) -> Figure {
-  figures = scene_at(performed(notation), playhead).figures
+  figures = scene_at(performed(notation), playhead, corps_pose).figures
   figures.first_where(figure => figure.role == role) else panic("she isn't in the scene")
 }
 
@@ -14,16 +15,16 @@ test "a shadow goes through the very poses that its dancer did, two cues later" 
   progress = each(0.25, 0.5, 0.75)
   expect figure_at(notation, 4.0 + progress, :clara).shadow
     == figure_at(notation, progress, :clara).body
-  expect figure_at(notation, 2.0 + progress, :clara).shadow
-    == Stance { place: place_of(mark("b1")) }
+  expect figure_at(notation, 2.0 + progress, :clara).shadow.place == place_of(mark("b1"))
 }
 
 test "a dancer who is caught stays until the step has landed, and then goes" {
   // Aurora leaps from c3 over Odile on d4.
   notation = "c1c3d6d4c3e5"
-  expect figure_at(notation, 2.3, :odile).body == Stance { place: place_of(mark("d4")) }
+  expect figure_at(notation, 2.3, :odile).body.place == place_of(mark("d4"))
   expect figure_at(notation, 2.6, :aurora).flare == 1.0
   expect figure_at(notation, 2.6, :clara).flare == 0.0
   expect figure_at(notation, 2.95, :odile).opacity < 0.2
-  expect not scene_at(performed(notation), 3.0).figures.any(figure => figure.role == :odile)
+  expect not scene_at(performed(notation), 3.0, corps_pose).figures
+    .any(figure => figure.role == :odile)
 }

@@ -99,6 +99,18 @@ fn paint_curtain(pen: Pen) {
   stroke_lines(pen, [point(0.0, 492.0), point(35.0, 502.0)], gold, 8.0)
 }
 
+// `raised` goes from 0, when it hides the stage, to 1.
+pub fn paint_front_curtain(pen: Pen, raised: F64) {
+  hem = apron * (1.0 - raised)
+  for fold in 0..40 {
+    x = F64(fold) * 25.0
+    fill_oval(pen, point(x + 12.5, hem), 13.0, 9.0, gold)
+    pen.fill_style =
+      fade(pen, 0.0, "#3d0818", apron, if fold % 2 == 1 { "#921b34" } else { "#661026" })
+    pen.fill_rect(x, 0, 26, hem)
+  }
+}
+
 fn paint_valance(pen: Pen) {
   for swag in 0..7 {
     center = point((F64(swag) + 0.5) * picture_width / 7.0, -6.0)

@@ -1,0 +1,58 @@
+// The replay: which performance is showing, and how far it has got.
+import ./paint/scene
+import ./performance { Performance }
+
+pub table Tempo | title: Str | seconds_per_bar: F64 {
+  adagio        | "Adagio"   | 1.9
+  andante       | "Andante"  | 1.25
+  allegro       | "Allegro"  | 0.8
+}
+
+// The curtain rises in the bar before the first step.
+const overture = -1.0
+
+// This is none while the game is showing.
+pub var show: Performance? = none
+pub var playhead = overture
+pub var is_playing = false
+pub var tempo = Tempo.andante
+
+pub live length = @show?.moves.size else 0
+pub live turn = @show.map(it => scene.turn_at(it, @playhead)) else 0
+
+pub fn open(take performance: Performance) {
+  @show = performance
+  @playhead = overture
+  @is_playing = true
+}
+
+pub fn close() {
+  @show = none
+  @is_playing = false
+}
+
+pub fn play_or_pause() {
+  if @turn == @length { @playhead = overture }
+  @is_playing = not @is_playing
+}
+
+pub fn seek(to: Int) {
+  @playhead = F64(to.clamp(0, @length))
+  @is_playing = false
+}
+
+pub fn set_tempo(to: Tempo) { @tempo = to }
+
+task perform {
+  run while @is_playing
+
+  var last_frame = await Window.next_frame()
+  while @turn < @length {
+    now = await Window.next_frame()
+    bars = (now - last_frame) / 1000.0 / @tempo.seconds_per_bar
+    @playhead = scene.advance(@show else return, @playhead, bars)
+    last_frame = now
+  }
+
+  @is_playing = false
+}

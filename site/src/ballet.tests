@@ -1,0 +1,58 @@
+import test_tabs { css, wait }
+import ./helpers {
+  brightness, click_squares, color_near, detail_of, headline_of, open_duet, open_page, quick_win,
+  start_match,
+}
+
+with test_tabs
+
+test "a finished match replays from its first step to its curtain call" {
+  set_time_limit(120s)
+  tab = open_duet()
+  click_squares(tab, quick_win)
+  expect headline_of(tab) == "Sun wins by 3 catches to 0." and tab.is_disabled("Hint")
+
+  tab.click("Watch the ballet")
+  expect (headline_of(tab), detail_of(tab)) == ("Aurora leaps to c3.", "Turn 1 of 7")
+  expect tab.texts(css(".sun dd")) == ["0", "0", "24"]
+
+  // After three turns the spotlight is on Aurora, who has made one catch.
+  tab.type("Turn", "3")
+  expect tab.texts(css(".sun dd")) == ["1", "1", "22"]
+  expect brightness(color_near(tab, "e5", right: 40.0)) > 3 * brightness(color_near(tab, "a3"))
+
+  tab.type("Turn", "6")
+  tab.type("Tempo", "Allegro")
+  tab.click("Play")
+  wait(3s)
+  expect (headline_of(tab), detail_of(tab)) == ("Sun wins by 3 catches to 0.", "Curtain call")
+  tab.click("Play")
+  expect detail_of(tab) == "Turn 1 of 7"
+}
+
+test "the game waits while its ballet is watched" {
+  set_time_limit(120s)
+  tab = open_page()
+  expect tab.is_disabled("Watch the ballet")
+  click_squares(tab, "c1 c3")
+  tab.click("Watch the ballet")
+  tab.click("Pause")
+  wait(3s)
+  expect detail_of(tab) == "Turn 1 of 1"
+  tab.click("Play")
+  wait(3s)
+  expect headline_of(tab) == "Intermission"
+
+  tab.click("Back to the game")
+  expect headline_of(tab) == "The Understudy is thinking…"
+  wait(1s)
+  expect headline_of(tab) == "Your cue, Sun. Choose a dancer."
+}
+
+test "a new match ends the ballet" {
+  tab = open_page()
+  click_squares(tab, "c1 c3")
+  tab.click("Watch the ballet")
+  start_match(tab, "friend")
+  expect headline_of(tab) == "Sun's cue. Choose a dancer."
+}
