@@ -6,6 +6,7 @@ import ./cue_sheet { CueSheet }
 import ./game
 import ./new_match { NewMatch }
 import ./opponent
+import ./orchestra
 import ./prompter { Prompter, Surtitles }
 import ./stage { Stage }
 
@@ -48,6 +49,13 @@ view Masthead() {
     <div class="controls">
       <button class="ghost" on.click={@overlay = :new_match}>
         <Icon name={icons.drama}/>"New match"
+      </button>
+      <button
+        class="ghost icon"
+        aria-label={if orchestra.is_playing { "Mute" } else { "Unmute" }}
+        on.click={orchestra.toggle()}
+      >
+        <Icon name={if orchestra.is_playing { icons.volume_2 } else { icons.volume_x }}/>
       </button>
     </div>
   </header>

@@ -19,6 +19,7 @@ pub var tempo = Tempo.andante
 
 pub live length = @show?.moves.size else 0
 pub live turn = @show.map(it => scene.turn_at(it, @playhead)) else 0
+pub live is_dancing = @is_playing and @playhead >= 0.0 and @turn < @length
 
 pub fn open(take performance: Performance) {
   @show = performance

@@ -7,7 +7,7 @@ import ./position { Move, Position }
 import ./search { Level }
 import ./spot { Spot }
 
-const seconds_per_bar = 0.75
+pub const seconds_per_bar = 0.75
 
 pub data Opponent { level: Level, troupe: Troupe }
 

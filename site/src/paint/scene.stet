@@ -5,6 +5,7 @@ import ../cast { Role }
 import ../dancer { Dancer }
 import ../performance { Performance }
 import ../spot { Spot }
+import ../waltz { bars_in_turn }
 import ./layout { Place, center_stage, place_of }
 import ./pose { Pose, arabesque, curtsy, leap, pirouette, resting }
 
@@ -36,19 +37,13 @@ pub fn turn_at(performance: Performance, playhead: F64) -> Int {
   playhead.floor().to_int_clamped(0, performance.moves.size)
 }
 
-// A step takes one bar of music. A catch takes two more, for the curtsy and the exit.
-fn bars_in_turn(performance: Performance, turn: Int) -> F64 {
-  if turn < performance.moves.size and not performance.caught_in(turn).is_empty() {
-    3.0
-  } else {
-    1.0
-  }
-}
-
 // Moves a playhead on. It stops where the next turn starts, so even a long frame skips none.
 pub fn advance(performance: Performance, playhead: F64, bars: F64) -> F64 {
   turn = turn_at(performance, playhead)
-  min(playhead + bars / bars_in_turn(performance, turn), F64(min(turn + 1, performance.moves.size)))
+  min(
+    playhead + bars / F64(bars_in_turn(performance, turn)),
+    F64(min(turn + 1, performance.moves.size)),
+  )
 }
 
 // Where the main spotlight is. As a turn begins, it swings over from the last dancer to this one.
@@ -56,7 +51,7 @@ pub fn lead_at(performance: Performance, playhead: F64) -> Place {
   turn = turn_at(performance, playhead)
   last = if turn == 0 { center_stage } else { place_of(performance.moves[turn - 1].to) }
   move = performance.moves.get(turn) else return last
-  bars = (playhead - F64(turn)) * bars_in_turn(performance, turn)
+  bars = (playhead - F64(turn)) * F64(bars_in_turn(performance, turn))
   dancer = place_of(performance.origin(turn)).toward(place_of(move.to), ease(bars))
   last.toward(dancer, ease(bars * 3.0))
 }
@@ -66,7 +61,7 @@ pub fn scene_at(performance: Performance, playhead: F64, idle_at: fn(F64) -> Pos
   turn = turn_at(performance, playhead)
   before = performance.positions[turn]
   after = performance.positions[min(turn + 1, performance.moves.size)]
-  bars = (playhead - F64(turn)) * bars_in_turn(performance, turn)
+  bars = (playhead - F64(turn)) * F64(bars_in_turn(performance, turn))
 
   var scene = Scene {}
   for i, dancer in before.dancers {
