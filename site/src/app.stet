@@ -1,4 +1,5 @@
 import icons { Icon }
+import widgets/toasts
 import ./ballet
 import ./cast { Troupe }
 import ./controls { BalletControls, GameControls }
@@ -6,7 +7,7 @@ import ./cue_sheet { CueSheet }
 import ./game
 import ./new_match { NewMatch }
 import ./opponent
-import ./orchestra
+import ./orchestra { SoundButton }
 import ./prompter { Prompter, Surtitles }
 import ./stage { Stage }
 
@@ -36,6 +37,7 @@ view Page() {
         }
       }
     </main>
+    <toasts.ToastList/>
     match @overlay {
       :nothing => {}
       :new_match => <NewMatch on.close={@overlay = :nothing}/>
@@ -50,13 +52,7 @@ view Masthead() {
       <button class="ghost" on.click={@overlay = :new_match}>
         <Icon name={icons.drama}/>"New match"
       </button>
-      <button
-        class="ghost icon"
-        aria-label={if orchestra.is_playing { "Mute" } else { "Unmute" }}
-        on.click={orchestra.toggle()}
-      >
-        <Icon name={if orchestra.is_playing { icons.volume_2 } else { icons.volume_x }}/>
-      </button>
+      <SoundButton/>
     </div>
   </header>
 }

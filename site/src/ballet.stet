@@ -19,12 +19,13 @@ pub var tempo = Tempo.andante
 
 pub live length = @show?.moves.size else 0
 pub live turn = @show.map(it => scene.turn_at(it, @playhead)) else 0
+pub live is_curtain_down = not @is_playing and @playhead == overture
 pub live is_dancing = @is_playing and @playhead >= 0.0 and @turn < @length
 
-pub fn open(take performance: Performance) {
+pub fn open(take performance: Performance, starts: Bool = true) {
   @show = performance
   @playhead = overture
-  @is_playing = true
+  @is_playing = starts
 }
 
 pub fn close() {

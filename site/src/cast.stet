@@ -1,9 +1,12 @@
 // Who dances, for which troupe, and how late her shadow is.
+import json { Json }
 
 pub table Troupe | title: Str {
   sun            | "Sun"
   moon           | "Moon"
 }
+
+pub Troupe is Json
 
 pub fn Troupe.rival(self) -> Troupe {
   if self == :sun { :moon } else { :sun }

@@ -4,15 +4,15 @@ import ./game
 import ./marks
 import ./opponent
 import ./position { Move, Position }
+import ./saved
 
 const hint_depth = 4
 
-pub var gives_warnings = true
 var last_hint: (Position, Move)? = none
 
 pub live prospects: List<Prospect> = if not game.is_players_turn {
   []
-} else if @gives_warnings {
+} else if saved.has_warnings {
   foresight.prospects_in(game.position)
 } else {
   foresight.prospects_in(game.position).map(it => Prospect { ..it, risks: [] })
@@ -28,8 +28,6 @@ pub live hint: Move? = match @last_hint {
   some((position, move)) if position == game.position and game.selected == move.role => move
   else => none
 }
-
-pub fn toggle_warnings() { @gives_warnings = not @gives_warnings }
 
 pub action give_hint() {
   skip if running

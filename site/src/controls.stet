@@ -3,6 +3,8 @@ import icons { Icon }
 import ./ballet
 import ./coach
 import ./game
+import ./saved
+import ./sharing
 
 pub view GameControls() {
   <div class="controls">
@@ -23,8 +25,8 @@ pub view GameControls() {
       <input
         type="checkbox"
         role="switch"
-        checked={coach.gives_warnings}
-        on.change={coach.toggle_warnings()}
+        checked={saved.has_warnings}
+        on.change={saved.toggle_warnings()}
       />
       "Warnings"
     </label>
@@ -52,6 +54,7 @@ pub view BalletControls() {
     <select aria-label="Tempo" value={ballet.tempo} on.change={ballet.set_tempo(value)}>
       for tempo in ballet.Tempo.all { <option value={tempo.name}>{tempo.title}</option> }
     </select>
+    <button on.click={sharing.copy_link()}><Icon name={icons.link}/>"Copy link"</button>
     <button on.click={ballet.close()}>"Back to the game"</button>
   </div>
 }

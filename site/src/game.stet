@@ -1,22 +1,21 @@
 // The game that's being played, and the dancer that has been chosen in it.
-import ./cast { Role, Troupe }
+import ./cast { Role }
 import ./narration
 import ./paint/scene
 import ./performance { Performance }
 import ./position { Move, Position }
-import ./search { Level }
+import ./saved
+import ./search { Opponent }
 import ./spot { Spot }
 
 pub const seconds_per_bar = 0.75
 
-pub data Opponent { level: Level, troupe: Troupe }
-
 // This is none when two people are playing.
-pub var opponent: Opponent? = Opponent { level: :understudy, troupe: :moon }
-pub var performance = Performance(Position.opening())
+pub var opponent: Opponent? = saved.last_opponent()
+pub var performance = saved.last_performance()
 
 // A move counts at once, and the picture catches up with it.
-pub var playhead = 0.0
+pub var playhead = F64(@performance.moves.size)
 pub var selected: Role? = none
 pub var remark: Text? = none
 
@@ -36,12 +35,14 @@ pub fn start(against: Opponent?) {
   @opponent = against
   @performance = Performance(Position.opening())
   settle()
+  save()
 }
 
 // Takes back a person's last move, along with the page's answer to it.
 pub fn undo() {
   @performance.rewind(@last_players_turn else return)
   settle()
+  save()
 }
 
 fn settle() {
@@ -85,8 +86,12 @@ pub fn deselect() {
 }
 
 pub fn play(move: Move) {
-  if @performance.play(move) { deselect() }
+  if not @performance.play(move) { return }
+  deselect()
+  save()
 }
+
+fn save() { saved.keep_match(@opponent, @performance) }
 
 fn skip_to_end() { @playhead = F64(@performance.moves.size) }
 

@@ -2,8 +2,8 @@
 import widgets/dialog
 import ./ballet
 import ./cast { Troupe }
-import ./game { Opponent }
-import ./search { Level }
+import ./game
+import ./search { Level, Opponent }
 
 pub view NewMatch(on.close) {
   var level = game.opponent?.level

@@ -1,25 +1,33 @@
 // Plays the music for whichever turn is being danced.
 import browser
+import icons { Icon }
 import ./ballet
 import ./game
+import ./saved
 import ./waltz { Tone, Voice }
-
-pub var is_playing = true
 
 // A browser allows sound only after a click or a key press, so this is made for the first note.
 var audio: AudioContext? = none
 
-pub fn toggle() { @is_playing = not @is_playing }
+pub view SoundButton() {
+  <button
+    class="ghost icon"
+    aria-label={if saved.has_sound { "Mute" } else { "Unmute" }}
+    on.click={saved.toggle_sound()}
+  >
+    <Icon name={if saved.has_sound { icons.volume_2 } else { icons.volume_x }}/>
+  </button>
+}
 
 task follow_game {
-  run while @is_playing and not game.is_settled
+  run while saved.has_sound and not game.is_settled
   restart on game.shown_turn
 
   play(waltz.melody(game.performance, game.shown_turn), game.seconds_per_bar)
 }
 
 task follow_ballet {
-  run while @is_playing and ballet.is_dancing
+  run while saved.has_sound and ballet.is_dancing
   restart on ballet.turn
 
   show = ballet.show else return

@@ -1,9 +1,10 @@
 // The opponent: an alpha-beta search over positions, with their pending steps.
+import json { Json }
 import random
+import ./cast { Troupe, cast_size }
 import ./judgment { estimate, final_value, win_value }
 import ./memory { Bound, Memory, Note }
 import ./position { Move, Position }
-import ./cast { cast_size }
 import ./spot { stage_size }
 
 // A level's depth is the most turns that it looks ahead.
@@ -13,6 +14,10 @@ pub table Level | title: Str   | depth: Int | reputation: Str {
   principal     | "Principal"  | 3          | "lays traps."
   prima         | "Prima"      | 6          | "looks up to six turns ahead."
 }
+
+pub Level is Json
+
+pub data Opponent is Json { level: Level, troupe: Troupe }
 
 // The budget counts positions and not seconds, so a level is as strong on a phone as anywhere.
 const position_budget = 120_000

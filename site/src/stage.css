@@ -7,3 +7,5 @@
 }
 
 canvas { position: absolute; inset: 0; width: 100%; height: 100% }
+
+.begin { position: absolute; top: 50%; left: 50%; translate: -50% -50%; scale: 1.25 }

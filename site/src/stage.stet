@@ -20,7 +20,11 @@ live guides = Guides {
 pub view Stage() {
   <div class="stage">
     <canvas role="img" aria-label="The stage" on.mount={await keep_painted(element)}></canvas>
-    if ballet.show is none { <Marks/> }
+    if ballet.show is none {
+      <Marks/>
+    } else if ballet.is_curtain_down {
+      <button class="primary begin" on.click={ballet.play_or_pause()}>"Begin the ballet"</button>
+    }
   </div>
 }
 

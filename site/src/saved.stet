@@ -1,0 +1,34 @@
+// What the browser keeps from one visit to the next.
+import json { Json }
+import storage
+import ./performance { Performance }
+import ./position { Position }
+import ./search { Opponent }
+
+// Only the moves are kept. They're played out again on loading, so the rules check every one.
+data SavedMatch is Json { opponent: Opponent?, notation: Text }
+
+const first_match = SavedMatch {
+  opponent: Opponent { level: :understudy, troupe: :moon },
+  notation: "",
+}
+
+live match_slot = storage.slot("match", first_match)
+live sound_slot = storage.slot("sound", true)
+live warnings_slot = storage.slot("warnings", true)
+
+pub live has_sound = @sound_slot.value
+pub live has_warnings = @warnings_slot.value
+
+pub fn toggle_sound() { @sound_slot.set(not @has_sound) }
+pub fn toggle_warnings() { @warnings_slot.set(not @has_warnings) }
+
+pub fn last_opponent() -> Opponent? { @match_slot.value.opponent }
+
+pub fn last_performance() -> Performance {
+  Performance.read(@match_slot.value.notation) else Performance(Position.opening())
+}
+
+pub fn keep_match(opponent: Opponent?, performance: Performance) {
+  @match_slot.set(SavedMatch { opponent, notation: performance.notation() })
+}
