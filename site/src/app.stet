@@ -9,9 +9,10 @@ import ./new_match { NewMatch }
 import ./opponent
 import ./orchestra { SoundButton }
 import ./prompter { Prompter, Surtitles }
+import ./rehearsals { Rehearsals }
 import ./stage { Stage }
 
-type Overlay = nothing | new_match
+type Overlay = nothing | new_match | rehearsals
 
 var overlay = Overlay.nothing
 
@@ -31,7 +32,13 @@ view Page() {
       </div>
       for troupe in Troupe.all {
         if ballet.show is some(show) {
-          <CueSheet position={show.positions[ballet.turn]} troupe={troupe} player=""/>
+          position = show.positions[ballet.turn]
+          <CueSheet
+            position={position}
+            troupe={troupe}
+            turns_left={position.turns_left()}
+            player=""
+          />
         } else {
           <PlayersSheet troupe={troupe}/>
         }
@@ -40,6 +47,7 @@ view Page() {
     <toasts.ToastList/>
     match @overlay {
       :nothing => {}
+      :rehearsals => <Rehearsals on.close={@overlay = :nothing}/>
       :new_match => <NewMatch on.close={@overlay = :nothing}/>
     }
   </div>
@@ -52,6 +60,9 @@ view Masthead() {
       <button class="ghost" on.click={@overlay = :new_match}>
         <Icon name={icons.drama}/>"New match"
       </button>
+      <button class="ghost" on.click={@overlay = :rehearsals}>
+        <Icon name={icons.footprints}/>"Rehearsals"
+      </button>
       <SoundButton/>
     </div>
   </header>
@@ -63,7 +74,7 @@ view PlayersSheet(troupe: Troupe) {
     some(rival) => if rival.troupe == troupe { "The {rival.level.title}" } else { "You" }
   }
 
-  <CueSheet position={game.position} troupe={troupe} player={@player}>
+  <CueSheet position={game.position} troupe={troupe} turns_left={game.turns_left} player={@player}>
     if game.opponent?.troupe == troupe and opponent.last_choice is some(choice) {
       <p class="search">
         "She weighed {choice.positions_seen.with_commas()} positions with their queues, "

@@ -34,7 +34,7 @@ pub action give_hint() {
 
   if not game.is_players_turn { return }
   position = copy game.position
-  choice = await opponent.think(position, hint_depth) else return
+  choice = await opponent.think(hint_depth) else return
   if position != game.position or not game.is_players_turn { return }
   game.select(choice.move.role)
   @last_hint = (position, choice.move)

@@ -3,6 +3,7 @@ import icons { Icon }
 import ./ballet
 import ./coach
 import ./game
+import ./lessons { Lesson }
 import ./saved
 import ./sharing
 
@@ -14,13 +15,17 @@ pub view GameControls() {
     <button disabled={not game.is_players_turn} on.click={coach.give_hint()}>
       <Icon name={icons.lightbulb}/>"Hint"
     </button>
-    <button
-      class.primary={game.is_over}
-      disabled={game.performance.moves.is_empty()}
-      on.click={ballet.open(game.performance)}
-    >
-      <Icon name={icons.sparkles}/>"Watch the ballet"
-    </button>
+    if game.lesson is some(lesson) {
+      <RehearsalButtons lesson={lesson}/>
+    } else {
+      <button
+        class.primary={game.is_over}
+        disabled={game.performance.moves.is_empty()}
+        on.click={ballet.open(game.performance)}
+      >
+        <Icon name={icons.sparkles}/>"Watch the ballet"
+      </button>
+    }
     <label>
       <input
         type="checkbox"
@@ -31,6 +36,15 @@ pub view GameControls() {
       "Warnings"
     </label>
   </div>
+}
+
+view RehearsalButtons(lesson: Lesson) {
+  if game.verdict == :missed {
+    <button class="primary" on.click={game.rehearse(lesson)}>"Try again"</button>
+  } else if game.verdict == :passed and lesson.next() is some(next) {
+    <button class="primary" on.click={game.rehearse(next)}>"Next rehearsal"</button>
+  }
+  <button on.click={game.return_to_match()}>"Back to the match"</button>
 }
 
 pub view BalletControls() {

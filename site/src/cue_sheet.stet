@@ -6,12 +6,23 @@ import ./narration { describe_step }
 import ./position { Position }
 import ./spot { Step, pause }
 
-pub view CueSheet(position: Position, troupe: Troupe, player: Str, children: view()) {
+pub view CueSheet(
+  position: Position,
+  troupe: Troupe,
+  turns_left: Int,
+  player: Str,
+  children: view(),
+) {
   live tally = position.score.of(troupe)
+  live cues_left = if position.to_move() == troupe {
+    turns_left.ceil_div(2)
+  } else {
+    turns_left / 2
+  }
 
   <section
     class="sheet {troupe.name}"
-    class.cued={position.to_move() == troupe and position.outcome() is none}
+    class.cued={position.to_move() == troupe and turns_left > 0 and position.outcome() is none}
     aria-label="{troupe.title} troupe"
   >
     <h2>
@@ -23,12 +34,12 @@ pub view CueSheet(position: Position, troupe: Troupe, player: Str, children: vie
     <dl>
       <div><dt>"Catches"</dt><dd>"{@tally.catches}"</dd></div>
       <div><dt>"Roses"</dt><dd>"{@tally.roses}"</dd></div>
-      <div><dt>"Cues left"</dt><dd>"{position.cues_left(troupe)}"</dd></div>
+      <div><dt>"Cues left"</dt><dd>"{@cues_left}"</dd></div>
     </dl>
     <ul>
       for dancer in position.dancers key dancer.role.name {
         if dancer.role.troupe == troupe {
-          <Line dancer={dancer} cues_left={position.cues_left(troupe)}/>
+          <Line dancer={dancer} cues_left={@cues_left}/>
         }
       }
     </ul>

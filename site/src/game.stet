@@ -1,10 +1,12 @@
 // The game that's being played, and the dancer that has been chosen in it.
 import ./cast { Role }
+import ./lessons { Lesson }
 import ./narration
 import ./paint/scene
 import ./performance { Performance }
 import ./position { Move, Position }
 import ./saved
+import ./score { Outcome }
 import ./search { Opponent }
 import ./spot { Spot }
 
@@ -14,6 +16,10 @@ pub const seconds_per_bar = 0.75
 pub var opponent: Opponent? = saved.last_opponent()
 pub var performance = saved.last_performance()
 
+// During a rehearsal, the match is put aside.
+pub var lesson: Lesson? = none
+var put_aside: (Opponent?, Performance)? = none
+
 // A move counts at once, and the picture catches up with it.
 pub var playhead = F64(@performance.moves.size)
 pub var selected: Role? = none
@@ -22,7 +28,17 @@ pub var remark: Text? = none
 pub live position = @performance.now()
 pub live shown_turn = scene.turn_at(@performance, @playhead)
 pub live is_settled = @shown_turn == @performance.moves.size
-pub live is_over = @position.outcome() is not none
+pub live verdict = @lesson?.verdict(@position)
+pub live turns_left = @lesson?.turns_left(@position) else @position.turns_left()
+
+pub live outcome: Outcome? = match @verdict {
+  none => @position.outcome()
+  some(:passed) => :won(:sun)
+  some(:missed) => :won(:moon)
+  some(:under_way) => none
+}
+
+pub live is_over = @outcome is not none
 pub live is_opponents_turn = not @is_over and @opponent?.troupe == @position.to_move()
 pub live is_players_turn = not @is_over and not @is_opponents_turn
 
@@ -32,10 +48,25 @@ live last_players_turn =
 pub live can_undo = @last_players_turn is not none
 
 pub fn start(against: Opponent?) {
-  @opponent = against
-  @performance = Performance(Position.opening())
-  settle()
+  take_up(against, Performance(Position.opening()))
   save()
+}
+
+pub fn rehearse(chosen: Lesson) {
+  if @lesson is none { @put_aside = (@opponent, @performance) }
+  take_up(Opponent { level: :prima, troupe: :moon }, Performance(chosen.start()))
+  @lesson = chosen
+}
+
+pub fn return_to_match() {
+  if @put_aside.take() is some((against, so_far)) { take_up(against, so_far) }
+}
+
+fn take_up(against: Opponent?, take so_far: Performance) {
+  @opponent = against
+  @performance = so_far
+  @lesson = none
+  settle()
 }
 
 // Takes back a person's last move, along with the page's answer to it.
@@ -91,7 +122,12 @@ pub fn play(move: Move) {
   save()
 }
 
-fn save() { saved.keep_match(@opponent, @performance) }
+fn save() {
+  match @lesson {
+    none => saved.keep_match(@opponent, @performance)
+    some(rehearsed) => if @verdict == :passed { saved.keep_pass(rehearsed) }
+  }
+}
 
 fn skip_to_end() { @playhead = F64(@performance.moves.size) }
 

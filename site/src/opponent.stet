@@ -6,7 +6,11 @@ import ./position { Position }
 import ./search { Choice }
 
 // Searches on another core, so that the dancing goes on meanwhile.
-pub fn think(position: Position, depth: Int) -> Choice? {
+pub fn think(max_depth: Int) -> Choice? {
+  position = copy game.position
+
+  // In a rehearsal, a catch that comes after its last cue is worth nothing.
+  depth = min(max_depth, game.turns_left)
   seed = Random.below(1_000_000)
   if await worker.run(() => search.choose(position, depth, seed)) is some(choice) { return choice }
 
@@ -29,7 +33,7 @@ task answer {
   restart on game.position, game.opponent
 
   opponent = game.opponent else return
-  choice = await think(game.position, opponent.level.depth) else return
+  choice = await think(opponent.level.depth) else return
   await until game.is_settled
   await sleep(300ms)
   game.play(choice.move)

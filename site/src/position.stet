@@ -58,10 +58,6 @@ pub fn Position.is_open(self, troupe: Troupe, spot: Spot) -> Bool {
 
 pub fn Position.turns_left(self) -> Int { max_turns - @turn }
 
-pub fn Position.cues_left(self, troupe: Troupe) -> Int {
-  (@turns_left() + if troupe == @to_move() { 1 } else { 0 }) / 2
-}
-
 // Whether the cues or the catches have ended the match. It also ends if a troupe can't move.
 pub fn Position.has_run_out(self) -> Bool { @turn >= max_turns or @score.is_decisive() }
 

@@ -2,6 +2,7 @@
 import ./ballet
 import ./coach
 import ./game
+import ./lessons { advice_for }
 import ./narration { describe_prospect, describe_result, describe_turn, names_of }
 import ./performance { Performance }
 
@@ -28,6 +29,8 @@ pub view Surtitles(show: Performance) {
 }
 
 fn headline() -> Text {
+  if game.verdict == :passed { return "Brava!" }
+  if game.verdict == :missed { return "Not this time." }
   if game.is_over { return describe_result(game.position.score) }
   if game.opponent is some(rival) and game.is_opponents_turn {
     return "The {rival.level.title} is thinking…"
@@ -35,6 +38,7 @@ fn headline() -> Text {
 
   if coach.hint is some(move) { return "Try {move.role.title} to {move.to.name()}." }
   if game.selected is some(role) { return "Where should {role.title} go?" }
+  if game.lesson is some(lesson) { return "{lesson.title}. {lesson.goal()}." }
   troupe = game.position.to_move().title
   if game.opponent is none {
     "{troupe}'s cue. Choose a dancer."
@@ -47,6 +51,7 @@ fn detail() -> Text {
   if game.remark is some(remark) { return remark }
   if coach.aimed_at is some(prospect) { return describe_prospect(prospect) }
   if game.performance.moves.is_empty() {
+    if game.lesson is some(lesson) { return advice_for(lesson) }
     return "Catch a rival on a straight line between a dancer and her late shadow."
   }
 

@@ -1,6 +1,7 @@
 // What the browser keeps from one visit to the next.
 import json { Json }
 import storage
+import ./lessons { Lesson }
 import ./performance { Performance }
 import ./position { Position }
 import ./search { Opponent }
@@ -14,14 +15,20 @@ const first_match = SavedMatch {
 }
 
 live match_slot = storage.slot("match", first_match)
+live passed_slot = storage.slot("passed", List<Lesson>())
 live sound_slot = storage.slot("sound", true)
 live warnings_slot = storage.slot("warnings", true)
 
+pub live passed_lessons = @passed_slot.value
 pub live has_sound = @sound_slot.value
 pub live has_warnings = @warnings_slot.value
 
 pub fn toggle_sound() { @sound_slot.set(not @has_sound) }
 pub fn toggle_warnings() { @warnings_slot.set(not @has_warnings) }
+
+pub fn keep_pass(lesson: Lesson) {
+  @passed_slot.change(it => if not it.has(lesson) { it.push(lesson) })
+}
 
 pub fn last_opponent() -> Opponent? { @match_slot.value.opponent }
 

@@ -10,6 +10,7 @@ import ./paint/picture
 
 live guides = Guides {
   is_players_turn: game.is_players_turn,
+  outcome: game.outcome,
   selected: game.selected,
   aim: marks.aim,
   prospects: coach.prospects,

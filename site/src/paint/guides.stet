@@ -5,6 +5,7 @@ import ../cast { Role }
 import ../dancer { Dancer }
 import ../foresight { Prospect }
 import ../position { Move, Position }
+import ../score { Outcome }
 import ../spot { Spot }
 import ./ballerina { paint_dancer, paint_shadow }
 import ./brush {
@@ -16,6 +17,7 @@ import ./scene { Scene, Stance }
 
 pub data Guides {
   is_players_turn: Bool,
+  outcome: Outcome?,
   selected: Role?,
   aim: Spot?,
   prospects: List<Prospect>,

@@ -1,7 +1,6 @@
 // Puts each picture together, from the back to the front.
 import browser
 import ../performance { Performance }
-import ../score { Outcome }
 import ./acting
 import ./brush { Pen }
 import ./company
@@ -16,7 +15,7 @@ import ./theater
 pub fn paint_game(pen: Pen, performance: Performance, playhead: F64, guides: Guides, seconds: F64) {
   position = performance.now()
   is_settled = turn_at(performance, playhead) == performance.moves.size
-  ending = ending_at(performance, playhead)
+  ending = if is_settled { guides.outcome } else { none }
   var scene = scene_at(performance, playhead, _ => resting)
   if ending is some(outcome) {
     acting.take_bows(edit scene, outcome, seconds)
@@ -40,7 +39,7 @@ pub fn paint_game(pen: Pen, performance: Performance, playhead: F64, guides: Gui
 // A playhead below 0 has the curtain on its way up.
 pub fn paint_ballet(pen: Pen, performance: Performance, playhead: F64, seconds: F64) {
   lead = lead_at(performance, playhead)
-  ending = ending_at(performance, playhead)
+  ending = performance.positions[turn_at(performance, playhead)].outcome()
   var scene = scene_at(performance, playhead, acting.corps_pose)
   if ending is some(outcome) { acting.take_bows(edit scene, outcome, seconds) }
 
@@ -54,8 +53,4 @@ pub fn paint_ballet(pen: Pen, performance: Performance, playhead: F64, seconds: 
   if ending is not none { lighting.paint_petals(pen, seconds) }
   if playhead < 0.0 { theater.paint_front_curtain(pen, ease(playhead + 1.0)) }
   theater.paint_proscenium(pen)
-}
-
-fn ending_at(performance: Performance, playhead: F64) -> Outcome? {
-  performance.positions[turn_at(performance, playhead)].outcome()
 }

@@ -1,0 +1,57 @@
+// The rehearsals, which are small positions where Sun has a few cues to make a catch.
+import json { Json }
+import ./position { Position }
+import ./staging { stage }
+
+pub table Lesson | title: Str           | cues: Int | catches: Int {
+  leap           | "The leap"           | 1         | 1
+  long_way       | "The long way round" | 1         | 1
+  late           | "Better late"        | 1         | 1
+  pair           | "Two at once"        | 1         | 2
+  fork           | "A divided house"    | 2         | 1
+  patience       | "A small step"       | 2         | 1
+  decoy          | "Pas de deux"        | 2         | 1
+  coda           | "Coda"               | 3         | 1
+}
+
+pub Lesson is Json
+
+table staging_of(lesson: Lesson) -> Str {
+  :leap     => "aurora c2, odile d3"
+  :long_way => "giselle b2 b2 b2 b4, myrtha c3"
+  :late     => "clara a2 b3 d3, aurora f1, odile c3"
+  :pair     => "giselle a1 a3 a3 c5, odile b3, myrtha d3, sylvia d5"
+  :fork     => "aurora e5 c3, giselle d6 d6 e6 e6, odile a6 b6, sylvia d3 e4 e4"
+  :patience => "aurora f5, giselle f1 f1 f1 d3, odile f3, sylvia e3 e3 e4"
+  :decoy    => "aurora d5 c5, giselle b6 b4 a4 a4, odile d3, sylvia c2 c2 b3"
+  :coda     => "clara d3 d3 b5, giselle f3 f3 f5 f5, myrtha d5 c5 c5, nikiya b3 c3 c3 e5"
+}
+
+pub table advice_for(lesson: Lesson) -> Str {
+  :leap     => "Aurora's shadow stays on the square that she leaves. Leap over Odile."
+  :long_way => "Giselle's shadow is still back on b2. Put Myrtha between the two of them."
+  :late     => "Clara's shadow is about to step to b3. Move Aurora anywhere, and watch."
+  :pair     => "See where Giselle's shadow goes next, and stretch a long ribbon from there."
+  :fork     => "Moon answers now. Make two threats, so that she can only meet one."
+  :patience => "Giselle's shadow has two more pauses to repeat. Use the time."
+  :decoy    => "Make a threat with one dancer, while the other's shadow gets into place."
+  :coda     => "Just one first step works. Read every queue."
+}
+
+pub type Verdict = under_way | passed | missed
+
+pub fn Lesson.start(self) -> Position { stage(staging_of(self)) }
+pub fn Lesson.next(self) -> Lesson? { Lesson.all.get(Int(self) + 1) }
+
+// It ends on Sun's last cue, with no answer from Moon.
+pub fn Lesson.turns_left(self, position: Position) -> Int { 2 * @cues - 1 - position.turn }
+
+pub fn Lesson.goal(self) -> Text {
+  "Catch {@catches.with_noun("rival", "rivals")} in {@cues.with_noun("cue", "cues")}"
+}
+
+pub fn Lesson.verdict(self, position: Position) -> Verdict {
+  if position.score.moon.catches > 0 { return :missed }
+  if position.score.sun.catches >= @catches { return :passed }
+  if @turns_left(position) <= 0 or position.outcome() is not none { :missed } else { :under_way }
+}

@@ -1,0 +1,41 @@
+import ./search { choose }
+
+// Whether Sun can pass, whatever Moon does.
+fn can_pass(lesson: Lesson, position: Position) -> Bool {
+  match lesson.verdict(position) {
+    :passed => true
+    :missed => false
+    :under_way if position.to_move() == :sun =>
+      position.moves().any(move => can_pass(lesson, position.after(move)))
+    :under_way => position.moves().all(move => can_pass(lesson, position.after(move)))
+  }
+}
+
+test "each rehearsal has just one first move that works" {
+  lesson = Lesson.all[each(0..Lesson.all.size)]
+  start = lesson.start()
+  solutions = start.moves().filter(move => can_pass(lesson, start.after(move)))
+  if lesson == :late {
+    // This is the exception, which promises that any of Aurora's five moves will do.
+    expect solutions.count(move => move.role == :aurora) == 5
+  } else {
+    expect solutions.size == 1
+  }
+}
+
+test "following the hints passes each rehearsal" {
+  lesson = Lesson.all[each(0..Lesson.all.size)]
+  seed = each(0..3)
+  var position = lesson.start()
+  while lesson.verdict(position) == :under_way {
+    choice = choose(position, lesson.turns_left(position), seed) else break
+    position = position.after(choice.move)
+  }
+
+  expect lesson.verdict(position) == :passed
+}
+
+test "every step that's pending in a rehearsal could have been danced" (lesson: Lesson) {
+  steps = lesson.start().dancers.flat_map(dancer => dancer.pending())
+  expect steps.all(step => step.length() == 0 or step.is_danceable())
+}

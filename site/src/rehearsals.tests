@@ -1,0 +1,50 @@
+import test_tabs { BrowserTab, css, wait }
+import ./helpers { click_squares, detail_of, headline_of, open_duet, open_page }
+
+with test_tabs
+
+fn rehearse(tab: BrowserTab, lesson: Str) {
+  tab.click("Rehearsals")
+  tab.click(css("[data-lesson={lesson}]"))
+}
+
+test "a rehearsal can be missed, tried again and passed, and only a pass is ticked" {
+  tab = open_page()
+  rehearse(tab, "leap")
+  expect headline_of(tab) == "The leap. Catch 1 rival in 1 cue."
+  click_squares(tab, "c2 c3")
+  expect headline_of(tab) == "Not this time."
+  tab.click("Try again")
+  click_squares(tab, "c2 e4")
+  expect headline_of(tab) == "Brava!"
+  tab.click("Next rehearsal")
+  click_squares(tab, "b4 d2")
+  expect headline_of(tab) == "Not this time."
+
+  tab.reload()
+  tab.click("Rehearsals")
+  expect tab.texts(css("button:has(.passed)")) == ["1. The leap Catch 1 rival in 1 cue Passed"]
+}
+
+test "Moon defends in a puzzle, and the sheets count the puzzle's own cues" {
+  tab = open_page()
+  rehearse(tab, "fork")
+  expect tab.texts(css("dl div:last-child dd")) == ["2", "1"]
+  tab.click("Hint")
+  wait(300ms)
+  expect headline_of(tab) == "Try Giselle to c4."
+  click_squares(tab, "c4")
+  wait(2s)
+  expect tab.texts(css("dl div:last-child dd")) == ["1", "0"]
+}
+
+test "rehearsing doesn't lose the match" {
+  tab = open_duet()
+  click_squares(tab, "b1 a1")
+  rehearse(tab, "late")
+  rehearse(tab, "leap")
+  click_squares(tab, "c2 e4")
+  if each(true, false) { tab.click("Back to the match") } else { tab.reload() }
+  expect (headline_of(tab), detail_of(tab))
+    == ("Moon's cue. Choose a dancer.", "Clara twirls to a1.")
+}
