@@ -39,3 +39,9 @@ main {
   h1 { font-size: 1.7rem }
   main { grid-template: "center center" "sun moon" / minmax(0, 1fr) minmax(0, 1fr); gap: 0.7rem 0.4rem }
 }
+
+@media (max-width: 34rem) {
+  header { gap: 0 }
+  header .controls { gap: 0 }
+  header button :global(svg) { display: none }
+}

@@ -1,10 +1,14 @@
 import icons { Icon }
+import widgets/shortcuts
 import widgets/toasts
+import widgets/tooltips
 import ./ballet
 import ./cast { Troupe }
+import ./commands
 import ./controls { BalletControls, GameControls }
 import ./cue_sheet { CueSheet }
 import ./game
+import ./help { Help }
 import ./new_match { NewMatch }
 import ./opponent
 import ./orchestra { SoundButton }
@@ -12,12 +16,8 @@ import ./prompter { Prompter, Surtitles }
 import ./rehearsals { Rehearsals }
 import ./stage { Stage }
 
-type Overlay = nothing | new_match | rehearsals
-
-var overlay = Overlay.nothing
-
 view Page() {
-  <div class="house dark">
+  <div class="house dark" on.keydown={commands.press(event)}>
     <Masthead/>
     <main>
       <div class="center">
@@ -44,24 +44,32 @@ view Page() {
         }
       }
     </main>
+    <tooltips.Tooltips/>
     <toasts.ToastList/>
-    match @overlay {
-      :nothing => {}
-      :rehearsals => <Rehearsals on.close={@overlay = :nothing}/>
-      :new_match => <NewMatch on.close={@overlay = :nothing}/>
-    }
+    if commands.overlay is some(overlay) { <OpenDialog overlay={overlay}/> }
   </div>
+}
+
+view OpenDialog(overlay: commands.Overlay) {
+  match overlay {
+    :new_match => <NewMatch on.close={commands.close()}/>
+    :rehearsals => <Rehearsals on.close={commands.close()}/>
+    :help => <Help on.close={commands.close()}><shortcuts.Sheet commands={commands.all}/></Help>
+  }
 }
 
 view Masthead() {
   <header>
     <h1>"Your Shadow Is Late"</h1>
     <div class="controls">
-      <button class="ghost" on.click={@overlay = :new_match}>
+      <button class="ghost" on.click={commands.open(:new_match)}>
         <Icon name={icons.drama}/>"New match"
       </button>
-      <button class="ghost" on.click={@overlay = :rehearsals}>
+      <button class="ghost" on.click={commands.open(:rehearsals)}>
         <Icon name={icons.footprints}/>"Rehearsals"
+      </button>
+      <button class="ghost" on.click={commands.open(:help)}>
+        <Icon name={icons.book_open}/>"How to play"
       </button>
       <SoundButton/>
     </div>

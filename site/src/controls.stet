@@ -5,6 +5,7 @@ import ./coach
 import ./game
 import ./lessons { Lesson }
 import ./saved
+import ./search { Opponent }
 import ./sharing
 
 pub view GameControls() {
@@ -18,13 +19,7 @@ pub view GameControls() {
     if game.lesson is some(lesson) {
       <RehearsalButtons lesson={lesson}/>
     } else {
-      <button
-        class.primary={game.is_over}
-        disabled={game.performance.moves.is_empty()}
-        on.click={ballet.open(game.performance)}
-      >
-        <Icon name={icons.sparkles}/>"Watch the ballet"
-      </button>
+      <MatchButtons/>
     }
     <label>
       <input
@@ -36,6 +31,30 @@ pub view GameControls() {
       "Warnings"
     </label>
   </div>
+}
+
+view MatchButtons() {
+  <button
+    class.primary={game.is_over}
+    disabled={game.performance.moves.is_empty()}
+    on.click={ballet.open(game.performance)}
+  >
+    <Icon name={icons.sparkles}/>"Watch the ballet"
+  </button>
+  if next_challenge() is some(rival) {
+    <button on.click={game.start(rival)}>"Face the {rival.level.title}"</button>
+  } else if game.is_over {
+    <button on.click={game.start(game.opponent)}>"Dance again"</button>
+  } else if game.performance.moves.is_empty() and saved.passed_lessons.is_empty() {
+    <button class="primary" on.click={game.rehearse(:leap)}>"Teach me"</button>
+  }
+}
+
+// Whoever has beaten the page is offered its next level.
+fn next_challenge() -> Opponent? {
+  rival = try game.opponent
+  if game.outcome != :won(rival.troupe.rival()) { return none }
+  Opponent { ..rival, level: try rival.level.next() }
 }
 
 view RehearsalButtons(lesson: Lesson) {

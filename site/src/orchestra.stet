@@ -10,11 +10,9 @@ import ./waltz { Tone, Voice }
 var audio: AudioContext? = none
 
 pub view SoundButton() {
-  <button
-    class="ghost icon"
-    aria-label={if saved.has_sound { "Mute" } else { "Unmute" }}
-    on.click={saved.toggle_sound()}
-  >
+  live label = if saved.has_sound { "Mute" } else { "Unmute" }
+
+  <button class="ghost icon" aria-label={@label} data-tip={@label} on.click={saved.toggle_sound()}>
     <Icon name={if saved.has_sound { icons.volume_2 } else { icons.volume_x }}/>
   </button>
 }

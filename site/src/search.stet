@@ -17,6 +17,8 @@ pub table Level | title: Str   | depth: Int | reputation: Str {
 
 pub Level is Json
 
+pub fn Level.next(self) -> Level? { Level.all.get(Int(self) + 1) }
+
 pub data Opponent is Json { level: Level, troupe: Troupe }
 
 // The budget counts positions and not seconds, so a level is as strong on a phone as anywhere.
