@@ -29,40 +29,6 @@ const alarm = rgb(255, 72, 104)
 
 fn point_of(spot: Spot) -> Point { place_of(spot).point() }
 
-// Each step that a shadow has yet to take, with the number of cues until it does.
-pub fn paint_pending_steps(pen: Pen, position: Position) {
-  for dancer in position.dancers {
-    if not dancer.is_on_stage { continue }
-    color = color_of(dancer.role.troupe).css()
-    for cues in 1..dancer.trail.size {
-      (from, to) = (dancer.trail[cues - 1], dancer.trail[cues])
-      if from != to {
-        paint_arrow(pen, point_of(from), point_of(to), "in {cues}", color)
-      }
-    }
-  }
-}
-
-// The arrow bows to one side, so that it can't be mistaken for a ribbon or hidden by one.
-fn paint_arrow(pen: Pen, from: Point, to: Point, label: Str, color: Str) {
-  along = to - from
-  aside = point(-along.y, along.x) * (46.0 / along.x.hypot(along.y))
-  arc = List.filled_by(13, i => {
-    share = F64(i + 1) / 15.0
-    from + along * share + aside * (4.0 * share * (1.0 - share))
-  })
-
-  pen.set_line_dash([1.0, 9.0])
-  stroke_lines(pen, arc, color, 3.5)
-  pen.set_line_dash(List<F64>())
-  last = arc[12] - arc[11]
-  tip = last * (7.0 / last.x.hypot(last.y))
-  barb = point(-tip.y, tip.x)
-  fill_shape(pen, [arc[12] + tip * 1.8, arc[12] + barb, arc[12] - barb], color)
-  fill_oval(pen, arc[5], 23.0, 14.0, "#1d1020")
-  write(pen, label, arc[5], 16.0, color)
-}
-
 // Under each dancer is her name, and how late her shadow is.
 pub fn paint_name_tags(pen: Pen, scene: Scene) {
   for figure in scene.figures {

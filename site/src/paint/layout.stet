@@ -21,6 +21,8 @@ pub const center_stage = Place { column: F64(stage_size - 1) / 2.0, row: F64(sta
 
 pub fn point(x: F64, y: F64) -> Point { Point { x, y } }
 
+pub fn Point.length(self) -> F64 { @x.hypot(@y) }
+
 pub fn place_of(spot: Spot) -> Place { Place { column: F64(spot.column), row: F64(spot.row) } }
 
 pub fn Place.toward(self, other: Place, share: F64) -> Place { self + (other - self) * share }

@@ -2,11 +2,10 @@
 import browser
 import ../performance { Performance }
 import ./acting
+import ./arrows { paint_pending_steps }
 import ./brush { Pen }
 import ./company
-import ./guides {
-  Guides, paint_name_tags, paint_pending_steps, paint_preview, paint_targets, paint_warnings,
-}
+import ./guides { Guides, paint_name_tags, paint_preview, paint_targets, paint_warnings }
 import ./lighting
 import ./pose { resting }
 import ./scene { ease, lead_at, scene_at, turn_at }
@@ -27,8 +26,8 @@ pub fn paint_game(pen: Pen, performance: Performance, playhead: F64, guides: Gui
   theater.paint_marks(pen)
   paint_targets(pen, position, guides)
   company.paint_shadows(pen, scene)
-  if is_settled { paint_pending_steps(pen, position) }
   paint_name_tags(pen, scene)
+  if is_settled { paint_pending_steps(pen, position) }
   paint_preview(pen, position, guides)
   company.paint_dancers(pen, scene)
   if is_settled { paint_warnings(pen, scene, guides) }
