@@ -10,7 +10,8 @@
   --gold: #f3d08a;
 }
 
-body { min-height: 100dvh; background: radial-gradient(ellipse at 50% 30%, #2a1022, #0d070f 75%) fixed #0d070f }
+html { background: #0d070f }
+body { min-height: 100dvh; background: radial-gradient(ellipse at 50% 30%, #2a1022, #0d070f 75%) }
 
 .sun { --troupe: #ffb84d }
 .moon { --troupe: #8fd0ff }

@@ -12,7 +12,7 @@ var last_hint: (Position, Move)? = none
 
 pub live prospects: List<Prospect> = if not game.is_players_turn {
   []
-} else if saved.has_warnings {
+} else if saved.has_warnings and game.turns_left > 1 {
   foresight.prospects_in(game.position)
 } else {
   foresight.prospects_in(game.position).map(it => Prospect { ..it, risks: [] })

@@ -46,6 +46,8 @@ test "each mistake is explained, and costs no turn" {
   click_squares(tab, "c5")
   expect detail_of(tab) == "Nikiya's ribbon is there. You may leap it, but not land on it."
   expect headline_of(tab) == "Where should Aurora go?"
+  tab.hover(square("c2"))
+  expect detail_of(tab) == "Aurora to c2."
 }
 
 test "a chosen dancer's squares are ringed, until she's chosen again" {

@@ -48,8 +48,8 @@ fn headline() -> Text {
 }
 
 fn detail() -> Text {
-  if game.remark is some(remark) { return remark }
   if coach.aimed_at is some(prospect) { return describe_prospect(prospect) }
+  if game.remark is some(remark) { return remark }
   if game.performance.moves.is_empty() {
     if game.lesson is some(lesson) { return advice_for(lesson) }
     return "Catch a rival on a straight line between a dancer and her late shadow."

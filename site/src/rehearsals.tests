@@ -1,5 +1,5 @@
 import test_tabs { BrowserTab, css, wait }
-import ./helpers { click_squares, detail_of, headline_of, open_duet, open_page }
+import ./helpers { click_squares, detail_of, headline_of, open_duet, open_page, square }
 
 with test_tabs
 
@@ -47,4 +47,12 @@ test "rehearsing doesn't lose the match" {
   if each(true, false) { tab.click("Back to the match") } else { tab.reload() }
   expect (headline_of(tab), detail_of(tab))
     == ("Moon's cue. Choose a dancer.", "Clara twirls to a1.")
+}
+
+test "a rehearsal's last cue has no warning, since Moon won't answer it" {
+  tab = open_page()
+  rehearse(tab, "leap")
+  click_squares(tab, "c2")
+  tab.hover(square("c3"))
+  expect detail_of(tab) == "Aurora to c3."
 }

@@ -20,7 +20,7 @@ pub fn paint_set(pen: Pen) {
   }
 }
 
-// A night sky over a lake, with the sun on one side and the moon on the other.
+// A night sky over hills, with the sun on one side and the moon on the other.
 fn paint_backdrop(pen: Pen) {
   pen.fill_style = fade(pen, 0.0, "#0c0c2c", back_wall, "#46306a")
   pen.fill_rect(0, 0, picture_width, back_wall)
