@@ -82,3 +82,17 @@ test "a dancer can be dragged, but a drag that leaves the stage is dropped" {
   tab.drag(square("b1"), square("b3"))
   expect detail_of(tab) == "Clara leaps to b3."
 }
+
+test "aiming at a square previews the move, and making it draws the pending step" {
+  tab = open_duet()
+  click_squares(tab, "b1")
+  bare = brightness(tutu_on(tab, "b3"))
+  tab.hover(square("b3"))
+  expect brightness(tutu_on(tab, "b3")) > bare + 100
+
+  // The arrow's head is just short of b3, and to the right of the ribbon.
+  expect not is_amber(color_near(tab, "b3", right: 17.5, up: -28.5))
+  click_squares(tab, "b3")
+  wait(2s)
+  expect is_amber(color_near(tab, "b3", right: 17.5, up: -28.5))
+}

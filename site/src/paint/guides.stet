@@ -11,9 +11,9 @@ import ./ballerina { paint_dancer, paint_shadow }
 import ./brush {
   Pen, color_of, fill_oval, fill_shape, glow, lamplight, rgb, stroke_lines, stroke_oval, write,
 }
-import ./layout { Point, place_of, point }
+import ./layout { Place, Point, place_of, point }
 import ./pose { crown }
-import ./scene { Scene, Stance }
+import ./scene { Figure, Scene, Stance }
 
 pub data Guides {
   is_players_turn: Bool,
@@ -29,23 +29,27 @@ const alarm = rgb(255, 72, 104)
 
 fn point_of(spot: Spot) -> Point { place_of(spot).point() }
 
-// Under each dancer is her name, and how late her shadow is.
+// Under each dancer is her name, and how late her shadow is. If someone stands in front of her,
+// they go on either side of her feet instead.
 pub fn paint_name_tags(pen: Pen, scene: Scene) {
   for figure in scene.figures {
-    center = figure.body.place.point() + point(0.0, 25.0)
-    pen.global_alpha = figure.opacity
-    stroke_lines(pen, [center - point(36.0, 0.0), center + point(36.0, 0.0)], "#1d1020cc", 22.0)
-    write(
-      pen,
-      figure.role.title,
-      center - point(11.0, 0.0),
-      15.0,
-      color_of(figure.role.troupe).css(),
-    )
-    fill_oval(pen, center + point(36.0, 0.0), 12.5, 12.5, color_of(figure.role.troupe).css())
-    write(pen, "{figure.role.delay}", center + point(36.0, 1.0), 19.0, "#1d1020")
+    feet = figure.body.place.point()
+    in_front = figure.body.place - Place { row: 1.0 }
+    if scene.figures.any(other => other.body.place == in_front) {
+      paint_name_tag(pen, figure, feet + point(-40.0, -2.0), feet + point(24.0, -2.0))
+    } else {
+      paint_name_tag(pen, figure, feet + point(-11.0, 25.0), feet + point(36.0, 25.0))
+    }
   }
+}
 
+fn paint_name_tag(pen: Pen, figure: Figure, name: Point, delay: Point) {
+  color = color_of(figure.role.troupe).css()
+  pen.global_alpha = figure.opacity
+  stroke_lines(pen, [name - point(24.0, 0.0), delay], "#1d1020cc", 22.0)
+  write(pen, figure.role.title, name, 15.0, color)
+  fill_oval(pen, delay, 12.5, 12.5, color)
+  write(pen, "{figure.role.delay}", delay + point(0.0, 1.0), 19.0, "#1d1020")
   pen.global_alpha = 1
 }
 
