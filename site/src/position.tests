@@ -89,3 +89,8 @@ test "the moves on offer are exactly those that are allowed" (choices: [u8; 24])
     }
   }
 }
+
+test "the curtain also falls when a troupe is hemmed in by dancers and ribbons" {
+  expect stage("aurora a1, odile a1 c1, myrtha a1 a1 a3, sylvia a1 a1 c3").outcome() == :drawn
+  expect stage("aurora a1, odile a1 c1, myrtha a1 a1 a3, sylvia c3").outcome() is none
+}
