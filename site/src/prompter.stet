@@ -16,7 +16,13 @@ pub view Prompter() {
 pub view Surtitles(show: Performance) {
   <div class="prompter">
     if ballet.turn < show.moves.size {
-      <p class="headline">{describe_turn(show, ballet.turn)}</p>
+      <p class="headline">
+        if ballet.is_curtain_down {
+          "Please take your seat."
+        } else {
+          {describe_turn(show, ballet.turn)}
+        }
+      </p>
       <p class="detail">"Turn {ballet.turn + 1} of {show.moves.size}"</p>
     } else if show.now().outcome() is none {
       <p class="headline">"Intermission"</p>

@@ -15,6 +15,7 @@ test "a link shows its ballet, and leaves the visitor's own match alone" {
   tab = open_duet()
   click_squares(tab, "b1 a1")
   tab.visit("/?ballet=c1c3d6d4")
+  expect headline_of(tab) == "Please take your seat."
   tab.click("Begin the ballet")
   expect (headline_of(tab), detail_of(tab)) == ("Aurora leaps to c3.", "Turn 1 of 2")
   tab.click("Back to the game")

@@ -107,7 +107,7 @@ pub fn paint_front_curtain(pen: Pen, raised: F64) {
     fill_oval(pen, point(x + 12.5, hem), 13.0, 9.0, gold)
     pen.fill_style =
       fade(pen, 0.0, "#3d0818", apron, if fold % 2 == 1 { "#921b34" } else { "#661026" })
-    pen.fill_rect(x, 0, 26, hem)
+    pen.fill_rect(x, 0, 30, hem)
   }
 }
 
