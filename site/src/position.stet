@@ -1,6 +1,7 @@
 // A moment of a match, with every pending step, and the rules for moving on from it.
 import ./cast { Role, Troupe }
 import ./dancer { Dancer }
+import ./rulebook
 import ./score { Outcome, Score }
 import ./spot { Spot, mark }
 
@@ -26,6 +27,21 @@ fn is_well_staged(dancers: [Dancer]) -> Bool {
 
 fn can_share_stage(one: Dancer, other: Dancer) -> Bool {
   one.role != other.role and not (one.is_on_stage and other.bars(one.role.troupe, one.spot()))
+}
+
+// The claim above shares `bars` with the landing rule, so this says it again without that.
+pub proof fn nobody_is_in_the_way(position: Position) {
+  claim every i, one in position.dancers {
+    every j, other in position.dancers {
+      if i != j and one.is_on_stage and other.is_on_stage { one.spot() != other.spot() }
+    }
+  }
+
+  claim every dancer in position.dancers {
+    if dancer.is_on_stage {
+      not rulebook.is_on_rivals_ribbon(position.dancers, dancer.role.troupe, dancer.spot())
+    }
+  }
 }
 
 pub fn Position.opening() -> Position {
@@ -66,6 +82,8 @@ fn Position.is_cued(self, dancer: Dancer) -> Bool {
 }
 
 pub fn Position.allows(self, move: Move) -> Bool {
+  claim result == rulebook.is_legal(self, move)
+
   @dancers.any(dancer => @allows_for(dancer, move))
 }
 
@@ -101,6 +119,10 @@ fn Position.moves_of(self, dancer: Dancer) -> List<Move> {
 
 // This is none for as long as there's a move to make.
 pub fn Position.outcome(self) -> Outcome? {
+  claim (result is none) == any move: Move { rulebook.is_legal(self, move) }
+  claim if result is some(outcome) { outcome == @score.outcome() }
+
+  prove if @moves().first() is some(move) { @allows(move) }
   if @moves().is_empty() { @score.outcome() } else { none }
 }
 

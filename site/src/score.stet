@@ -1,5 +1,6 @@
 // What each troupe has earned, and who has won by it.
 import ./cast { Troupe }
+import ./rulebook
 
 pub const catches_to_win = 3
 
@@ -24,6 +25,8 @@ pub fn Score.is_decisive(self) -> Bool { max(@sun.catches, @moon.catches) >= cat
 pub fn Score.outcome(self) -> Outcome {
   claim if result is :won(winner) { @of(winner).catches >= @of(winner.rival()).catches }
   claim (result == :drawn) == (@sun == @moon)
+  claim (result == :won(:sun)) == rulebook.beats(@sun, @moon)
+  claim (result == :won(:moon)) == rulebook.beats(@moon, @sun)
 
   lead = if @sun.catches != @moon.catches {
     @sun.catches - @moon.catches
