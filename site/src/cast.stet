@@ -9,6 +9,8 @@ pub table Troupe | title: Str {
 pub Troupe is Json
 
 pub fn Troupe.rival(self) -> Troupe {
+  claim result != self
+
   if self == :sun { :moon } else { :sun }
 }
 

@@ -2,13 +2,15 @@
 import ./cast { Role }
 import ./dancer { Dancer }
 import ./position { Move, Position }
+import ./rulebook
 import ./spot { Spot }
 
 // Play, Undo and the replay all read this, so none of them can show what the rules didn't produce.
 pub type Performance { pub readonly positions: List<Position>, pub readonly moves: List<Move> }
   claim @positions.size == @moves.size + 1
   claim every turn, move in @moves {
-    @positions[turn].allows(move) and @positions[turn + 1].follows(@positions[turn], move)
+    rulebook.is_legal(@positions[turn], move)
+      and rulebook.is_next(@positions[turn], move, @positions[turn + 1])
   }
 
 pub fn Performance.new(take start: Position) -> Performance {

@@ -17,6 +17,9 @@ pub type Position {
   pub readonly score: Score,
 }
   claim is_well_staged(@dancers)
+  // The scoreboard never credits a catch that wasn't made, or misses one that was.
+  claim @score.sun.catches == rulebook.count_gone(@dancers, :moon)
+  claim @score.moon.catches == rulebook.count_gone(@dancers, :sun)
 
 // No role is cast twice, no mark is shared, and nobody is left standing on a rival's ribbon.
 fn is_well_staged(dancers: [Dancer]) -> Bool {
@@ -50,8 +53,13 @@ pub fn Position.opening() -> Position {
 }
 
 // A position with Sun to move, or none if the rules wouldn't let the dancers stand like that.
+// Nobody starts in the wings, since the score starts with no catches.
 pub fn Position.staged(take dancers: List<Dancer>) -> Position? {
-  if not is_well_staged(dancers) { return none }
+  claim if result is some(start) {
+    start.dancers == old dancers and start.turn == 0 and start.score == Score {}
+  }
+
+  if not is_well_staged(dancers) or dancers.any(dancer => not dancer.is_on_stage) { return none }
   Position { dancers, turn: 0, score: Score {} }
 }
 
@@ -126,49 +134,59 @@ pub fn Position.outcome(self) -> Outcome? {
   if @moves().is_empty() { @score.outcome() } else { none }
 }
 
-// One dancer steps and her partners pause, all their shadows advance, and then their ribbons catch.
 pub fn Position.after(self, move: Move) -> Position {
   proved require @allows(move)
-  claim result.follows(self, move)
+  claim rulebook.is_next(self, move, result)
 
-  // A dancer leaves exactly when she's between a rival and that rival's own shadow.
-  claim every i, dancer in result.dancers {
-    dancer.is_on_stage == (@dancers[i].is_on_stage and not is_trapped(dancer, result.dancers))
+  troupe = move.role.troupe
+  dancers = @dancers_after(move)
+  catches = count_on_stage(@dancers) - count_on_stage(dancers)
+  proof only_rivals_are_missing(@dancers, dancers, troupe)
+  Position {
+    dancers,
+    turn: @turn + 1,
+    score: @score.plus(troupe, catches, roses_for(dancers, troupe)),
   }
+}
+
+// One dancer steps and her partners pause, all their shadows advance, and then their ribbons catch.
+fn Position.dancers_after(self, move: Move) -> List<Dancer> {
+  proved require @allows(move)
+  claim is_well_staged(result)
+  claim rulebook.have_stepped(@dancers, move, result)
+  claim rulebook.are_caught(@dancers, result)
 
   // Your own move never costs you a dancer.
   claim every i, before in @dancers {
-    if before.role.troupe == @to_move() { result.dancers[i].is_on_stage == before.is_on_stage }
+    if before.role.troupe == move.role.troupe { result[i].is_on_stage == before.is_on_stage }
   }
 
-  troupe = move.role.troupe
   moved = @dancers.map(dancer => after_cue(dancer, move))
-  dancers = moved.map(dancer => after_ribbons(dancer, moved))
-  catches = moved.count(dancer => dancer.is_on_stage) - dancers.count(dancer => dancer.is_on_stage)
-  roses = dancers.count(dancer => dancer.role.troupe == troupe and dancer.is_in_spotlight())
-  Position { dancers, turn: @turn + 1, score: @score.plus(troupe, catches, roses) }
+  moved.map(dancer => after_ribbons(dancer, moved))
 }
 
-// One turn has passed, and the moving troupe's trails, and no others, have each gone on by one
-// mark.
-pub spec fn Position.follows(self, earlier: Position, move: Move) -> Bool {
-  @turn == earlier.turn + 1
-    and @dancers.size == earlier.dancers.size
-    and every i, before in earlier.dancers {
-      @dancers[i].role == before.role and @dancers[i].trail == trail_after(before, move)
-    }
+fn count_on_stage(dancers: [Dancer]) -> Int { dancers.count(dancer => dancer.is_on_stage) }
+
+fn roses_for(dancers: [Dancer], troupe: Troupe) -> Int {
+  claim result == rulebook.count_lit(dancers, troupe)
+
+  dancers.count(dancer => dancer.role.troupe == troupe and dancer.is_in_spotlight())
 }
 
-spec fn trail_after(dancer: Dancer, move: Move) -> [Spot] {
-  if dancer.role.troupe != move.role.troupe { return dancer.trail }
-  dancer.trail[1..] + [if dancer.role == move.role { move.to } else { dancer.spot() }]
-}
+// If a troupe keeps its own dancers, the stage is emptier by just the rivals who have left.
+proof fn only_rivals_are_missing(before: [Dancer], after: [Dancer], troupe: Troupe) {
+  require after.size == before.size
+  require every i, dancer in before {
+    after[i].role == dancer.role
+      and (dancer.role.troupe != troupe or after[i].is_on_stage == dancer.is_on_stage)
+  }
 
-spec fn is_trapped(dancer: Dancer, dancers: [Dancer]) -> Bool {
-  any rival in dancers {
-    rival.is_on_stage
-      and rival.role.troupe != dancer.role.troupe
-      and dancer.spot().is_between(rival.spot(), rival.shadow())
+  claim rulebook.count_gone(after, troupe) == rulebook.count_gone(before, troupe)
+  claim rulebook.count_gone(after, troupe.rival()) - rulebook.count_gone(before, troupe.rival())
+    == count_on_stage(before) - count_on_stage(after)
+
+  if before.size > 0 {
+    only_rivals_are_missing(before[..before.size - 1], after[..after.size - 1], troupe)
   }
 }
 

@@ -57,6 +57,18 @@ test "each dancer in the spotlight earns a rose at her own troupe's cue" {
   expect end.score == Score { sun: Tally { roses: 3 }, moon: Tally { roses: 1 } }
 }
 
+test "a shadow in the spotlight earns no rose, and nor does a dancer who was caught there" {
+  end = play(stage("aurora c3, odile d4, myrtha a6"), ["aurora e5", "myrtha a5"])
+  expect end.score == Score { sun: Tally { catches: 1 } }
+}
+
+test "nobody can start in the wings" {
+  var odile = Dancer(:odile, mark("d6"))
+  expect Position.staged([odile]) is not none
+  odile.leave()
+  expect Position.staged([odile]) is none
+}
+
 test "the third catch ends the match" {
   end = play(stage("giselle a3 a3 a3 c5, odile b3, myrtha c3, sylvia d3, nikiya f6"), [
     "giselle e3",

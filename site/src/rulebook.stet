@@ -1,7 +1,7 @@
 // The numbered rules of README.md, for the claims to judge the code by. None of this ever runs.
 //
 // It repeats the code's numbers and tests on purpose, so that one slip can't change both. It does
-// call `is_between`, which has a claim of its own.
+// call `is_between`, `rival` and `Score.of`, which have claims of their own.
 import ./cast { Troupe }
 import ./dancer { Dancer }
 import ./position { Move, Position }
@@ -53,3 +53,55 @@ spec fn is_curtain_due(position: Position) -> Bool {
 pub spec fn beats(one: Tally, other: Tally) -> Bool {
   one.catches > other.catches or (one.catches == other.catches and one.roses > other.roses)
 }
+
+// Rules 2, 3 and 6. This leaves nothing about the next position open.
+pub spec fn is_next(before: Position, move: Move, after: Position) -> Bool {
+  after.turn == before.turn + 1
+    and have_stepped(before.dancers, move, after.dancers)
+    and are_caught(before.dancers, after.dancers)
+    and is_scored(before, move.role.troupe, after)
+}
+
+// Rule 2: the moving troupe's trails, and no others, have each gone on by one mark.
+pub spec fn have_stepped(before: [Dancer], move: Move, after: [Dancer]) -> Bool {
+  after.size == before.size and every i, dancer in before {
+    after[i].role == dancer.role and after[i].trail == trail_after(dancer, move)
+  }
+}
+
+spec fn trail_after(dancer: Dancer, move: Move) -> [Spot] {
+  if dancer.role.troupe != move.role.troupe { return dancer.trail }
+  dancer.trail[1..] + [if dancer.role == move.role { move.to } else { dancer.spot() }]
+}
+
+// Rule 3: a dancer leaves exactly when she's on a rival's ribbon, and nobody comes back.
+pub spec fn are_caught(before: [Dancer], after: [Dancer]) -> Bool {
+  after.size == before.size and every i, dancer in after {
+    dancer.is_on_stage
+      == (before[i].is_on_stage
+        and not is_on_rivals_ribbon(after, dancer.role.troupe, dancer.spot()))
+  }
+}
+
+// The troupe that moved scores the rivals who have just left, and its roses. Its rival scores
+// nothing.
+spec fn is_scored(before: Position, troupe: Troupe, after: Position) -> Bool {
+  rival = troupe.rival()
+  (had, has) = (before.score.of(troupe), after.score.of(troupe))
+  has.catches == had.catches + count_gone(after.dancers, rival) - count_gone(before.dancers, rival)
+    and has.roses == had.roses + count_lit(after.dancers, troupe)
+    and after.score.of(rival) == before.score.of(rival)
+}
+
+pub spec fn count_gone(dancers: [Dancer], troupe: Troupe) -> Int {
+  dancers.count(dancer => dancer.role.troupe == troupe and not dancer.is_on_stage)
+}
+
+// Rule 6: the lit squares are c3, c4, d3 and d4.
+pub spec fn count_lit(dancers: [Dancer], troupe: Troupe) -> Int {
+  dancers.count(
+    dancer => dancer.role.troupe == troupe and dancer.is_on_stage and is_lit(dancer.spot())
+  )
+}
+
+spec fn is_lit(spot: Spot) -> Bool { spot.column is 2 | 3 and spot.row is 2 | 3 }

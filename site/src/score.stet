@@ -9,6 +9,8 @@ pub data Score { sun: Tally = Tally {}, moon: Tally = Tally {} }
 pub type Outcome = won(Troupe) | drawn
 
 pub fn Score.of(self, troupe: Troupe) -> Tally {
+  claim if troupe == :sun { result == @sun } else { result == @moon }
+
   if troupe == :sun { @sun } else { @moon }
 }
 
