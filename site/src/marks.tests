@@ -35,6 +35,16 @@ test "a rival who is caught leaves the stage" {
   expect not is_blue(tutu_on(tab, "d4"))
 }
 
+test "Undo brings back a dancer who was caught, with the queues and the score as they were" {
+  tab = open_duet()
+  click_squares(tab, "c1 c3 d6 d4")
+  before = tab.screen()
+  click_squares(tab, "c3 e5")
+  expect tab.is_visible("In the wings")
+  tab.click("Undo")
+  expect tab.screen() == before
+}
+
 test "each mistake is explained, and costs no turn" {
   tab = open_duet()
   click_squares(tab, "d6")

@@ -1,5 +1,5 @@
 // A whole match: every position so far, and the moves that led from each to the next.
-import ./cast { Role }
+import ./cast { Role, Troupe }
 import ./dancer { Dancer }
 import ./position { Move, Position }
 import ./rulebook
@@ -14,15 +14,22 @@ pub type Performance { pub readonly positions: List<Position>, pub readonly move
   }
 
 pub fn Performance.new(take start: Position) -> Performance {
+  claim result.positions == [old start]
+
   Performance { positions: [start], moves: [] }
 }
 
-pub fn Performance.now(self) -> read Position { @positions[@positions.size - 1] }
+pub fn Performance.now(self) -> read Position {
+  claim result == @positions[@moves.size]
+
+  @positions[@positions.size - 1]
+}
 
 // Returns false, and changes nothing, if the move isn't allowed.
 pub fn Performance.play(edit self, move: Move) -> Bool {
   claim result == (old self).now().allows(move)
   claim if result { @moves == old @moves + [move] } else { identical(self, old self) }
+  claim (old @positions).is_prefix_of(@positions)
 
   if not @now().allows(move) { return false }
   next = @now().after(move)
@@ -33,6 +40,9 @@ pub fn Performance.play(edit self, move: Move) -> Bool {
 
 // Keeps just the first `turns` moves.
 pub fn Performance.rewind(edit self, turns: Size) {
+  spec kept = min(turns, old @moves.size)
+  claim @moves == (old @moves)[..kept] and @positions == (old @positions)[..kept + 1]
+
   if turns >= @moves.size { return }
   @moves.truncate(turns)
   @positions.truncate(turns + 1)
@@ -102,4 +112,45 @@ proof fn trail_slides(performance: Performance, turn: Size, index: Size, cues: S
   claim performance.dancer_at(turn + 2 * cues, index).trail[first.role.delay - cues] == first.spot()
 
   if cues > 0 { trail_slides(performance, turn, index, cues - 1) }
+}
+
+// Between any two turns of a match, nobody who has been caught comes back, and no troupe loses a
+// catch or a rose.
+pub proof fn nothing_is_taken_back(performance: Performance, turn: Size, later: Size) {
+  require turn <= later < performance.positions.size
+
+  spec before = performance.positions[turn]
+  spec after = performance.positions[later]
+
+  claim after.dancers.size == before.dancers.size
+  claim every i, dancer in before.dancers {
+    after.dancers[i].role == dancer.role
+      and (dancer.is_on_stage or not after.dancers[i].is_on_stage)
+  }
+
+  claim every troupe: Troupe {
+    after.score.of(troupe).catches >= before.score.of(troupe).catches
+      and after.score.of(troupe).roses >= before.score.of(troupe).roses
+  }
+
+  if later > turn { nothing_is_taken_back(performance, turn, later - 1) }
+}
+
+// A match's start and its moves decide every position in it. So neither the score nor anything else
+// can change for no reason, and moves that were taken back leave no trace.
+pub proof fn moves_decide_everything(one: Performance, other: Performance, turn: Size) {
+  require turn < one.positions.size and turn < other.positions.size
+  require one.positions[0] == other.positions[0] and one.moves[..turn] == other.moves[..turn]
+
+  claim one.positions[turn] == other.positions[turn]
+
+  if turn > 0 {
+    moves_decide_everything(one, other, turn - 1)
+    rulebook.only_one_is_next(
+      one.positions[turn - 1],
+      one.moves[turn - 1],
+      one.positions[turn],
+      other.positions[turn],
+    )
+  }
 }

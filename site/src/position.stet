@@ -155,11 +155,7 @@ fn Position.dancers_after(self, move: Move) -> List<Dancer> {
   claim is_well_staged(result)
   claim rulebook.have_stepped(@dancers, move, result)
   claim rulebook.are_caught(@dancers, result)
-
-  // Your own move never costs you a dancer.
-  claim every i, before in @dancers {
-    if before.role.troupe == move.role.troupe { result[i].is_on_stage == before.is_on_stage }
-  }
+  claim rulebook.keeps_its_dancers(move.role.troupe, @dancers, result)
 
   moved = @dancers.map(dancer => after_cue(dancer, move))
   moved.map(dancer => after_ribbons(dancer, moved))

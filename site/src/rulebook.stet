@@ -58,6 +58,7 @@ pub spec fn beats(one: Tally, other: Tally) -> Bool {
 pub spec fn is_next(before: Position, move: Move, after: Position) -> Bool {
   after.turn == before.turn + 1
     and have_stepped(before.dancers, move, after.dancers)
+    and keeps_its_dancers(move.role.troupe, before.dancers, after.dancers)
     and are_caught(before.dancers, after.dancers)
     and is_scored(before, move.role.troupe, after)
 }
@@ -72,6 +73,13 @@ pub spec fn have_stepped(before: [Dancer], move: Move, after: [Dancer]) -> Bool 
 spec fn trail_after(dancer: Dancer, move: Move) -> [Spot] {
   if dancer.role.troupe != move.role.troupe { return dancer.trail }
   dancer.trail[1..] + [if dancer.role == move.role { move.to } else { dancer.spot() }]
+}
+
+// Your own move never costs you a dancer.
+pub spec fn keeps_its_dancers(troupe: Troupe, before: [Dancer], after: [Dancer]) -> Bool {
+  after.size == before.size and every i, dancer in before {
+    if dancer.role.troupe == troupe { after[i].is_on_stage == dancer.is_on_stage }
+  }
 }
 
 // Rule 3: a dancer leaves exactly when she's on a rival's ribbon, and nobody comes back.
@@ -105,3 +113,16 @@ pub spec fn count_lit(dancers: [Dancer], troupe: Troupe) -> Int {
 }
 
 spec fn is_lit(spot: Spot) -> Bool { spot.column is 2 | 3 and spot.row is 2 | 3 }
+
+pub proof fn only_one_is_next(before: Position, move: Move, one: Position, other: Position) {
+  require is_next(before, move, one) and is_next(before, move, other)
+
+  claim one == other
+
+  prove every i, dancer in one.dancers {
+    dancer.role == other.dancers[i].role and dancer.trail == other.dancers[i].trail
+  }
+
+  prove every i, dancer in one.dancers { dancer.is_on_stage == other.dancers[i].is_on_stage }
+  prove one.dancers == other.dancers
+}
