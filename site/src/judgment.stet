@@ -8,12 +8,21 @@ const catch_value = 1000
 const rose_value = 6
 
 pub fn estimate(position: Position) -> Int {
+  // No lead is ever mistaken for a win.
+  claim result.abs() < win_value / 2
+  claim never panics
+
   troupe = position.to_move()
   standing(position, troupe) - standing(position, troupe.rival())
 }
 
 // The value of a match that's over. A win is better soon, and a loss is better late.
 pub fn final_value(position: Position) -> Int {
+  claim (result > 0) == (position.score.outcome() == :won(position.to_move()))
+  claim (result == 0) == (position.score.outcome() == :drawn)
+  claim result == 0 or result.abs() > win_value / 2
+  claim never panics
+
   :won(winner) = position.score.outcome() else return 0
   value = win_value - position.turn
   if winner == position.to_move() { value } else { -value }

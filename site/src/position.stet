@@ -1,9 +1,9 @@
 // A moment of a match, with every pending step, and the rules for moving on from it.
-import ./cast { Role, Troupe }
+import ./cast { Role, Troupe, cast_size }
 import ./dancer { Dancer }
 import ./rulebook
 import ./score { Outcome, Score }
-import ./spot { Spot, mark }
+import ./spot { Spot, all_spots, mark }
 
 // Each troupe has half of these.
 pub const max_turns = 48
@@ -17,6 +17,9 @@ pub type Position {
   pub readonly score: Score,
 }
   claim is_well_staged(@dancers)
+  // These bounds keep the opponent's estimates below the value of a win.
+  claim @dancers.size <= cast_size and @turn <= max_turns
+  claim 0 <= @score.sun.roses <= cast_size * @turn and 0 <= @score.moon.roses <= cast_size * @turn
   // The scoreboard never credits a catch that wasn't made, or misses one that was.
   claim @score.sun.catches == rulebook.count_gone(@dancers, :moon)
   claim @score.moon.catches == rulebook.count_gone(@dancers, :sun)
@@ -60,6 +63,7 @@ pub fn Position.staged(take dancers: List<Dancer>) -> Position? {
   }
 
   if not is_well_staged(dancers) or dancers.any(dancer => not dancer.is_on_stage) { return none }
+  proof pigeonhole_in_range(dancers, dancer => Int(dancer.role), 0, cast_size)
   Position { dancers, turn: 0, score: Score {} }
 }
 
@@ -104,9 +108,11 @@ fn Position.allows_for(self, dancer: Dancer, move: Move) -> Bool {
 
 pub fn Position.moves(self) -> List<Move> {
   claim every move: Move { result.has(move) == @allows(move) }
+  claim never panics
 
   var moves = List<Move>()
   for i, dancer in @dancers {
+    invariant moves.size <= i * all_spots.size
     invariant every move: Move {
       moves.has(move) == @dancers[..i].any(it => @allows_for(it, move))
     }
@@ -119,6 +125,7 @@ pub fn Position.moves(self) -> List<Move> {
 
 fn Position.moves_of(self, dancer: Dancer) -> List<Move> {
   claim every move: Move { result.has(move) == @allows_for(dancer, move) }
+  claim result.size <= all_spots.size
 
   if not @is_cued(dancer) { return [] }
   landings = dancer.spot().landings().filter(to => @is_open(@to_move(), to))
@@ -137,6 +144,7 @@ pub fn Position.outcome(self) -> Outcome? {
 pub fn Position.after(self, move: Move) -> Position {
   proved require @allows(move)
   claim rulebook.is_next(self, move, result)
+  claim never panics
 
   troupe = move.role.troupe
   dancers = @dancers_after(move)

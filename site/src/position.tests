@@ -1,5 +1,4 @@
 import ./score { Tally }
-import ./spot { all_spots }
 import ./staging { move_of, stage }
 
 fn play(start: Position, directions: [Str]) -> Position {

@@ -29,14 +29,11 @@ pub fn Score.outcome(self) -> Outcome {
   claim (result == :drawn) == (@sun == @moon)
   claim (result == :won(:sun)) == rulebook.beats(@sun, @moon)
   claim (result == :won(:moon)) == rulebook.beats(@moon, @sun)
+  claim never panics
 
-  lead = if @sun.catches != @moon.catches {
-    @sun.catches - @moon.catches
-  } else {
-    @sun.roses - @moon.roses
-  }
-
-  if lead == 0 { :drawn } else if lead > 0 { :won(:sun) } else { :won(:moon) }
+  sun = (@sun.catches, @sun.roses)
+  moon = (@moon.catches, @moon.roses)
+  if sun == moon { :drawn } else if sun > moon { :won(:sun) } else { :won(:moon) }
 }
 
 expect Score { sun: Tally { catches: 1 }, moon: Tally { roses: 40 } }.outcome() == :won(:sun)

@@ -30,6 +30,13 @@ test "pruning and memory don't change a position's value" {
   expect best(position, depth).value == plain_value(position, depth)
 }
 
+// A memory that kept each dancer's mark and her shadow's, but none between them, made this 1008.
+test "a deep search keeps apart the lines that reach one stage with different queues" {
+  set_time_limit(120s)
+  choice = best(wander("clara b2, giselle d2, myrtha e5, nikiya c4", 4, 8), 6)
+  expect (choice.depth, choice.value) == (6, 1002)
+}
+
 test "the same stage is played differently when a queue differs" {
   // In both, Clara is on b4 with her shadow on a1. Only by way of b2 will the shadow catch Odile.
   by_b2 = stage("clara a1 b2 b4, aurora f1, odile b3, nikiya f6")
