@@ -20,7 +20,8 @@ dt { font-size: 0.78rem; color: #bba7b5 }
 dd { margin: 0; font: 1.6rem/1.2 var(--font-heading) }
 
 ul, ol { margin: 0; padding: 0; list-style: none }
-ol { display: flex; gap: 0.25rem }
+/* On a narrow sheet the steps shrink, so that the last one isn't pushed off it. */
+ol { display: flex; gap: 0.25rem; min-width: 0 }
 
 .line { margin: 0; padding: 0.65rem 0; border-top: 1px solid var(--panel-edge) }
 .gone { color: #9a8694 }

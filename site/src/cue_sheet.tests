@@ -1,5 +1,5 @@
-import test_tabs { BrowserTab, css }
-import ./helpers { click_squares, open_duet }
+import test_tabs { BoundingBox, BrowserTab, css, wait }
+import ./helpers { busy_match, click_squares, headline_of, open_duet, open_page, resume }
 
 with test_tabs
 
@@ -25,4 +25,80 @@ test "each sheet has its own troupe's catches, roses and cues" {
   expect tab.texts(css(".sun dd")) == ["1", "2", "21"]
   expect tab.texts(css(".moon dd")) == ["0", "1", "22"]
   expect tab.texts(css(".gone")) == ["Odile 1 cue late In the wings"]
+}
+
+fn lines_of(tab: BrowserTab) -> List<Text> { tab.texts(css(".line")) }
+
+const busy_lines: List<Text> = [
+  "Aurora 1 cue late Shadow c1 wait",
+  "Clara 2 cues late Shadow b1 1 up and left to a2 wait",
+  "Kitri 2 cues late Shadow e1 wait wait",
+  "Giselle 3 cues late Shadow d1 2 up to d3 wait 1 up and right to e4",
+  "Odile 1 cue late Shadow d6 wait",
+  "Myrtha 2 cues late Shadow e6 1 down and right to f5 wait",
+  "Sylvia 2 cues late Shadow b6 wait wait",
+  "Nikiya 3 cues late Shadow c6 2 down to c4 wait 1 down and left to b3",
+]
+
+fn is_within(inner: BoundingBox, outer: BoundingBox) -> Bool {
+  outer.x <= inner.x <= outer.x + outer.width - inner.width
+    and outer.y <= inner.y <= outer.y + outer.height - inner.height
+}
+
+// Each layout is tried at its narrowest and at its widest.
+test "at any width, every pending step is on its sheet, large enough to read and not covered" {
+  set_time_limit(5m)
+  tab = resume(busy_match)
+  tab.set_reduced_motion(true)
+  width = each(320, 360, 544, 545, 992, 993, 1600)
+  tab.resize(width, 1600)
+  expect lines_of(tab) == busy_lines
+
+  for troupe in ["sun", "moon"] {
+    sheet = tab.bounding_box(css(".sheet.{troupe}"))
+    expect is_within(sheet, BoundingBox { x: 0.0, y: 0.0, width: F64(width), height: 1600.0 })
+    steps = tab.bounding_boxes(css(".{troupe} .step"))
+    expect steps.size == 8
+    expect steps.all(step => is_within(step, sheet) and step.width > 24.0 and step.height > 30.0)
+
+    // Pointing fails if something else is in the way.
+    for line, delay in [1, 2, 2, 3] {
+      for step in 1..=delay {
+        tab.point_at(
+          css(".{troupe} .line:nth-child({line + 1}) .step:nth-child({step})"),
+          12.0,
+          15.0,
+        )
+      }
+    }
+  }
+}
+
+test "both troupes' queues show whichever the page dances, and while it thinks" {
+  set_time_limit(120s)
+  troupe = each("sun", "moon")
+  tab = resume(busy_match, page_dances: troupe)
+  tab.resize(each(360, 1280), 800)
+  expect (headline_of(tab) == "The Understudy is thinking…") == (troupe == "sun")
+  expect lines_of(tab) == busy_lines
+}
+
+test "both troupes' queues show on a phone at Moon's cue too, with a dancer chosen" {
+  tab = resume(busy_match)
+  tab.resize(360, 800)
+  click_squares(tab, "c1 c2 d6")
+  expect headline_of(tab) == "Where should Odile go?"
+  expect lines_of(tab)[4..] == busy_lines[4..]
+  expect lines_of(tab)[..4] == [
+    "Aurora 1 cue late Shadow c1 1 up to c2",
+    "Clara 2 cues late Shadow a2 wait wait",
+    "Kitri 2 cues late Shadow e1 wait wait",
+    "Giselle 3 cues late Shadow d3 wait 1 up and right to e4 wait",
+  ]
+}
+
+test "a ballet shows both troupes' queues as they were at its turn" {
+  tab = open_page("/?ballet={busy_match}c1c2d6d5")
+  tab.type("Turn", "6")
+  expect lines_of(tab) == busy_lines
 }

@@ -53,3 +53,16 @@ pub fn open_duet() -> BrowserTab {
 
 // Aurora catches Odile, Myrtha and Nikiya, with one leap each. Each troupe earns a rose.
 pub const quick_win = "c1 c3 d6 d4 c3 e5 e6 d5 e5 c5 c6 b5 c5 a5"
+
+// Each troupe then has three steps pending, with pauses among them, and it's Sun's cue.
+pub const busy_match = "d1d3c6c4b1a2e6f5d3e4c4b3"
+
+// Opens the page on a saved match. `page_dances` is "sun" or "moon", or none for two people.
+pub fn resume(notation: Str, page_dances: Str? = none) -> BrowserTab {
+  opponent = page_dances.map(it => `{"level":"understudy","troupe":"` + it + `"}`) else "null"
+  tab = open_blank_tab()
+  tab.set_frame_rate(4)
+  tab.store(:local, "match", `{"opponent":` + opponent + `,"notation":"` + notation + `"}`)
+  tab.visit("/")
+  tab
+}
