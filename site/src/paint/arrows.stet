@@ -1,6 +1,7 @@
-// The dotted arrows on the floor, one for each step that a shadow has yet to take.
+// The dotted arrows, one for each step that a shadow has yet to take.
 import browser
 import ../cast { Troupe }
+import ../dancer { Dancer }
 import ../position { Position }
 import ./brush { Pen, color_of, fill_oval, fill_shape, stroke_lines, write }
 import ./layout { Point, place_of, point }
@@ -34,13 +35,39 @@ fn arrows_in(position: Position) -> List<Arrow> {
       (from, to) = (dancer.trail[cues - 1], dancer.trail[cues])
       if from == to { continue }
       arc = arc_between(place_of(from).point(), place_of(to).point(), cues)
-      label = clearest(arc[2..10], taken)
+      label = clearest(places_for_label(arc, dancers, arrows), taken)
       taken.push(label)
       arrows.push(Arrow { troupe: dancer.role.troupe, cues, arc, label })
     }
   }
 
   arrows
+}
+
+const nudges = [point(-28.0, 0.0), point(28.0, 0.0), point(0.0, -20.0), point(0.0, 20.0)]
+
+// A label goes on its arrow if there's room, and otherwise beside it. In a crowd, it would sooner
+// cover part of a dancer than another label.
+fn places_for_label(arc: [Point], dancers: [Dancer], earlier: [Arrow]) -> List<Point> {
+  on_arc = arc[2..10].filter(it => not covers_label(it, earlier) and not covers_dancer(it, dancers))
+  if not on_arc.is_empty() { return on_arc }
+
+  beside = arc[2..10].flat_map(it => nudges.map(nudge => it + nudge))
+  readable = beside.filter(it => not covers_label(it, earlier))
+  clear = readable.filter(it => not covers_dancer(it, dancers))
+  if not clear.is_empty() { clear } else if not readable.is_empty() { readable } else { beside }
+}
+
+fn covers_label(label: Point, arrows: [Arrow]) -> Bool {
+  arrows.any(it => (label.x - it.label.x).abs() < 42.0 and (label.y - it.label.y).abs() < 25.0)
+}
+
+// This counts the place of a warning, to the right of her head.
+fn covers_dancer(label: Point, dancers: [Dancer]) -> Bool {
+  dancers.any(dancer => {
+    gap = label - place_of(dancer.spot()).point()
+    -110.0 < gap.y < 10.0 and -40.0 < gap.x < (if gap.y < -58.0 { 68.0 } else { 40.0 })
+  })
 }
 
 fn clearest(choices: [Point], taken: [Point]) -> Point {

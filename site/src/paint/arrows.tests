@@ -1,5 +1,9 @@
+import test_tabs { BrowserTab, TestColor, css, wait }
+import ../helpers { brightness, busy_match, resume }
+import ../performance { Performance, improvise }
 import ../spot { all_spots }
 import ../staging { stage }
+import ./layout { picture_height, picture_width }
 
 fn nearest_mark(to: Point) -> Text {
   all_spots.min_by(spot => (place_of(spot).point() - to).length())?.name() else ""
@@ -17,4 +21,97 @@ test "a step that's pending twice has two labels that can both be read" {
   arrows = arrows_in(stage("giselle a6 b6 a6 b6"))
   gap = arrows[0].label - arrows[2].label
   expect gap.x.abs() > 38.0 or gap.y.abs() > 22.0
+}
+
+// The head begins where the arc ends, and its tip is just over 12 further on.
+fn along_head(arrow: Arrow, distance: F64) -> Point {
+  heading = arrow.arc[12] - arrow.arc[11]
+  arrow.arc[12] + heading * (distance / heading.length())
+}
+
+// What's pending is worked out from the moves here, and not from the trails.
+test "in any match, each step has one arrow until its shadow takes it" (choices: List<u8>) {
+  performance = improvise(choices)
+  arrows = arrows_in(performance.now())
+  var pending = 0
+  for turn, move in performance.moves {
+    cues = move.role.delay - (performance.moves.size - 1 - turn) / 2
+    if cues < 1 or performance.now().dancer(move.role)?.is_on_stage != true { continue }
+    pending += 1
+    expect arrows.any(arrow => {
+      (arrow.troupe, arrow.cues) == (move.role.troupe, cues)
+        and nearest_mark(arrow.arc[0]) == performance.origin(turn).name()
+        and nearest_mark(along_head(arrow, 12.0)) == move.to.name()
+    })
+  }
+
+  expect arrows.size == pending
+}
+
+fn is_in_picture(at: Point) -> Bool { 0.0 < at.x < picture_width and 0.0 < at.y < picture_height }
+
+fn are_labels_apart(arrows: [Arrow]) -> Bool {
+  every i, arrow in arrows {
+    every earlier in arrows[..i] {
+      (arrow.label.x - earlier.label.x).abs() > 38.0
+        or (arrow.label.y - earlier.label.y).abs() > 22.0
+    }
+  }
+}
+
+test "in any match, the arrows stay in the picture and no label hides another" (choices: [u8; 48]) {
+  for position in improvise(choices).positions {
+    arrows = arrows_in(position)
+    expect arrows.all(arrow => arrow.arc.all(is_in_picture) and is_in_picture(arrow.label))
+    expect are_labels_apart(arrows)
+  }
+}
+
+fn arrows_after(notation: Str) -> List<Arrow> {
+  performance = Performance.read(notation) else panic("that isn't a match")
+  arrows_in(performance.now())
+}
+
+test "a label steps aside when its arrow is too crowded to hold it" {
+  expect are_labels_apart(
+    arrows_after(
+      "d1e2e6f5b1d1d6d5e2d2d5d4c1c3d4f4c3a3c6b5d1d3f5f6d2f2f4e5d3c4b6c5c4c3e5d6e1e3d6c6e3d3c6e4d3d4"
+    )
+  )
+}
+
+fn color_at(tab: BrowserTab, zoom: F64, at: Point) -> TestColor {
+  tab.color_at(css("canvas"), at.x * zoom, at.y * zoom)
+}
+
+fn is_color_of(troupe: Troupe, color: TestColor) -> Bool {
+  paint = color_of(troupe)
+  (color.r, color.g, color.b) == (paint.red, paint.green, paint.blue)
+}
+
+// Nikiya's last arrow ends right behind her.
+test "both troupes' arrows and labels are painted, at either one's cue and against the page"
+    with test_tabs {
+  set_time_limit(5m)
+  (more, page_dances) = each(("", none), ("c1c2", none), ("", some("moon")), ("c1c2", some("sun")))
+  notation = "{busy_match}{more}"
+  tab = resume(notation, page_dances: page_dances)
+
+  // On this phone the canvas is a whole number of pixels high, so a sample can't slip off a dot.
+  tab.resize(if page_dances is none { 1280 } else { 362 }, 800, pixel_ratio: 3.0)
+  wait(300ms)
+  zoom = tab.bounding_box(css("canvas")).width / picture_width
+  arrows = arrows_after(notation)
+  expect arrows.count(it => it.troupe == :sun) == if more == "" { 3 } else { 2 }
+  expect arrows.count(it => it.troupe == :moon) == 3
+
+  // These are its first dot, its head, the dark of its label and the number on that.
+  for arrow in arrows {
+    expect is_color_of(arrow.troupe, color_at(tab, zoom, arrow.arc[0]))
+    expect is_color_of(arrow.troupe, color_at(tab, zoom, along_head(arrow, 4.0)))
+    expect brightness(color_at(tab, zoom, arrow.label + point(0.0, 11.0))) < 90
+    expect List
+      .filled_by(14, i => arrow.label + point(F64(i + 3), 0.0))
+      .any(it => is_color_of(arrow.troupe, color_at(tab, zoom, it)))
+  }
 }

@@ -27,10 +27,15 @@ pub fn paint_game(pen: Pen, performance: Performance, playhead: F64, guides: Gui
   paint_targets(pen, position, guides)
   company.paint_shadows(pen, scene)
   paint_name_tags(pen, scene)
-  if is_settled { paint_pending_steps(pen, position) }
   paint_preview(pen, position, guides)
   company.paint_dancers(pen, scene)
-  if is_settled { paint_warnings(pen, scene, guides) }
+  if is_settled {
+    paint_warnings(pen, scene, guides)
+
+    // These go in front, since a dancer is tall enough to hide a whole step.
+    paint_pending_steps(pen, position)
+  }
+
   if ending is not none { lighting.paint_petals(pen, seconds) }
   theater.paint_proscenium(pen)
 }
