@@ -35,6 +35,22 @@ test "following the hints passes each rehearsal" {
   expect lesson.verdict(position) == :passed
 }
 
+fn hints_pass(lesson: Lesson, position: Position, seed: Int) -> Bool {
+  if lesson.verdict(position) != :under_way { return lesson.verdict(position) == :passed }
+  if position.to_move() == :moon {
+    return position.moves().all(move => hints_pass(lesson, position.after(move), seed))
+  }
+
+  choice = choose(position, lesson.turns_left(position), seed) else return false
+  hints_pass(lesson, position.after(choice.move), seed)
+}
+
+test "the hints also hold up against every other defense" {
+  set_time_limit(120s)
+  lesson = Lesson.all[each(0..Lesson.all.size)]
+  expect hints_pass(lesson, lesson.start(), each(0..5))
+}
+
 test "every step that's pending in a rehearsal could have been danced" (lesson: Lesson) {
   steps = lesson.start().dancers.flat_map(dancer => dancer.pending())
   expect steps.all(step => step.length() == 0 or step.is_danceable())

@@ -38,6 +38,26 @@ test "Moon defends in a puzzle, and the sheets count the puzzle's own cues" {
   expect tab.texts(css("dl div:last-child dd")) == ["1", "0"]
 }
 
+test "taking the page's own hints passes each rehearsal" {
+  set_time_limit(5m)
+  tab = open_page()
+  for lesson in Lesson.all {
+    rehearse(tab, lesson.name)
+    for _ in 0..lesson.cues {
+      // Once Moon can't prevent the catch, she may give it up a cue early.
+      if headline_of(tab) == "Brava!" { break }
+      tab.click("Hint")
+      wait(300ms)
+      hint = headline_of(tab)
+      (_, some(to)) = hint.cut_text(" to ") else panic("there is no hint")
+      click_squares(tab, to.first_bytes(2))
+      wait(2s)
+    }
+
+    expect (lesson, headline_of(tab)) == (lesson, "Brava!")
+  }
+}
+
 test "rehearsing doesn't lose the match" {
   tab = open_duet()
   click_squares(tab, "b1 a1")
