@@ -1,6 +1,7 @@
 // What the search has to find, for the claims to judge it by. None of this ever runs.
 import ./judgment { estimate, final_value, win_value }
 import ./position { Move, Position }
+import ./score { Outcome }
 
 // A position's value to the troupe that's to move, if both play their best for `depth` turns. This
 // tries every line with its real queues, and prunes and remembers nothing.
@@ -63,11 +64,18 @@ pub proof fn best_move_never_misses_a_win(
 
   is_worth_its_best_move(position, depth)
   spec won = position.after(winning)
-  prove won.turn == position.turn + 1 and won.to_move() != position.to_move()
-  prove final_value(won) == won.turn - win_value
-  prove worth_of_move(position, winning, depth) == win_value - position.turn - 1
   spec next = position.after(best)
-  if depth > 1 and not next.moves().is_empty() { is_worth_its_best_move(next, depth - 1) }
-  prove worth(next, depth - 1) == final_value(next)
-  prove if next.moves().first() is some(move) { next.allows(move) }
+  prove won.turn == next.turn and won.to_move().rival() == position.to_move()
+  only_a_loss_is_worst(won, depth - 1)
+  only_a_loss_is_worst(next, depth - 1)
+}
+
+proof fn only_a_loss_is_worst(position: Position, depth: Int) {
+  spec loss = Outcome.won(position.to_move().rival())
+  spec is_worst = worth(position, depth) <= position.turn - win_value
+  claim if position.has_run_out() and position.score.outcome() == loss { is_worst }
+  claim if is_worst { position.outcome() == loss }
+
+  prove if position.moves().first() is some(move) { position.allows(move) }
+  if depth > 0 and not position.moves().is_empty() { is_worth_its_best_move(position, depth) }
 }
