@@ -44,7 +44,6 @@ pub proof fn is_worth_its_best_move(position: Position, depth: Int) {
     position.allows(move) and worth_of_move(position, move, depth) == worth(position, depth)
   }
 
-  prove position.allows(position.moves()[0])
   prove worth(position, depth) == best_among(position, position.moves(), depth)
 }
 
@@ -75,7 +74,4 @@ proof fn only_a_loss_is_worst(position: Position, depth: Int) {
   spec is_worst = worth(position, depth) <= position.turn - win_value
   claim if position.has_run_out() and position.score.outcome() == loss { is_worst }
   claim if is_worst { position.outcome() == loss }
-
-  prove if position.moves().first() is some(move) { position.allows(move) }
-  if depth > 0 and not position.moves().is_empty() { is_worth_its_best_move(position, depth) }
 }

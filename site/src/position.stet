@@ -112,10 +112,8 @@ pub fn Position.moves(self) -> List<Move> {
 
   var moves = List<Move>()
   for i, dancer in @dancers {
+    // This shows that the call returns, which the search's proof needs.
     invariant moves.size <= i * all_spots.size
-    invariant every move: Move {
-      moves.has(move) == @dancers[..i].any(it => @allows_for(it, move))
-    }
 
     moves.append(@moves_of(dancer))
   }

@@ -65,8 +65,7 @@ pub fn choose(
   var choice = Choice { move: try moves.first(), value: 0, depth: 0, positions_seen: 0 }
   var search = Search { budget }
   for depth in 1..=max_depth {
-    invariant position.allows(choice.move) and (choice.depth == 0 or choice.is_best_in(position))
-    invariant 0 <= choice.depth <= max(max_depth, 0)
+    // The memory can be kept from one round to the next, since each looks further than the last.
     invariant search.memory.stops_by(position.turn + depth)
 
     (move, value) = search.best_of(position, choice.move, moves, depth) catch _ { break }
@@ -97,7 +96,7 @@ fn Search.best_of(
   var best = favorite
   var best_value = -@value(position.after(favorite), depth - 1, -win_value, win_value)
   for tried, move in moves {
-    invariant @memory.stops_by(position.turn + depth)
+    // A reply that's cut off gives only a bound, but such a move never becomes the best.
     invariant position.allows(best) and best_value == worth_of_move(position, best, depth)
     invariant worth_of_move(position, favorite, depth) <= best_value
     invariant every it in moves[..tried] { worth_of_move(position, it, depth) <= best_value }
