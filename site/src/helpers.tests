@@ -45,6 +45,11 @@ pub fn start_match(tab: BrowserTab, against: Str, side: Str? = none) {
   tab.click("Raise the curtain")
 }
 
+pub fn rehearse(tab: BrowserTab, lesson: Str) {
+  tab.click("Rehearsals")
+  tab.click(css("[data-lesson={lesson}]"))
+}
+
 pub fn open_duet() -> BrowserTab {
   tab = open_page()
   start_match(tab, "friend")

@@ -1,12 +1,7 @@
-import test_tabs { BrowserTab, css, wait }
-import ./helpers { click_squares, detail_of, headline_of, open_duet, open_page, square }
+import test_tabs { css, wait }
+import ./helpers { click_squares, detail_of, headline_of, open_duet, open_page, rehearse, square }
 
 with test_tabs
-
-fn rehearse(tab: BrowserTab, lesson: Str) {
-  tab.click("Rehearsals")
-  tab.click(css("[data-lesson={lesson}]"))
-}
 
 test "a rehearsal can be missed, tried again and passed, and only a pass is ticked" {
   tab = open_page()

@@ -1,5 +1,7 @@
-import test_tabs { css, wait }
-import ./helpers { click_squares, detail_of, headline_of, open_duet, open_page }
+import test_tabs { BrowserTab, css, wait }
+import ./helpers {
+  busy_match, click_squares, detail_of, headline_of, open_duet, open_page, rehearse, resume,
+}
 
 with test_tabs
 
@@ -56,4 +58,48 @@ test "coming back to a tab that owed an answer doesn't wipe out what another tab
   wait(3s)
   older.reload()
   expect older.texts(css(".line")) == played
+}
+
+// "Meanwhile" is while a move is made in the other tab.
+type Deed = play(choice: u8) | undo | rehearse_meanwhile | watch_meanwhile | reload
+data Visit { is_second_tab: Bool, deed: Deed }
+
+// Makes one of the allowed moves, both in the tab and in the model.
+fn play_in(tab: BrowserTab, edit model: Performance, choice: Int) {
+  moves = model.now().moves()
+  expect model.play(moves[choice % moves.size])
+  turn = model.moves.size - 1
+  click_squares(tab, "{model.origin(turn).name()} {model.moves[turn].to.name()}")
+}
+
+test "two tabs play one match, and no move is lost between them" (visits: [Visit; 4]) {
+  set_time_limit(5m)
+  var model = Performance.read(busy_match) else panic("that isn't a match")
+  tabs = [resume(busy_match), open_page()]
+  for tab in tabs { tab.resize(320, 640) }
+
+  for visit in visits {
+    (tab, other) = if visit.is_second_tab { (tabs[1], tabs[0]) } else { (tabs[0], tabs[1]) }
+    match visit.deed {
+      :play(choice) => play_in(tab, edit model, Int(choice))
+      :undo => {
+        tab.click("Undo")
+        model.rewind(model.moves.size - 1)
+      }
+      :rehearse_meanwhile => {
+        rehearse(tab, "leap")
+        play_in(other, edit model, 0)
+        tab.click("Back to the match")
+      }
+      :watch_meanwhile => {
+        tab.click("Watch the ballet")
+        play_in(other, edit model, 0)
+        tab.click("Back to the game")
+      }
+      :reload => tab.reload()
+    }
+
+    expect tab.stored(:local, "match") == `{"notation":"` + model.notation() + `"}`
+    expect tab.texts(css(".sheet")) == other.texts(css(".sheet"))
+  }
 }
