@@ -16,9 +16,8 @@ pub const seconds_per_bar = 0.75
 pub var opponent: Opponent? = saved.last_opponent()
 pub var performance = saved.last_performance()
 
-// During a rehearsal, the match is put aside.
+// During a rehearsal, the match waits where it's saved.
 pub var lesson: Lesson? = none
-var put_aside: (Opponent?, Performance)? = none
 
 // A move counts at once, and the picture catches up with it.
 pub var playhead = F64(@performance.moves.size)
@@ -53,13 +52,15 @@ pub fn start(against: Opponent?) {
 }
 
 pub fn rehearse(chosen: Lesson) {
-  if @lesson is none { @put_aside = (@opponent, @performance) }
   take_up(Opponent { level: :prima, troupe: :moon }, Performance(chosen.start()))
   @lesson = chosen
 }
 
-pub fn return_to_match() {
-  if @put_aside.take() is some((against, so_far)) { take_up(against, so_far) }
+pub fn return_to_match() { take_up(saved.last_opponent(), saved.last_performance()) }
+
+// Every tab plays the one saved match. A tab with an old copy would save it over newer moves.
+pub fn follow_other_tab() {
+  if @lesson is none { return_to_match() }
 }
 
 fn take_up(against: Opponent?, take so_far: Performance) {

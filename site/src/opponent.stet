@@ -32,6 +32,9 @@ task answer {
   run while game.is_opponents_turn and ballet.show is none
   restart on game.position, game.opponent
 
+  // A hidden tab gets no frames, so it leaves the answer to the tab where it can be seen danced.
+  if not Window.is_visible() { _ = await Window.next_frame() }
+
   opponent = game.opponent else return
   choice = await think(opponent.level.depth) else return
   await until game.is_settled

@@ -54,3 +54,17 @@ test "canceling the dialog leaves the match alone" {
   expect detail_of(tab) == "Aurora leaps to c3."
   expect tab.texts(css(".moon h2")) == ["Moon The Understudy"]
 }
+
+test "a hidden tab leaves the answer to one that's showing" {
+  set_time_limit(120s)
+  hidden = open_page()
+  hidden.hide()
+  tab = open_page()
+  click_squares(tab, "b1 a1")
+  tab.close()
+  wait(2s)
+  expect headline_of(hidden) == "The Understudy is thinking…"
+  hidden.show()
+  wait(1s)
+  expect hidden.texts(css(".moon dd")) == ["0", "1", "23"]
+}

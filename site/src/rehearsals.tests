@@ -64,6 +64,15 @@ test "rehearsing doesn't lose the match" {
     == ("Moon's cue. Choose a dancer.", "Clara twirls to a1.")
 }
 
+test "rehearsing doesn't lose a match that the browser had no room to save" {
+  tab = open_duet()
+  tab.set_storage_full(true)
+  click_squares(tab, "b1 a1")
+  rehearse(tab, "leap")
+  tab.click("Back to the match")
+  expect detail_of(tab) == "Clara twirls to a1."
+}
+
 test "a rehearsal's last cue has no warning, since Moon won't answer it" {
   tab = open_page()
   rehearse(tab, "leap")

@@ -1,6 +1,7 @@
 // What the browser keeps from one visit to the next.
 import json { Json }
 import storage
+import ./game
 import ./lessons { Lesson }
 import ./performance { Performance }
 import ./position { Position }
@@ -14,7 +15,7 @@ const first_match = SavedMatch {
   notation: "",
 }
 
-live match_slot = storage.slot("match", first_match)
+live match_slot = storage.slot("match", first_match, on.outside_change: game.follow_other_tab())
 live passed_slot = storage.slot("passed", List<Lesson>())
 live sound_slot = storage.slot("sound", true)
 live warnings_slot = storage.slot("warnings", true)

@@ -1,3 +1,4 @@
+import random
 import test_tabs { BrowserTab, css, wait }
 import ./helpers {
   busy_match, click_squares, detail_of, headline_of, open_duet, open_page, rehearse, resume,
@@ -61,8 +62,7 @@ test "coming back to a tab that owed an answer doesn't wipe out what another tab
 }
 
 // "Meanwhile" is while a move is made in the other tab.
-type Deed = play(choice: u8) | undo | rehearse_meanwhile | watch_meanwhile | reload
-data Visit { is_second_tab: Bool, deed: Deed }
+type Deed = play | undo | rehearse_meanwhile | watch_meanwhile | reload
 
 // Makes one of the allowed moves, both in the tab and in the model.
 fn play_in(tab: BrowserTab, edit model: Performance, choice: Int) {
@@ -72,34 +72,53 @@ fn play_in(tab: BrowserTab, edit model: Performance, choice: Int) {
   click_squares(tab, "{model.origin(turn).name()} {model.moves[turn].to.name()}")
 }
 
-test "two tabs play one match, and no move is lost between them" (visits: [Visit; 4]) {
+test "two tabs play one match, and no move is lost between them" {
   set_time_limit(5m)
   var model = Performance.read(busy_match) else panic("that isn't a match")
   tabs = [resume(busy_match), open_page()]
   for tab in tabs { tab.resize(320, 640) }
 
-  for visit in visits {
-    (tab, other) = if visit.is_second_tab { (tabs[1], tabs[0]) } else { (tabs[0], tabs[1]) }
-    match visit.deed {
-      :play(choice) => play_in(tab, edit model, Int(choice))
+  // Each tab does every deed, in a random order.
+  var rng = random.new(each(0..3))
+  var visits = Deed.all.flat_map(deed => [(0, deed), (1, deed)])
+  rng.shuffle(edit visits)
+  for (number, deed) in visits {
+    (tab, other) = (tabs[number], tabs[1 - number])
+    match deed {
+      :play => play_in(tab, edit model, rng.below(100))
       :undo => {
         tab.click("Undo")
         model.rewind(model.moves.size - 1)
       }
       :rehearse_meanwhile => {
         rehearse(tab, "leap")
-        play_in(other, edit model, 0)
+        play_in(other, edit model, rng.below(100))
         tab.click("Back to the match")
       }
       :watch_meanwhile => {
         tab.click("Watch the ballet")
-        play_in(other, edit model, 0)
+        play_in(other, edit model, rng.below(100))
         tab.click("Back to the game")
       }
       :reload => tab.reload()
     }
 
-    expect tab.stored(:local, "match") == `{"notation":"` + model.notation() + `"}`
+    expect json.decode<SavedMatch>(tab.stored(:local, "match") else "")
+      == SavedMatch { opponent: none, notation: model.notation() }
     expect tab.texts(css(".sheet")) == other.texts(css(".sheet"))
   }
+}
+
+test "a match that the browser has no room to save stays on the stage" {
+  set_time_limit(120s)
+  tab = open_duet()
+  other = open_page()
+  tab.set_storage_full(true)
+  click_squares(tab, "b1 a1")
+  tab.hide()
+  other.click("Mute")
+  wait(1s)
+  tab.show()
+  wait(1s)
+  expect detail_of(tab) == "Clara twirls to a1."
 }
