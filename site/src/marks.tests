@@ -93,6 +93,18 @@ test "a dancer can be dragged, but a drag that leaves the stage is dropped" {
   expect detail_of(tab) == "Clara leaps to b3."
 }
 
+test "a dancer can be dragged along a diagonal, over the corner where four squares meet" {
+  set_time_limit(120s)
+  tab = open_duet()
+  box = tab.bounding_box(square("c1"))
+  tab.hover(square("c1"))
+  tab.pointer_down()
+  tab.point_at(square("c1"), box.width, 0.0)
+  tab.hover(square("d2"))
+  tab.pointer_up()
+  expect detail_of(tab) == "Aurora twirls to d2."
+}
+
 test "aiming at a square previews the move, and making it draws the pending step" {
   tab = open_duet()
   click_squares(tab, "b1")
