@@ -105,6 +105,26 @@ test "a dancer can be dragged along a diagonal, over the corner where four squar
   expect detail_of(tab) == "Aurora twirls to d2."
 }
 
+// The route takes in every square's middle, and every edge and corner between squares.
+test "a drag may take any route over the floor" {
+  set_time_limit(5m)
+  tab = open_duet()
+  tab.resize(each(400, 1280), 800)
+  zoom = tab.bounding_box(css("canvas")).width / picture_width
+  tab.hover(square("c1"))
+  tab.pointer_down()
+  for row in 0..=10 {
+    for column in 0..=10 {
+      at = floor_point(F64(column) / 2.0, F64(row) / 2.0) * zoom
+      tab.point_at(css("canvas"), at.x, at.y)
+    }
+  }
+
+  tab.hover(square("c3"))
+  tab.pointer_up()
+  expect detail_of(tab) == "Aurora leaps to c3."
+}
+
 test "aiming at a square previews the move, and making it draws the pending step" {
   tab = open_duet()
   click_squares(tab, "b1")
