@@ -1,7 +1,7 @@
+/* The buttons have to tile the floor. A gap, even a rounded corner, would end a drag that crossed it. */
 button {
   all: unset;
   position: absolute;
-  border-radius: 12%;
   touch-action: manipulation;
   -webkit-tap-highlight-color: transparent;
 }
