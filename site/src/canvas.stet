@@ -21,8 +21,8 @@ pub fn keep_painted(canvas: HTMLCanvasElement, paint: fn(Pen, F64)) {
 
 fn fit_to_screen(canvas: HTMLCanvasElement) {
   width = screen_pixels(canvas.client_width)
-  if canvas.width == width { return }
   height = screen_pixels(canvas.client_height)
+  if canvas.width == width and canvas.height == height { return }
   canvas.width = width
   canvas.height = height
 }
