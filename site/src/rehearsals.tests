@@ -80,3 +80,11 @@ test "a rehearsal's last cue has no warning, since Moon won't answer it" {
   tab.hover(square("c3"))
   expect detail_of(tab) == "Aurora to c3."
 }
+
+test "a newcomer who leaves a rehearsal for a new match still faces the Understudy" {
+  tab = open_page()
+  tab.click("Teach me")
+  tab.click("New match")
+  tab.click("Raise the curtain")
+  expect tab.texts(css(".moon h2")) == ["Moon The Understudy"]
+}
