@@ -3,11 +3,12 @@ import widgets/dialog
 import ./ballet
 import ./cast { Troupe }
 import ./game
+import ./saved
 import ./search { Level, Opponent }
 
 pub view NewMatch(on.close) {
-  var level = game.opponent?.level
-  var side = game.opponent?.troupe.rival() else Troupe.sun
+  var level = saved.last_opponent()?.level
+  var side = saved.last_opponent()?.troupe.rival() else Troupe.sun
 
   fn begin() {
     troupe = @side.rival()
