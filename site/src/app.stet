@@ -14,7 +14,10 @@ import ./opponent
 import ./orchestra { SoundButton }
 import ./prompter { Prompter, Surtitles }
 import ./rehearsals { Rehearsals }
+import ./speakers { Speakers, WebAudio }
 import ./stage { Stage }
+
+with Speakers = WebAudio {}
 
 view Page() {
   <div class="house dark" on.keydown={commands.press(event)}>
