@@ -1,5 +1,7 @@
+import random
 import test_tabs { wait }
-import ./helpers { click_squares, open_duet, open_page }
+import ./helpers { click_squares, headline_of, open_duet, open_page, resume }
+import ./performance { Performance }
 
 // It keeps the moment at which each note begins.
 shared type Listener { starts: List<Moment> = [] }
@@ -36,4 +38,52 @@ test "Mute stops the waltz at once, even in the three bars of a catch" {
   muted = Clock.now()
   wait(4s)
   expect not heard().is_empty() and Speakers.count_after(muted) == 0
+}
+
+test "no note begins once the dance has been stopped, however that's done" {
+  set_time_limit(120s)
+  tab = resume("c1c3d6d4")
+  click_squares(tab, "c3 e5")
+  (is_ballet, control) = each(
+    (false, "Mute"),
+    (false, "Undo"),
+    (true, "Pause"),
+    (true, "Turn"),
+    (true, "Back to the game"),
+  )
+  if is_ballet {
+    wait(3s)
+    tab.click("Watch the ballet")
+    tab.type("Turn", "2")
+    tab.click("Play")
+  }
+
+  wait(500ms)
+  if control == "Turn" { tab.type("Turn", "1") } else { tab.click(control) }
+  stopped = Clock.now()
+  wait(3s)
+  expect not heard().is_empty() and Speakers.count_after(stopped) == 0
+}
+
+test "every note of a ballet is heard once, however it's paused or hurried" {
+  set_time_limit(120s)
+  show = Performance.read("c1c3d6d4c3e5e6f6") else panic("that isn't a match")
+  tab = open_page("/?ballet={show.notation()}")
+  tab.click("Begin the ballet")
+  var rng = random.new(each(0..2))
+  while headline_of(tab) != "Intermission" {
+    tab.click("Pause")
+    wait(300ms)
+    tab.click("Play")
+    tab.type("Tempo", ballet.Tempo.all[rng.below(3)].title)
+    wait(Duration.from_ms(600 + rng.below(900)))
+  }
+
+  var written = List<Tone>()
+  for turn in 0..show.moves.size {
+    written.append(waltz.melody(show, turn) + waltz.accompaniment(show, turn))
+  }
+
+  expect heard().size == written.size
+  expect written.all(tone => heard().count(it => it == tone) == written.count(it => it == tone))
 }
