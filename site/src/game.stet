@@ -10,7 +10,7 @@ import ./score { Outcome }
 import ./search { Opponent }
 import ./spot { Spot }
 
-pub const seconds_per_bar = 0.75
+const seconds_per_bar = 0.75
 
 // This is none when two people are playing.
 pub var opponent: Opponent? = saved.last_opponent()

@@ -2,6 +2,7 @@
 import icons { Icon }
 import ./ballet
 import ./game
+import ./paint/scene { bars_into_turn }
 import ./saved
 import ./speakers { Speakers }
 import ./waltz { Tone }
@@ -14,11 +15,17 @@ pub view SoundButton() {
   </button>
 }
 
+// How far the turn that's showing has got.
+live beat = 3.0 * match ballet.show {
+  some(show) => bars_into_turn(show, ballet.playhead)
+  none => bars_into_turn(game.performance, game.playhead)
+}
+
 task follow_game {
-  run while saved.has_sound and not game.is_settled
+  run while saved.has_sound and not game.is_settled and ballet.show is none
   restart on game.shown_turn
 
-  play(waltz.melody(game.performance, game.shown_turn), game.seconds_per_bar)
+  await play(waltz.melody(game.performance, game.shown_turn))
 }
 
 task follow_ballet {
@@ -26,12 +33,14 @@ task follow_ballet {
   restart on ballet.turn
 
   show = ballet.show else return
-  play(
-    waltz.melody(show, ballet.turn) + waltz.accompaniment(show, ballet.turn),
-    ballet.tempo.seconds_per_bar,
-  )
+  await play(waltz.melody(show, ballet.turn) + waltz.accompaniment(show, ballet.turn))
 }
 
-fn play(tones: [Tone], seconds_per_bar: F64) {
-  for tone in tones { Speakers.sound(tone, tone.beat * seconds_per_bar / 3.0) }
+// Each note sounds as the dance passes it, so a turn that was paused goes on from where it was.
+fn play(tones: [Tone]) {
+  to_come = tones.filter(tone => tone.beat >= @beat).sorted_by(tone => tone.beat)
+  for tone in to_come {
+    await until @beat > tone.beat
+    Speakers.sound(tone)
+  }
 }

@@ -3,18 +3,13 @@ import test_tabs { wait }
 import ./helpers { click_squares, headline_of, open_duet, open_page, resume }
 import ./performance { Performance }
 
-// It keeps the moment at which each note begins.
-shared type Listener { starts: List<Moment> = [] }
+data Silence {}
 
-Listener is Speakers {
-  fn sound(edit self, _tone: Tone, in_seconds: F64) {
-    @starts.push(Clock.now() + Duration.from_ms((in_seconds * 1000.0).to_int_clamped(0, 60_000)))
-  }
+Silence is Speakers {
+  fn sound(self, _tone: Tone) {}
 }
 
-fn Listener.count_after(self, moment: Moment) -> Int { @starts.count(start => start > moment) }
-
-with test_tabs, Speakers = Listener {}
+with test_tabs, Speakers = Silence {}
 
 fn heard() -> List<Tone> { Speakers.sound.calls.map(call => call.args.tone) }
 
@@ -35,9 +30,9 @@ test "Mute stops the waltz at once, even in the three bars of a catch" {
   tab.click("Play")
   wait(500ms)
   tab.click("Mute")
-  muted = Clock.now()
+  so_far = heard()
   wait(4s)
-  expect not heard().is_empty() and Speakers.count_after(muted) == 0
+  expect not so_far.is_empty() and heard() == so_far
 }
 
 test "no note begins once the dance has been stopped, however that's done" {
@@ -60,9 +55,9 @@ test "no note begins once the dance has been stopped, however that's done" {
 
   wait(500ms)
   if control == "Turn" { tab.type("Turn", "1") } else { tab.click(control) }
-  stopped = Clock.now()
+  so_far = heard()
   wait(3s)
-  expect not heard().is_empty() and Speakers.count_after(stopped) == 0
+  expect not so_far.is_empty() and heard() == so_far
 }
 
 test "every note of a ballet is heard once, however it's paused or hurried" {

@@ -2,14 +2,15 @@
 import browser
 import ./waltz { Tone, Voice }
 
+// A note can only begin now, since one that was scheduled would outlast Mute or Pause.
 pub port Speakers {
-  sound(tone: Tone, in_seconds: F64)
+  sound(tone: Tone)
 }
 
 pub data WebAudio {}
 
 pub WebAudio is Speakers {
-  fn sound(self, tone: Tone, in_seconds: F64) { pluck(tone, in_seconds) }
+  fn sound(self, tone: Tone) { pluck(tone) }
 }
 
 // A browser allows sound only after a click or a key press, so this is made for the first note.
@@ -23,10 +24,10 @@ table touch_of(voice: Voice) -> (F64, F64) {
   :accompaniment => (0.04, 0.9)
 }
 
-fn pluck(tone: Tone, in_seconds: F64) {
+fn pluck(tone: Tone) {
   if @audio is none and window.supports("AudioContext") { @audio = AudioContext() }
   context = @audio else return
-  start = context.current_time + in_seconds
+  start = context.current_time
   (loudness, seconds) = touch_of(tone.voice)
   frequency = 261.63 * (F64(tone.pitch) / 12.0).exp2()
   string = OscillatorNode(

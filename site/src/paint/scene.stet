@@ -37,12 +37,17 @@ pub fn turn_at(performance: Performance, playhead: F64) -> Int {
   playhead.floor().to_int_clamped(0, performance.moves.size)
 }
 
+pub fn bars_into_turn(performance: Performance, playhead: F64) -> F64 {
+  turn = turn_at(performance, playhead)
+  (playhead - F64(turn)) * F64(bars_in_turn(performance, turn))
+}
+
 // Moves a playhead on. It stops where the next turn starts, so even a long frame skips none.
 pub fn advance(performance: Performance, playhead: F64, bars: F64) -> F64 {
   turn = turn_at(performance, playhead)
   min(
     playhead + bars / F64(bars_in_turn(performance, turn)),
-    F64(min(turn + 1, performance.moves.size)),
+    min(playhead.floor() + 1.0, F64(performance.moves.size)),
   )
 }
 
@@ -51,7 +56,7 @@ pub fn lead_at(performance: Performance, playhead: F64) -> Place {
   turn = turn_at(performance, playhead)
   last = if turn == 0 { center_stage } else { place_of(performance.moves[turn - 1].to) }
   move = performance.moves.get(turn) else return last
-  bars = (playhead - F64(turn)) * F64(bars_in_turn(performance, turn))
+  bars = bars_into_turn(performance, playhead)
   dancer = place_of(performance.origin(turn)).toward(place_of(move.to), ease(bars))
   last.toward(dancer, ease(bars * 3.0))
 }
@@ -61,7 +66,7 @@ pub fn scene_at(performance: Performance, playhead: F64, idle_at: fn(F64) -> Pos
   turn = turn_at(performance, playhead)
   before = performance.positions[turn]
   after = performance.positions[min(turn + 1, performance.moves.size)]
-  bars = (playhead - F64(turn)) * F64(bars_in_turn(performance, turn))
+  bars = bars_into_turn(performance, playhead)
 
   var scene = Scene {}
   for i, dancer in before.dancers {
