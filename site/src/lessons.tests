@@ -1,4 +1,4 @@
-import ./search { choose }
+import ./search { Level, choose }
 
 // Whether Sun can pass, whatever Moon does.
 fn can_pass(lesson: Lesson, position: Position) -> Bool {
@@ -21,6 +21,22 @@ test "each rehearsal has just one first move that works" {
   } else {
     expect solutions.size == 1
   }
+}
+
+// The search goes by its own estimate and not by the rehearsal's goal, so no claim covers this.
+test "Moon's answer refutes every first move that doesn't work" {
+  set_time_limit(120s)
+  lesson = Lesson.all[each(0..Lesson.all.size)]
+  start = lesson.start()
+  for seed, move in start.moves() {
+    position = start.after(move)
+    if lesson.verdict(position) != :under_way or can_pass(lesson, position) { continue }
+    depth = min(Level.prima.depth, lesson.turns_left(position))
+    answer = choose(position, depth, seed) else panic("Moon has no move")
+    expect not can_pass(lesson, position.after(answer.move))
+  }
+
+  expect can_pass(lesson, start)
 }
 
 test "following the hints passes each rehearsal" {

@@ -45,6 +45,22 @@ test "the page opens if you dance Moon, and that move isn't yours to undo" {
   expect tab.has_text(css(".sun .search"), "3 turns ahead") and tab.is_disabled("Undo")
 }
 
+// The search's claims hold at whatever depth it stops, even 0. With all eight dancers at their
+// entrances, the Prima's budget runs out in the sixth turn.
+test "each level looks further ahead than the last" {
+  set_time_limit(120s)
+  (level, depth) = each(
+    ("understudy", "1 turn"),
+    ("soloist", "2 turns"),
+    ("principal", "3 turns"),
+    ("prima", "5 turns"),
+  )
+  tab = open_page()
+  start_match(tab, level, side: "moon")
+  wait(1s)
+  expect tab.has_text(css(".sun .search"), ", {depth} ahead.")
+}
+
 test "canceling the dialog leaves the match alone" {
   tab = open_page()
   click_squares(tab, "c1 c3")
