@@ -37,7 +37,7 @@ pub action give_hint() {
 
   // A rehearsal's catch may come only at its last cue, so its hint has to look that far.
   depth = if game.lesson is none { hint_depth } else { game.turns_left }
-  choice = await opponent.think(depth) else return
+  choice = await opponent.think(depth)
   if position != game.position or not game.is_players_turn { return }
   game.select(choice.move.role)
   @last_hint = (position, choice.move)

@@ -118,7 +118,7 @@ pub fn deselect() {
 }
 
 pub fn play(move: Move) {
-  if not @performance.play(move) { return }
+  if not @performance.play(move) { panic("only an allowed move is offered or answered") }
   deselect()
   save()
 }

@@ -6,16 +6,20 @@ import ./position { Position }
 import ./search { Choice }
 
 // Searches on another core, so that the dancing goes on meanwhile.
-pub fn think(max_depth: Int) -> Choice? {
+pub fn think(max_depth: Int) -> Choice {
   position = copy game.position
 
   // In a rehearsal, a catch that comes after its last cue is worth nothing.
   depth = min(max_depth, game.turns_left)
   seed = Random.below(1_000_000)
-  if await worker.run(() => search.choose(position, depth, seed)) is some(choice) { return choice }
+  choice = match await worker.run(() => search.choose(position, depth, seed)) {
+    some(found) => found
 
-  // This browser has no worker to give, and a stutter is better than no answer.
-  search.choose(position, depth, seed)
+    // This browser has no worker to give, and a stutter is better than no answer.
+    none => search.choose(position, depth, seed)
+  }
+
+  choice else panic("nobody thinks once the match is over")
 }
 
 var last_search: (Position, Choice)? = none
@@ -36,7 +40,7 @@ task answer {
   if not Window.is_visible() { _ = await Window.next_frame() }
 
   opponent = game.opponent else return
-  choice = await think(opponent.level.depth) else return
+  choice = await think(opponent.level.depth)
   await until game.is_settled
   await sleep(300ms)
   game.play(choice.move)
