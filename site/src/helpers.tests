@@ -71,3 +71,6 @@ pub fn resume(notation: Str, page_dances: Str? = none) -> BrowserTab {
   tab.visit("/")
   tab
 }
+
+// Ten turns, after which it's Sun's cue, with roses 9 to 5 and a crowd in the middle.
+pub const match_a = "b1d3c6c4e1c3b6b5c1d2e6e5d2f4e5c5f4e3c5a5"
