@@ -1,5 +1,5 @@
 import test_tabs { BrowserTab, css }
-import ./helpers { headline_of, match_a, resume }
+import ./helpers { headline_of, match_a, resume, square }
 
 with test_tabs
 
@@ -19,4 +19,28 @@ test "holding U undoes one turn, and pressing it again undoes another" {
   expect cues_left(tab) == ["19", "20"] and headline_of(tab) == "Moon's cue. Choose a dancer."
   tab.press("u")
   expect cues_left(tab) == ["20", "20"] and headline_of(tab) == "Sun's cue. Choose a dancer."
+}
+
+test "every shortcut acts once however long it's held, and so does Enter on a button" {
+  set_time_limit(5m)
+  tab = resume(match_a)
+  tab.resize(320, 640)
+  for key in all.map(command => Text(command.keys)) + ["enter"] {
+    tab.focus("Undo")
+    tab.key_down(key)
+    pressed = tab.screen()
+    for _ in 0..3 { tab.key_repeat(key) }
+
+    tab.key_up(key)
+    expect (key, tab.screen()) == (key, pressed)
+    tab.press("escape")
+  }
+}
+
+test "an arrow key still repeats" {
+  set_time_limit(120s)
+  tab = resume(match_a)
+  tab.focus(square("a1"))
+  hold(tab, "right", 3)
+  expect tab.is_focused(square("e1"))
 }
