@@ -23,8 +23,10 @@ var listener = shortcuts.Listener()
 pub fn open(chosen: Overlay) { @overlay = chosen }
 pub fn close() { @overlay = none }
 
+// One press runs its command once, however long it's held.
 pub fn press(event: KeyEvent) {
   command = @listener.press(event, all) else return
+  if event.repeat { return }
   is_in_game = ballet.show is none
   match command {
     :undo => if is_in_game { game.undo() }
