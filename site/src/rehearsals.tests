@@ -1,4 +1,4 @@
-import test_tabs { css, wait }
+import test_tabs { BrowserTab, css, wait }
 import ./helpers { click_squares, detail_of, headline_of, open_duet, open_page, rehearse, square }
 
 with test_tabs
@@ -33,6 +33,15 @@ test "Moon defends in a puzzle, and the sheets count the puzzle's own cues" {
   expect tab.texts(css("dl div:last-child dd")) == ["1", "0"]
 }
 
+fn take_hint(tab: BrowserTab) {
+  tab.click("Hint")
+  wait(300ms)
+  hint = headline_of(tab)
+  (_, some(to)) = hint.cut_text(" to ") else panic("there is no hint")
+  click_squares(tab, to.first_bytes(2))
+  wait(2s)
+}
+
 test "taking the page's own hints passes each rehearsal" {
   set_time_limit(5m)
   tab = open_page()
@@ -41,12 +50,7 @@ test "taking the page's own hints passes each rehearsal" {
     for _ in 0..lesson.cues {
       // Once Moon can't prevent the catch, she may give it up a cue early.
       if headline_of(tab) == "Brava!" { break }
-      tab.click("Hint")
-      wait(300ms)
-      hint = headline_of(tab)
-      (_, some(to)) = hint.cut_text(" to ") else panic("there is no hint")
-      click_squares(tab, to.first_bytes(2))
-      wait(2s)
+      take_hint(tab)
     }
 
     expect (lesson, headline_of(tab)) == (lesson, "Brava!")
@@ -87,4 +91,25 @@ test "a newcomer who leaves a rehearsal for a new match still faces the Understu
   tab.click("New match")
   tab.click("Raise the curtain")
   expect tab.texts(css(".moon h2")) == ["Moon The Understudy"]
+}
+
+test "in Coda, Moon holds out until the third cue" {
+  set_time_limit(5m)
+  tab = open_page()
+  tab.resize(320, 640)
+  rehearse(tab, "coda")
+  click_squares(tab, "b5 c6")
+  wait(2s)
+  expect ["d5, Myrtha of Moon", "d5, Nikiya of Moon"].any(
+    it => tab.name_of(square("d5")).starts_with(it)
+  )
+
+  click_squares(tab, "c6")
+  tab.hover(square("e4"))
+  expect detail_of(tab) == "Clara to e4."
+  click_squares(tab, "e4")
+  wait(2s)
+  expect tab.texts(css(".sun dd")) == ["0", "0", "1"]
+  take_hint(tab)
+  expect headline_of(tab) == "Brava!"
 }
