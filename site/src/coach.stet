@@ -12,8 +12,8 @@ var last_hint: (Position, Move)? = none
 
 pub live prospects: List<Prospect> = if not game.is_players_turn {
   []
-} else if saved.has_warnings and game.turns_left > 1 {
-  foresight.prospects_in(game.position)
+} else if saved.has_warnings {
+  game.lesson?.prospects_in(game.position) else foresight.prospects_in(game.position)
 } else {
   foresight.prospects_in(game.position).map(it => Prospect { ..it, risks: [] })
 }
@@ -34,10 +34,7 @@ pub action give_hint() {
 
   if not game.is_players_turn { return }
   position = copy game.position
-
-  // A rehearsal's catch may come only at its last cue, so its hint has to look that far.
-  depth = if game.lesson is none { hint_depth } else { game.turns_left }
-  choice = await opponent.think(depth)
+  choice = await opponent.think(hint_depth)
   if position != game.position or not game.is_players_turn { return }
   game.select(choice.move.role)
   @last_hint = (position, choice.move)

@@ -1,6 +1,8 @@
 // The rehearsals, which are small positions where Sun has a few cues to make a catch.
 import json { Json }
+import ./foresight { Prospect }
 import ./position { Position }
+import ./search { Choice }
 import ./staging { stage }
 
 pub table Lesson | title: Str           | cues: Int | catches: Int {
@@ -54,4 +56,18 @@ pub fn Lesson.verdict(self, position: Position) -> Verdict {
   if position.score.moon.catches > 0 { return :missed }
   if position.score.sun.catches >= @catches { return :passed }
   if @turns_left(position) <= 0 or position.outcome() is not none { :missed } else { :under_way }
+}
+
+// Moon's answer, or Sun's hint. A catch that comes after the last cue is worth nothing.
+pub fn Lesson.choose(self, position: Position, seed: Int) -> Choice? {
+  search.choose(position, @turns_left(position), seed)
+}
+
+pub fn Lesson.prospects_in(self, position: Position) -> List<Prospect> {
+  prospects = foresight.prospects_in(position)
+  if @turns_left(position) > 1 {
+    prospects
+  } else {
+    prospects.map(it => Prospect { ..it, risks: [] })
+  }
 }

@@ -1,5 +1,3 @@
-import ./search { Level, choose }
-
 // Whether Sun can pass, whatever Moon does.
 fn can_pass(lesson: Lesson, position: Position) -> Bool {
   match lesson.verdict(position) {
@@ -31,8 +29,7 @@ test "Moon's answer refutes every first move that doesn't work" {
   for seed, move in start.moves() {
     position = start.after(move)
     if lesson.verdict(position) != :under_way or can_pass(lesson, position) { continue }
-    depth = min(Level.prima.depth, lesson.turns_left(position))
-    answer = choose(position, depth, seed) else panic("Moon has no move")
+    answer = lesson.choose(position, seed) else panic("Moon has no move")
     expect not can_pass(lesson, position.after(answer.move))
   }
 
@@ -44,7 +41,7 @@ test "following the hints passes each rehearsal" {
   seed = each(0..3)
   var position = lesson.start()
   while lesson.verdict(position) == :under_way {
-    choice = choose(position, lesson.turns_left(position), seed) else break
+    choice = lesson.choose(position, seed) else break
     position = position.after(choice.move)
   }
 
@@ -57,7 +54,7 @@ fn hints_pass(lesson: Lesson, position: Position, seed: Int) -> Bool {
     return position.moves().all(move => hints_pass(lesson, position.after(move), seed))
   }
 
-  choice = choose(position, lesson.turns_left(position), seed) else return false
+  choice = lesson.choose(position, seed) else return false
   hints_pass(lesson, position.after(choice.move), seed)
 }
 

@@ -2,24 +2,32 @@
 import worker
 import ./ballet
 import ./game
+import ./lessons { Lesson }
 import ./position { Position }
 import ./search { Choice }
 
-// Searches on another core, so that the dancing goes on meanwhile.
+// Searches on another core, so that the dancing goes on meanwhile. A rehearsal is searched to its
+// last cue, whatever the depth.
 pub fn think(max_depth: Int) -> Choice {
   position = copy game.position
-
-  // In a rehearsal, a catch that comes after its last cue is worth nothing.
+  lesson = copy game.lesson
   depth = min(max_depth, game.turns_left)
   seed = Random.below(1_000_000)
-  choice = match await worker.run(() => search.choose(position, depth, seed)) {
+  choice = match await worker.run(() => choose(position, lesson, depth, seed)) {
     some(found) => found
 
     // This browser has no worker to give, and a stutter is better than no answer.
-    none => search.choose(position, depth, seed)
+    none => choose(position, lesson, depth, seed)
   }
 
   choice else panic("nobody thinks once the match is over")
+}
+
+fn choose(position: Position, lesson: Lesson?, depth: Int, seed: Int) -> Choice? {
+  match lesson {
+    some(rehearsed) => rehearsed.choose(position, seed)
+    none => search.choose(position, depth, seed)
+  }
 }
 
 var last_search: (Position, Choice)? = none
