@@ -58,16 +58,40 @@ pub fn Lesson.verdict(self, position: Position) -> Verdict {
   if @turns_left(position) <= 0 or position.outcome() is not none { :missed } else { :under_way }
 }
 
-// Moon's answer, or Sun's hint. A catch that comes after the last cue is worth nothing.
+// Moon's answer, or Sun's hint. Sun passes as soon as she can, and Moon prevents that or puts it
+// off. The search only breaks ties, since it plays to win a match and knows nothing of the goal.
 pub fn Lesson.choose(self, position: Position, seed: Int) -> Choice? {
-  search.choose(position, @turns_left(position), seed)
+  proposed = try search.choose(position, @turns_left(position), seed)
+  move = try position.moves().min_by(move => {
+    cue = @cue_of_pass(position.after(move))
+    (if position.to_move() == :sun { cue } else { -cue }, move != proposed.move)
+  })
+
+  Choice { ..proposed, move }
 }
 
-pub fn Lesson.prospects_in(self, position: Position) -> List<Prospect> {
-  prospects = foresight.prospects_in(position)
-  if @turns_left(position) > 1 {
-    prospects
-  } else {
-    prospects.map(it => Prospect { ..it, risks: [] })
+// The first cue by which Sun can force a pass. If she can't, it's one more than she has.
+fn Lesson.cue_of_pass(self, position: Position) -> Int {
+  for cue in 1..=@cues {
+    if @is_passed_within(position, 2 * cue - 1 - position.turn) { return cue }
   }
+
+  @cues + 1
+}
+
+fn Lesson.is_passed_within(self, position: Position, turns: Int) -> Bool {
+  verdict = @verdict(position)
+  if verdict != :under_way or turns <= 0 { return verdict == :passed and turns >= 0 }
+  if position.to_move() == :sun {
+    position.moves().any(move => @is_passed_within(position.after(move), turns - 1))
+  } else {
+    position.moves().all(move => @is_passed_within(position.after(move), turns - 1))
+  }
+}
+
+// A move that ends the rehearsal risks nothing, since Moon won't answer it.
+pub fn Lesson.prospects_in(self, position: Position) -> List<Prospect> {
+  foresight.prospects_in(position).map(it => {
+    if @verdict(position.after(it.move)) == :under_way { it } else { Prospect { ..it, risks: [] } }
+  })
 }

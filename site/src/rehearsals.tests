@@ -48,8 +48,7 @@ test "taking the page's own hints passes each rehearsal" {
   for lesson in Lesson.all {
     rehearse(tab, lesson.name)
     for _ in 0..lesson.cues {
-      // Once Moon can't prevent the catch, she may give it up a cue early.
-      if headline_of(tab) == "Brava!" { break }
+      expect (lesson, tab.is_visible("Brava!")) == (lesson, false)
       take_hint(tab)
     }
 
