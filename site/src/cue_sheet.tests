@@ -1,5 +1,5 @@
 import test_tabs { BoundingBox, BrowserTab, css, wait }
-import ./helpers { busy_match, click_squares, headline_of, open_duet, open_page, resume }
+import ./helpers { busy_match, click_squares, headline_of, match_a, open_duet, open_page, resume }
 
 with test_tabs
 
@@ -101,4 +101,26 @@ test "a ballet shows both troupes' queues as they were at its turn" {
   tab = open_page("/?ballet={busy_match}c1c2d6d5")
   tab.type("Turn", "6")
   expect lines_of(tab) == busy_lines
+}
+
+// The space between two boxes, across or down, which is negative if they overlap.
+fn gap_between(one: BoundingBox, other: BoundingBox) -> F64 {
+  across = max(one.x - other.x - other.width, other.x - one.x - one.width)
+  down = max(one.y - other.y - other.height, other.y - one.y - one.height)
+  max(across, down)
+}
+
+test "at 320 pixels, a sheet's three score labels are apart and its steps are still on it" {
+  set_time_limit(120s)
+  tab = resume(match_a)
+  tab.set_reduced_motion(true)
+  tab.resize(320, 1000)
+  for troupe in ["sun", "moon"] {
+    expect tab.texts(css(".{troupe} dt")) == ["Catches", "Roses", "Cues left"]
+    labels = tab.bounding_boxes(css(".{troupe} dt"))
+    expect gap_between(labels[0], labels[1]) >= 8.0 and gap_between(labels[1], labels[2]) >= 8.0
+    sheet = tab.bounding_box(css(".sheet.{troupe}"))
+    steps = tab.bounding_boxes(css(".{troupe} .step"))
+    expect steps.size == 8 and steps.all(step => is_within(step, sheet))
+  }
 }
