@@ -124,3 +124,23 @@ test "at 320 pixels, a sheet's three score labels are apart and its steps are st
     expect steps.size == 8 and steps.all(step => is_within(step, sheet))
   }
 }
+
+// More than twice a space between words has to part one label from the next.
+test "at any width, a sheet's labels are apart, on the sheet, and each over its own number" {
+  set_time_limit(5m)
+  tab = resume(match_a, page_dances: "moon")
+  tab.set_reduced_motion(true)
+  for width in [280, 300, 320, 340, 360, 375, 390, 412, 544, 545, 992, 993, 1600] {
+    tab.resize(width, 400)
+    for troupe in ["sun", "moon"] {
+      sheet = tab.bounding_box(css(".sheet.{troupe}"))
+      labels = tab.bounding_boxes(css(".{troupe} dt"))
+      numbers = tab.bounding_boxes(css(".{troupe} dd"))
+      expect (width, tab.overflows_horizontally(css(".{troupe} dl"))) == (width, false)
+      for i, label in labels {
+        expect (width, labels[..i].all(it => gap_between(it, label) >= 8.0)) == (width, true)
+        expect is_within(label, sheet) and (numbers[i].x, numbers[i].y) == (label.x, numbers[0].y)
+      }
+    }
+  }
+}
