@@ -15,7 +15,8 @@ h2 { font: italic 1.5rem var(--font-heading); color: var(--troupe) }
 h3 { font: 600 1rem var(--font-sans) }
 small { margin-left: auto; font: 0.8rem var(--font-sans); color: #bba7b5 }
 
-dl { display: flex; justify-content: space-between; gap: 0; margin: 0.7rem 0; text-align: center }
+/* On a narrow sheet "Cues left" takes two lines, so that the gaps never close. */
+dl { display: flex; align-items: end; justify-content: space-between; gap: 0.6rem; margin: 0.7rem 0; text-align: center }
 dt { font-size: 0.78rem; color: #bba7b5 }
 dd { margin: 0; font: 1.6rem/1.2 var(--font-heading) }
 
@@ -63,4 +64,8 @@ ol { display: flex; gap: 0.25rem; min-width: 0 }
   .line { padding: 0.35rem 0 }
   .queue { gap: 0.3rem; min-height: 2.3rem; margin-top: 0.1rem }
   .step { width: 2.2rem; height: 2.3rem }
+}
+
+@media (max-width: 22rem) {
+  dt, h2 small { font-size: 0.67rem }
 }
