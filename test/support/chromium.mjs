@@ -1,0 +1,103 @@
+// Serves the built site on the loopback address, and drives it in Chromium by its DevTools protocol.
+import { spawn } from "node:child_process";
+import { once } from "node:events";
+import { mkdtemp, readFile, rm } from "node:fs/promises";
+import { createServer } from "node:http";
+import { tmpdir } from "node:os";
+import { extname, join } from "node:path";
+
+const types = { ".html": "text/html", ".css": "text/css", ".js": "text/javascript" };
+
+async function serve(site) {
+  const server = createServer(async (request, response) => {
+    const path = new URL(request.url, "http://site").pathname;
+    const file = join(site, path === "/" ? "index.html" : path);
+    const body = await readFile(file).catch(() => null);
+    response.writeHead(body ? 200 : 404, { "content-type": types[extname(file)] ?? "text/plain" });
+    response.end(body);
+  });
+  await once(server.listen(0, "127.0.0.1"), "listening");
+  return server;
+}
+
+// Returns a function that sends one command, and waits for its answer.
+function connect(chromium) {
+  const waiting = new Map();
+  let unread = "";
+  let lastId = 0;
+  chromium.stdio[4].setEncoding("utf8").on("data", text => {
+    const messages = (unread + text).split("\0");
+    unread = messages.pop();
+    for (const message of messages.map(JSON.parse)) waiting.get(message.id)?.(message);
+  });
+
+  return async (method, params = {}, sessionId) => {
+    const id = ++lastId;
+    chromium.stdio[3].write(JSON.stringify({ id, method, params, sessionId }) + "\0");
+    const { result, error } = await new Promise(resolve => waiting.set(id, resolve));
+    if (error) throw new Error(`${method}: ${error.message}`);
+    return result;
+  };
+}
+
+class Tab {
+  constructor(send, origin) {
+    Object.assign(this, { send, origin });
+  }
+
+  // Runs a function in the page. It's sent as text, so it can use only its arguments.
+  async run(code, ...args) {
+    const { result, exceptionDetails } = await this.send("Runtime.evaluate", {
+      expression: `(${code})(...${JSON.stringify(args)})`,
+      awaitPromise: true,
+      returnByValue: true,
+    });
+    if (exceptionDetails) throw new Error(exceptionDetails.exception.description);
+    return result.value;
+  }
+
+  resize(width, height, deviceScaleFactor = 1) {
+    const metrics = { width, height, deviceScaleFactor, mobile: false };
+    return this.send("Emulation.setDeviceMetricsOverride", metrics);
+  }
+
+  async visit(address) {
+    await this.send("Page.navigate", { url: this.origin + address });
+    await this.run(async () => {
+      while (!document.querySelector("canvas")) await new Promise(requestAnimationFrame);
+    });
+  }
+
+  // Opens the page on a saved match between friends.
+  async resume(notation) {
+    await this.visit("/");
+    const saved = JSON.stringify({ opponent: null, notation });
+    await this.run(text => localStorage.setItem("match", text), saved);
+    await this.visit("/");
+  }
+}
+
+export async function withTab(use) {
+  const server = await serve(process.env.SITE);
+  const profile = await mkdtemp(join(tmpdir(), "shadow-"));
+  const flags = ["--headless", "--remote-debugging-pipe", `--user-data-dir=${profile}`];
+  if (process.env.STET_NO_BROWSER_SANDBOX === "1") flags.push("--no-sandbox");
+  const chromium = spawn(
+    process.env.CHROME_PATH ?? process.env.CHROME ?? "chromium",
+    flags,
+    { stdio: ["ignore", "ignore", "ignore", "pipe", "pipe"], timeout: 300_000 },
+  );
+  const exit = once(chromium, "exit");
+  const send = connect(chromium);
+  try {
+    const { targetId } = await send("Target.createTarget", { url: "about:blank" });
+    const { sessionId } = await send("Target.attachToTarget", { targetId, flatten: true });
+    const origin = `http://127.0.0.1:${server.address().port}`;
+    await use(new Tab((method, params) => send(method, params, sessionId), origin));
+  } finally {
+    send("Browser.close");
+    await exit;
+    server.close();
+    await rm(profile, { recursive: true, force: true, maxRetries: 5 });
+  }
+}
