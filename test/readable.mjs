@@ -15,6 +15,7 @@ async function checkMatchA(tab) {
     ],
     warnings: ["c3", "d3"],
     arrows: ["c5 to a5 in 2", "e5 to c5 in 1", "f4 to e3 in 1"],
+    hidden: [],
   });
 
   const { clear, faint } = await readSheets(tab);
@@ -22,10 +23,24 @@ async function checkMatchA(tab) {
   for (const step of ["e3", "c5", "a5"]) assert.ok(clear.includes(step), step);
 }
 
+async function checkCrowd(tab) {
+  await tab.resume("b1d3c6c4e1c3b6b5c3d4e6f5d4c3d6b4c1d2b4c5");
+  assert.deepEqual(await readStage(tab), {
+    tags: [
+      "b5 Sylvia 2", "c3 Kitri 2", "c4 Nikiya 3", "c5 Odile 1",
+      "d1 Giselle 3", "d2 Aurora 1", "d3 Clara 2", "f5 Myrtha 2",
+    ],
+    warnings: ["c3", "d3"],
+    arrows: ["b4 to c5 in 1", "c1 to d2 in 1", "d4 to c3 in 1"],
+    hidden: [],
+  });
+}
+
 await withTab(async tab => {
   await openEyes(tab);
   for (const [width, height, pixelRatio] of [[1280, 800, 2], [320, 1000, 4]]) {
     await tab.resize(width, height, pixelRatio);
+    await checkCrowd(tab);
     await checkMatchA(tab);
   }
 });

@@ -17,7 +17,10 @@ function watchCanvas() {
   after("beginPath", () => (path = []));
   after("lineTo", (_, x, y) => path.push({ x, y }));
   after("stroke", it => it.getLineDash()[0] === 1 && frame.dotted.push(path));
-  after("fillText", ({ font }, text, x, y) => frame.words.push({ text, x, y, font }));
+  after("fillText", (it, text, x, y) => {
+    const { font, textAlign, textBaseline } = it;
+    frame.words.push({ text, x, y, style: { font, textAlign, textBaseline } });
+  });
 
   // These two are as the Web Content Accessibility Guidelines define them.
   const linear = byte => (byte <= 10 ? byte / 3294.6 : ((byte / 255 + 0.055) / 1.055) ** 2.4);
@@ -40,21 +43,48 @@ export async function openEyes(tab) {
 async function lookAtStage() {
   for (const _ of [1, 2]) await new Promise(requestAnimationFrame);
 
-  const stage = document.querySelector(".stage canvas").getBoundingClientRect();
+  const canvas = document.querySelector(".stage canvas");
+  const zoom = canvas.width / 1000;
+  const [picture, stencil] = [1, 2].map(_ =>
+    new OffscreenCanvas(canvas.width, canvas.height).getContext("2d", { willReadFrequently: true }));
+  picture.drawImage(canvas, 0, 0);
+  stencil.scale(zoom, zoom);
+
+  // A word is written again by itself, to find which pixels should be its ink. Its contrast is the
+  // least between any of those and any other in its box, so whatever crosses it brings that down.
+  const contrastOf = ({ text, x, y, style }) => {
+    const size = Object.assign(stencil, style).measureText(text);
+    const [left, top] = [x - size.actualBoundingBoxLeft, y - size.actualBoundingBoxAscent];
+    const [right, bottom] = [x + size.actualBoundingBoxRight, y + size.actualBoundingBoxDescent];
+    const area = [left, top, right - left, bottom - top].map(it => Math.round(it * zoom));
+    stencil.clearRect(left - 2, top - 2, right - left + 4, bottom - top + 4);
+    stencil.fillText(text, x, y);
+    const cover = stencil.getImageData(...area).data;
+    const seen = luminances(picture.getImageData(...area));
+    const [ink, paper] = [255, 0].map(alpha => seen.filter((_, i) => cover[4 * i + 3] === alpha));
+    if (ink.length === 0) return 1;
+    const [dark, light] = ink[0] < paper[0] ? [ink, paper] : [paper, ink];
+    const [lightestDark, darkestLight] = [Math.max(...dark), Math.min(...light)];
+    return lightestDark < darkestLight ? contrast(lightestDark, darkestLight) : 1;
+  };
+
+  const words = frame.words.map(word => ({ ...word, contrast: contrastOf(word) }));
+  const stage = canvas.getBoundingClientRect();
   const squares = [...document.querySelectorAll("[data-mark]")].map(button => {
     const { left, right, top, bottom } = button.getBoundingClientRect();
     const [x, y] = [(left + right) / 2 - stage.left, (top + bottom) / 2 - stage.top];
     return { name: button.dataset.mark, x: (x * 1000) / stage.width, y: (y * 1000) / stage.width };
   });
 
-  return { ...frame, squares };
+  return { words, dotted: frame.dotted, squares };
 }
 
 const distance = (one, other) => Math.hypot(one.x - other.x, one.y - other.y);
 const least = (items, key) => items.reduce((best, it) => (key(it) < key(best) ? it : best));
 
-// Returns lists such as ["e3 Aurora 1"], ["c3"] and ["f4 to e3 in 1"]. A word goes with the square or
-// the arrow that it's nearest to, as it would for a player.
+// Returns lists such as ["e3 Aurora 1"], ["c3"] and ["f4 to e3 in 1"]. A word goes with the square
+// or the arrow that it's nearest to, as it would for a player. `hidden` has the words that can't be
+// read whole.
 export async function readStage(tab) {
   const { words, dotted, squares } = await tab.run(lookAtStage);
   const squareAt = point => least(squares, it => distance(it, point)).name;
@@ -76,7 +106,11 @@ export async function readStage(tab) {
     return [squareAt(dots[0]), "to", squareAt(dots.at(-1)), ...labels].join(" ");
   });
 
-  return { tags: tags.sort(), warnings: warnings.sort(), arrows: arrows.sort() };
+  const hidden = [...matching(/^([A-Z]|!|in )/), ...digits]
+    .filter(word => word.contrast < 3)
+    .map(word => `${word.text} near ${squareAt(word)}`);
+
+  return { tags: tags.sort(), warnings: warnings.sort(), arrows: arrows.sort(), hidden };
 }
 
 // Every word and icon on the cue sheets, with the number of its pixels that stand out clearly from
