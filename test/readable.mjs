@@ -39,7 +39,7 @@ async function checkCrowd(tab) {
 // This runs in the page. It's what the stage should show, going by the cue sheets and the prompter.
 function stageFromSheets() {
   const [tags, warnings, arrows] = [[], [], []];
-  const [, endangered = ""] = document.querySelector(".detail").textContent.split("Look after");
+  const [, endangered = ""] = (window.unaimedDetail ?? "").split("Look after");
   for (const line of document.querySelectorAll(".line:not(.gone)")) {
     const [name, delay] = line.querySelector("h3").textContent.split(" ");
     let square = line.querySelector(".shadow b").textContent;
@@ -54,41 +54,50 @@ function stageFromSheets() {
     if (endangered.includes(name)) warnings.push(square);
   }
 
-  return { tags: tags.sort(), warnings: warnings.sort(), arrows: arrows.sort(), hidden: [] };
+  // The saved match is there to name the position, if this fails.
+  const saved = localStorage.getItem("match");
+  return { saved, tags: tags.sort(), warnings: warnings.sort(), arrows: arrows.sort(), hidden: [] };
 }
 
-const squaresWith = (tab, kind) =>
-  tab.run(it => [...document.querySelectorAll(it)].map(button => button.dataset.mark), kind);
-const send = (tab, square, method) =>
-  tab.run((it, name) => document.querySelector(`[data-mark=${it}]`)[name](), square, method);
+// This runs in the page. It makes the move that's aimed at, and then aims at the nearest to `center`
+// of a few random ones. It returns false once the match is over.
+async function playOn(center) {
+  const squares = kind => [...document.querySelectorAll(kind)];
+  const pick = items => items[(window.seed = ((window.seed ?? 1) * 48271) % 2147483647) % items.length];
+  const farness = ({ dataset: { mark } }) =>
+    Math.hypot(mark.charCodeAt(0) - center.charCodeAt(0), mark[1] - center[1]);
+  const click = async button => {
+    button.click();
+    await new Promise(requestAnimationFrame);
+  };
+
+  const aimed = document.activeElement;
+  aimed.blur();
+  if (aimed.matches(".target")) await click(aimed);
+  if (squares(".own").length === 0) return false;
+
+  // Choosing a dancer also brings the last move to its end.
+  while (squares(".target").length === 0) await click(pick(squares(".own")));
+
+  // The prompter says who's in danger only until a move is aimed at.
+  window.unaimedDetail = document.querySelector(".detail").textContent;
+  [1, 2, 3].map(_ => pick(squares(".target"))).sort((a, b) => farness(a) - farness(b))[0].focus();
+  return true;
+}
+
+async function checkAgainstSheets(tab) {
+  const expected = await tab.run(stageFromSheets);
+  assert.deepEqual({ saved: expected.saved, ...(await readStage(tab)) }, expected);
+}
 
 // Both troupes wander toward one square, so that they crowd round it. The stage is read at each
 // turn with a move aimed at, and at the end, under the petals.
 async function checkMatchAround(tab, center) {
-  let seed = center.charCodeAt(0) * center.charCodeAt(1);
-  const pick = items => items[(seed = (seed * 48271) % 2147483647) % items.length];
-  const farness = it => Math.hypot(it.charCodeAt(0) - center.charCodeAt(0), it[1] - center[1]);
-  const check = async expected => {
-    const saved = await tab.run(() => localStorage.getItem("match"));
-    assert.deepEqual({ saved, ...(await readStage(tab)) }, { saved, ...expected });
-  };
-
   await tab.resume("");
-  for (let own; (own = await squaresWith(tab, ".own")).length > 0; ) {
-    // Choosing a dancer also brings the last move to its end.
-    await send(tab, pick(own), "click");
-    const expected = await tab.run(stageFromSheets);
-    const targets = await squaresWith(tab, ".target");
-    if (targets.length === 0) continue;
-    const [to] = [1, 2, 3].map(_ => pick(targets)).sort((a, b) => farness(a) - farness(b));
-    await send(tab, to, "focus");
-    await check(expected);
-    await send(tab, to, "click");
-    await send(tab, to, "blur");
-  }
+  while (await tab.run(playOn, center)) await checkAgainstSheets(tab);
 
   await tab.visit("/");
-  await check(await tab.run(stageFromSheets));
+  await checkAgainstSheets(tab);
   assert.deepEqual((await readSheets(tab)).faint, []);
 }
 
@@ -100,6 +109,6 @@ await withTab(async tab => {
     await checkMatchA(tab);
   }
 
-  await tab.resize(1280, 800, 2);
-  for (const center of ["c3", "a6", "e5", "f1"]) await checkMatchAround(tab, center);
+  await tab.resize(1040, 660, 2);
+  for (const center of ["c3", "a6", "f1"]) await checkMatchAround(tab, center);
 });

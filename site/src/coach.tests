@@ -15,11 +15,11 @@ test "a dancer in danger is pointed out, unless warnings are off" {
   click_squares(tab, "d4")
   wait(2s)
   expect detail_of(tab) == "Odile leaps to d4. Look after Aurora."
-  expect color_near(tab, "c3", right: 40.0, up: 84.0) == alarm
+  expect color_near(tab, "c3", right: 32.0, up: 54.0) == alarm
 
   tab.click("Warnings")
   expect detail_of(tab) == "Odile leaps to d4."
-  expect color_near(tab, "c3", right: 40.0, up: 84.0) != alarm
+  expect color_near(tab, "c3", right: 32.0, up: 54.0) != alarm
 }
 
 test "only a square that makes a catch has a star" {

@@ -132,9 +132,9 @@ test "aiming at a square previews the move, and making it draws the pending step
   tab.hover(square("b3"))
   expect brightness(tutu_on(tab, "b3")) > bare + 100
 
-  // The arrow's head is just short of b3, and to the right of the ribbon.
-  expect not is_amber(color_near(tab, "b3", right: 17.5, up: -28.5))
+  // The arrow's head is on b3 itself, since her tag would hide it if it stopped short.
+  expect not is_amber(color_near(tab, "b3", right: 4.0, up: -3.0))
   click_squares(tab, "b3")
   wait(2s)
-  expect is_amber(color_near(tab, "b3", right: 17.5, up: -28.5))
+  expect is_amber(color_near(tab, "b3", right: 4.0, up: -3.0))
 }

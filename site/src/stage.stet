@@ -5,6 +5,7 @@ import ./canvas { keep_painted }
 import ./coach
 import ./game
 import ./marks { Marks }
+import ./paint/arrows { arrows_in }
 import ./paint/brush { Pen }
 import ./paint/guides { Guides }
 import ./paint/picture
@@ -18,6 +19,8 @@ live guides = Guides {
   endangered: coach.endangered,
   hint: coach.hint,
 }
+
+live arrows = arrows_in(game.position)
 
 pub view Stage() {
   <div class="stage">
@@ -37,6 +40,6 @@ pub view Stage() {
 fn paint(pen: Pen, seconds: F64) {
   match ballet.show {
     some(show) => picture.paint_ballet(pen, show, ballet.playhead, seconds)
-    none => picture.paint_game(pen, game.performance, game.playhead, @guides, seconds)
+    none => picture.paint_game(pen, game.performance, game.playhead, @guides, @arrows, seconds)
   }
 }

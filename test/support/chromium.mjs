@@ -80,11 +80,11 @@ class Tab {
 export async function withTab(use) {
   const server = await serve(process.env.SITE);
   const profile = await mkdtemp(join(tmpdir(), "shadow-"));
-  const flags = ["--headless", "--remote-debugging-pipe", `--user-data-dir=${profile}`];
+  const flags = ["--headless", "--disable-gpu", "--remote-debugging-pipe"];
   if (process.env.STET_NO_BROWSER_SANDBOX === "1") flags.push("--no-sandbox");
   const chromium = spawn(
     process.env.CHROME_PATH ?? process.env.CHROME ?? "chromium",
-    flags,
+    [...flags, `--user-data-dir=${profile}`],
     { stdio: ["ignore", "ignore", "ignore", "pipe", "pipe"], timeout: 300_000 },
   );
   const exit = once(chromium, "exit");

@@ -13,10 +13,12 @@ function watchCanvas() {
   };
 
   let path = [];
-  after("setTransform", () => (window.frame = { words: [], dotted: [] }));
+  after("setTransform", () => (window.frame = { words: [], dotted: {} }));
   after("beginPath", () => (path = []));
   after("lineTo", (_, x, y) => path.push({ x, y }));
-  after("stroke", it => it.getLineDash()[0] === 1 && frame.dotted.push(path));
+
+  // A line that's stroked twice, for its edge and its color, counts once.
+  after("stroke", it => it.getLineDash()[0] === 1 && (frame.dotted[JSON.stringify(path)] = path));
   after("fillText", (it, text, x, y) => {
     const { font, textAlign, textBaseline } = it;
     frame.words.push({ text, x, y, style: { font, textAlign, textBaseline } });
@@ -76,7 +78,7 @@ async function lookAtStage() {
     return { name: button.dataset.mark, x: (x * 1000) / stage.width, y: (y * 1000) / stage.width };
   });
 
-  return { words, dotted: frame.dotted, squares };
+  return { words, dotted: Object.values(frame.dotted), squares };
 }
 
 const distance = (one, other) => Math.hypot(one.x - other.x, one.y - other.y);

@@ -1,102 +1,135 @@
 // The dotted arrows, one for each step that a shadow has yet to take.
 import browser
 import ../cast { Troupe }
-import ../dancer { Dancer }
 import ../position { Position }
 import ./brush { Pen, color_of, fill_oval, fill_shape, stroke_lines, write }
+import ./clutter { Crowd, heading_of, label_reach, untidy }
 import ./layout { Point, place_of, point }
 
 // `cues` is how many more it will be until the shadow takes this step.
-data Arrow { troupe: Troupe, cues: Int, arc: List<Point>, label: Point }
+data PendingStep { troupe: Troupe, cues: Int, from: Point, to: Point }
 
-pub fn paint_pending_steps(pen: Pen, position: Position) {
-  arrows = arrows_in(position)
+// The label is one of the arc's own points, and the head begins where the arc ends.
+pub data Arrow { troupe: Troupe, cues: Int, arc: List<Point>, label: Point }
+
+pub fn paint_pending_steps(pen: Pen, arrows: [Arrow]) {
   for arrow in arrows { paint_arrow(pen, arrow) }
 
   for arrow in arrows {
-    fill_oval(pen, arrow.label, 23.0, 14.0, "#1d1020")
+    fill_oval(pen, arrow.label, label_reach.x, label_reach.y, "#1d1020")
     write(pen, "in {arrow.cues}", arrow.label, 16.0, color_of(arrow.troupe).css())
   }
 }
 
-// Each label goes where its arrow is clearest of the dancers, their shadows and the other labels.
-fn arrows_in(position: Position) -> List<Arrow> {
-  dancers = position.dancers.filter(dancer => dancer.is_on_stage)
-  var taken = List<Point>()
-  for dancer in dancers {
-    feet = place_of(dancer.spot()).point()
-    taken.extend([feet + point(-25.0, 25.0), feet + point(25.0, 25.0), feet + point(0.0, -55.0)])
-    taken.push(place_of(dancer.shadow()).point() + point(20.0, -30.0))
+const max_tries = 12
+
+// Each arrow takes the clearest way that's left. If one finds no room, they start over with that
+// one first. This is too slow to do at every frame.
+pub fn arrows_in(position: Position) -> List<Arrow> {
+  var steps = steps_in(position)
+  var tries = List<List<Route>>()
+  for _ in 0..max_tries {
+    var crowd = Crowd(position), routes = List<Route>()
+    for step in steps {
+      route = clearest_route(step, crowd)
+      crowd.add(route.arrow.arc, route.arrow.label)
+      routes.push(route)
+    }
+
+    tries.push(routes)
+    squeezed = routes.find_where(route => route.cost >= untidy) else break
+    step = steps.remove(squeezed)
+    steps.insert(0, step)
   }
 
-  var arrows = List<Arrow>()
-  for dancer in dancers {
-    for cues in 1..dancer.trail.size {
-      (from, to) = (dancer.trail[cues - 1], dancer.trail[cues])
-      if from == to { continue }
-      arc = arc_between(place_of(from).point(), place_of(to).point(), cues)
-      label = clearest(places_for_label(arc, dancers, arrows), taken)
-      taken.push(label)
-      arrows.push(Arrow { troupe: dancer.role.troupe, cues, arc, label })
+  best = tries.min_by(routes => routes.sum(route => route.cost)) else panic("there is a first try")
+  best.map(route => route.arrow)
+}
+
+fn steps_in(position: Position) -> List<PendingStep> {
+  var steps = List<PendingStep>()
+  for dancer in position.dancers.filter(it => it.is_on_stage) {
+    trail = dancer.trail.map(spot => place_of(spot).point())
+    for cues in 1..trail.size {
+      (from, to) = (trail[cues - 1], trail[cues])
+      if from != to {
+        steps.push(PendingStep { troupe: dancer.role.troupe, cues, from, to })
+      }
     }
   }
 
-  arrows
+  steps
 }
 
-const nudges = [point(-28.0, 0.0), point(28.0, 0.0), point(0.0, -20.0), point(0.0, 20.0)]
+// An arrow bows to one side, so that it can't be mistaken for a ribbon or hidden by one, and `lean`
+// moves the bow along it. It ends at most `gap` short of its mark. The least gap puts its head on the
+// mark, where there's never a tag.
+data Shape { bow: F64, lean: F64, gap: F64 }
 
-// A label goes on its arrow if there's room, and otherwise beside it. In a crowd, it would sooner
-// cover part of a dancer than another label.
-fn places_for_label(arc: [Point], dancers: [Dancer], earlier: [Arrow]) -> List<Point> {
-  on_arc = arc[2..10].filter(it => not covers_label(it, earlier) and not covers_dancer(it, dancers))
-  if not on_arc.is_empty() { return on_arc }
+const usual_gap = 38.0
+const shapes = all_shapes()
 
-  beside = arc[2..10].flat_map(it => nudges.map(nudge => it + nudge))
-  readable = beside.filter(it => not covers_label(it, earlier))
-  clear = readable.filter(it => not covers_dancer(it, dancers))
-  if not clear.is_empty() { clear } else if not readable.is_empty() { readable } else { beside }
+fn all_shapes() -> List<Shape> {
+  var all = List<Shape>()
+  for bow in List.filled_by(17, i => F64(16 + 8 * i)).flat_map(it => [it, -it]) {
+    for lean in [0.0, 24.0, -24.0] {
+      for gap in [usual_gap, 22.0, 7.0] { all.push(Shape { bow, lean, gap }) }
+    }
+  }
+
+  all
 }
 
-fn covers_label(label: Point, arrows: [Arrow]) -> Bool {
-  arrows.any(it => (label.x - it.label.x).abs() < 42.0 and (label.y - it.label.y).abs() < 25.0)
+// Later steps usually bow further, since a queue can hold the same step twice.
+fn Shape.oddness(self, cues: Int) -> F64 {
+  (@bow.abs() - F64(16 + 16 * cues)).abs() / 8.0
+    + (if @bow > 0.0 { 0.0 } else { 3.0 })
+    + @lean.abs()
+    + (usual_gap - @gap) / 15.0
 }
 
-// This counts the place of a warning, to the right of her head.
-fn covers_dancer(label: Point, dancers: [Dancer]) -> Bool {
-  dancers.any(dancer => {
-    gap = label - place_of(dancer.spot()).point()
-    -110.0 < gap.y < 10.0 and -40.0 < gap.x < (if gap.y < -58.0 { 68.0 } else { 40.0 })
+data Route { arrow: Arrow, cost: F64 }
+
+fn clearest_route(step: PendingStep, crowd: Crowd) -> Route {
+  var best: Route? = none
+  for shape in shapes.sorted_by(it => it.oddness(step.cues)) {
+    oddness = shape.oddness(step.cues)
+    if best is some(route) and route.cost <= oddness { break }
+    arc = arc_of(step, shape)
+    label = arc[2..22].min_by(it => crowd.cost_of_label(it, arc)) else panic("an arc has points")
+    cost = oddness + crowd.cost_of_arc(arc, label) + crowd.cost_of_label(label, arc)
+    if best is some(route) and route.cost <= cost { continue }
+    best = Route { arrow: Arrow { troupe: step.troupe, cues: step.cues, arc, label }, cost }
+  }
+
+  best else panic("there are shapes")
+}
+
+fn arc_of(step: PendingStep, shape: Shape) -> List<Point> {
+  along = step.to - step.from
+  aside = (point(-along.y, along.x) * shape.bow + along * shape.lean) * (1.0 / along.length())
+
+  // However far it bows, its ends stay near their own marks.
+  first = min(1.0 / 15.0, 24.0 / (along + aside * 4.0).length())
+  last = 1.0 - min(2.0 / 15.0, shape.gap / (along - aside * 4.0).length())
+  List.filled_by(25, i => {
+    share = first + (last - first) * F64(i) / 24.0
+    step.from + along * share + aside * (4.0 * share * (1.0 - share))
   })
 }
 
-fn clearest(choices: [Point], taken: [Point]) -> Point {
-  choices.min_by(choice => taken.sum(other => crowding(choice, other)))
-    else panic("an arc has points")
-}
-
-fn crowding(one: Point, other: Point) -> F64 { (-(one - other).length() / 25.0).exp() }
-
-// An arrow bows to one side, so that it can't be mistaken for a ribbon or hidden by one. Later
-// steps bow further, since a queue can hold the same step twice.
-fn arc_between(from: Point, to: Point, cues: Int) -> List<Point> {
-  along = to - from
-  aside = point(-along.y, along.x) * (F64(16 + 16 * cues) / along.length())
-  List.filled_by(13, i => {
-    share = F64(i + 1) / 15.0
-    from + along * share + aside * (4.0 * share * (1.0 - share))
-  })
-}
-
+// It has a dark edge, since it may cross a tutu of its own color.
 fn paint_arrow(pen: Pen, arrow: Arrow) {
   color = color_of(arrow.troupe).css()
   pen.set_line_dash([1.0, 9.0])
+  stroke_lines(pen, arrow.arc, "#1d1020", 6.0)
   stroke_lines(pen, arrow.arc, color, 3.5)
   pen.set_line_dash(List<F64>())
 
   end = arrow.arc[arrow.arc.size - 1]
-  heading = end - arrow.arc[arrow.arc.size - 2]
-  tip = heading * (7.0 / heading.length())
+  tip = heading_of(arrow.arc) * 7.0
   barb = point(-tip.y, tip.x)
-  fill_shape(pen, [end + tip * 1.8, end + barb, end - barb], color)
+  head = [end + tip * 1.8, end + barb, end - barb, end + tip * 1.8]
+  stroke_lines(pen, head, "#1d1020", 2.5)
+  fill_shape(pen, head, color)
 }

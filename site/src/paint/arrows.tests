@@ -12,7 +12,7 @@ fn nearest_mark(to: Point) -> Text {
 test "both troupes' pending steps have arrows, and the pauses count toward their numbers" {
   arrows = arrows_in(stage("giselle d1 d3 d3 e4, myrtha e6 e6 c4, odile a6"))
   shown = arrows.map(
-    it => "{it.troupe.name} {nearest_mark(it.arc[0])}-{nearest_mark(it.arc[12])} in {it.cues}"
+    it => "{it.troupe.name} {nearest_mark(it.arc[0])}-{nearest_mark(it.arc[24])} in {it.cues}"
   )
   expect shown == ["sun d1-d3 in 1", "sun d3-e4 in 3", "moon e6-c4 in 2"]
 }
@@ -25,8 +25,8 @@ test "a step that's pending twice has two labels that can both be read" {
 
 // The head begins where the arc ends, and its tip is just over 12 further on.
 fn along_head(arrow: Arrow, distance: F64) -> Point {
-  heading = arrow.arc[12] - arrow.arc[11]
-  arrow.arc[12] + heading * (distance / heading.length())
+  heading = arrow.arc[24] - arrow.arc[23]
+  arrow.arc[24] + heading * (distance / heading.length())
 }
 
 // What's pending is worked out from the moves here, and not from the trails.

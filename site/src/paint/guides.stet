@@ -11,7 +11,7 @@ import ./ballerina { paint_dancer, paint_shadow }
 import ./brush {
   Pen, color_of, fill_oval, fill_shape, glow, lamplight, rgb, stroke_lines, stroke_oval, write,
 }
-import ./layout { Place, Point, place_of, point }
+import ./layout { Area, Place, Point, place_of, point }
 import ./pose { crown }
 import ./scene { Figure, Scene, Stance }
 
@@ -29,26 +29,35 @@ const alarm = rgb(255, 72, 104)
 
 fn point_of(spot: Spot) -> Point { place_of(spot).point() }
 
-// Under each dancer is her name, and how late her shadow is. If someone stands in front of her,
-// they go on either side of her feet instead.
-pub fn paint_name_tags(pen: Pen, scene: Scene) {
-  for figure in scene.figures {
-    feet = figure.body.place.point()
-    in_front = figure.body.place - Place { row: 1.0 }
-    if scene.figures.any(other => other.body.place == in_front) {
-      paint_name_tag(pen, figure, feet + point(-40.0, -2.0), feet + point(24.0, -2.0))
-    } else {
-      paint_name_tag(pen, figure, feet + point(-11.0, 25.0), feet + point(36.0, 25.0))
-    }
+// A dancer's tag has her name, and how late her shadow is. It's under her feet, or across her legs
+// if someone stands in front of her. Either way it stays on her own square, and so off the others.
+pub fn tag_at(place: Place, everyone: [Place]) -> Area {
+  is_behind_someone = everyone.has(place - Place { row: 1.0 })
+  Area {
+    center: place.point() + point(0.0, if is_behind_someone { -24.0 } else { 25.0 }),
+    reach: point(48.0, 12.5),
   }
 }
 
-fn paint_name_tag(pen: Pen, figure: Figure, name: Point, delay: Point) {
+// A warning is at her waist. Any higher, it would seem to go with whoever is behind her.
+pub fn warning_at(place: Place) -> Area {
+  Area { center: place.point() + point(24.0, -54.0), reach: point(14.0, 14.0) }
+}
+
+pub fn paint_name_tags(pen: Pen, scene: Scene) {
+  everyone = scene.figures.map(figure => figure.body.place)
+  for figure in scene.figures {
+    paint_name_tag(pen, figure, tag_at(figure.body.place, everyone))
+  }
+}
+
+fn paint_name_tag(pen: Pen, figure: Figure, tag: Area) {
   color = color_of(figure.role.troupe).css()
+  delay = tag.center + point(tag.reach.x - tag.reach.y, 0.0)
   pen.global_alpha = figure.opacity
-  stroke_lines(pen, [name - point(24.0, 0.0), delay], "#1d1020cc", 22.0)
-  write(pen, figure.role.title, name, 15.0, color)
-  fill_oval(pen, delay, 12.5, 12.5, color)
+  stroke_lines(pen, [tag.center - point(tag.reach.x - 11.0, 0.0), delay], "#1d1020", 22.0)
+  write(pen, figure.role.title, tag.center - point(11.0, 0.0), 15.0, color)
+  fill_oval(pen, delay, tag.reach.y, tag.reach.y, color)
   write(pen, "{figure.role.delay}", delay + point(0.0, 1.0), 19.0, "#1d1020")
   pen.global_alpha = 1
 }
@@ -87,9 +96,9 @@ fn star(center: Point, radius: F64) -> List<Point> {
 pub fn paint_warnings(pen: Pen, scene: Scene, guides: Guides) {
   for figure in scene.figures {
     if not guides.endangered.has(figure.role) { continue }
-    center = figure.body.place.point() + point(32.0, -84.0)
-    fill_oval(pen, center, 14.0, 14.0, alarm.css())
-    write(pen, "!", center + point(0.0, 1.0), 21.0, "#fff")
+    warning = warning_at(figure.body.place)
+    fill_oval(pen, warning.center, warning.reach.x, warning.reach.y, alarm.css())
+    write(pen, "!", warning.center + point(0.0, 1.0), 21.0, "#fff")
   }
 }
 

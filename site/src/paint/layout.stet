@@ -13,6 +13,9 @@ const horizon_distance = 2420.0
 pub data Point { x: F64 = 0.0, y: F64 = 0.0 }
 pub Point is vector
 
+// A rectangle of the picture, which reaches so far each way from its center.
+pub data Area { center: Point, reach: Point }
+
 // A place on the floor, which may be between marks.
 pub data Place { column: F64 = 0.0, row: F64 = 0.0 }
 pub Place is vector
@@ -22,6 +25,11 @@ pub const center_stage = Place { column: F64(stage_size - 1) / 2.0, row: F64(sta
 pub fn point(x: F64, y: F64) -> Point { Point { x, y } }
 
 pub fn Point.length(self) -> F64 { @x.hypot(@y) }
+
+pub fn Area.overlaps(self, other: Area) -> Bool {
+  (@center.x - other.center.x).abs() < @reach.x + other.reach.x
+    and (@center.y - other.center.y).abs() < @reach.y + other.reach.y
+}
 
 pub fn place_of(spot: Spot) -> Place { Place { column: F64(spot.column), row: F64(spot.row) } }
 

@@ -2,7 +2,7 @@
 import browser
 import ../performance { Performance }
 import ./acting
-import ./arrows { paint_pending_steps }
+import ./arrows { Arrow, paint_pending_steps }
 import ./brush { Pen }
 import ./company
 import ./guides { Guides, paint_name_tags, paint_preview, paint_targets, paint_warnings }
@@ -11,7 +11,14 @@ import ./pose { resting }
 import ./scene { ease, lead_at, scene_at, turn_at }
 import ./theater
 
-pub fn paint_game(pen: Pen, performance: Performance, playhead: F64, guides: Guides, seconds: F64) {
+pub fn paint_game(
+  pen: Pen,
+  performance: Performance,
+  playhead: F64,
+  guides: Guides,
+  arrows: [Arrow],
+  seconds: F64,
+) {
   position = performance.now()
   is_settled = turn_at(performance, playhead) == performance.moves.size
   ending = if is_settled { guides.outcome } else { none }
@@ -26,18 +33,15 @@ pub fn paint_game(pen: Pen, performance: Performance, playhead: F64, guides: Gui
   theater.paint_marks(pen)
   paint_targets(pen, position, guides)
   company.paint_shadows(pen, scene)
-  paint_name_tags(pen, scene)
   paint_preview(pen, position, guides)
   company.paint_dancers(pen, scene)
-  if is_settled {
-    paint_warnings(pen, scene, guides)
-
-    // These go in front, since a dancer is tall enough to hide a whole step.
-    paint_pending_steps(pen, position)
-  }
-
   if ending is not none { lighting.paint_petals(pen, seconds) }
   theater.paint_proscenium(pen)
+
+  // Whatever has to be read goes in front, where no dancer, petal or curtain can hide it.
+  if is_settled { paint_pending_steps(pen, arrows) }
+  paint_name_tags(pen, scene)
+  if is_settled { paint_warnings(pen, scene, guides) }
 }
 
 // A playhead below 0 has the curtain on its way up.

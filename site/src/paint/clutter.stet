@@ -1,0 +1,88 @@
+// What's in the way of an arrow and its label, and what it costs to cross each thing.
+import ../position { Position }
+import ./guides { tag_at, warning_at }
+import ./layout { Area, Point, picture_height, picture_width, place_of, point }
+
+// Each of the first three outweighs any amount of what's below it.
+const unreadable = 1_000_000.0
+const misleading = 10_000.0
+pub const untidy = 500.0
+const covered_figure = 8.0
+const hidden_dot = 1.5
+
+pub const label_reach = point(23.0, 14.0)
+
+// `words` has the tags, the places for warnings and the labels, and `figures` includes the shadows.
+pub type Crowd {
+  words: List<Area> = [],
+  figures: List<Area> = [],
+  labels: List<Area> = [],
+  heads: List<Area> = [],
+  dots: List<Area> = [],
+}
+
+// Room is left for every warning that could show, so the Warnings switch moves no arrow.
+pub fn Crowd.new(position: Position) -> Crowd {
+  dancers = position.dancers.filter(dancer => dancer.is_on_stage)
+  everyone = dancers.map(dancer => place_of(dancer.spot()))
+  var crowd = Crowd {}
+  for i, dancer in dancers {
+    crowd.words.push(tag_at(everyone[i], everyone))
+    if dancer.role.troupe == position.to_move() { crowd.words.push(warning_at(everyone[i])) }
+    (feet, shadow) = (everyone[i].point(), place_of(dancer.shadow()).point())
+    crowd.figures.push(Area { center: feet + point(0.0, -50.0), reach: point(20.0, 50.0) })
+    crowd.figures.push(Area { center: shadow + point(20.0, -32.0), reach: point(16.0, 20.0) })
+  }
+
+  crowd
+}
+
+pub fn Crowd.add(edit self, arc: [Point], label: Point) {
+  @words.push(label_area(label))
+  @labels.push(label_area(label))
+  @heads.push(head_area(arc))
+  @dots.append(arc.map(dot_area))
+}
+
+// A label that another arrow ran through could be taken for that one's.
+pub fn Crowd.cost_of_label(self, label: Point, arc: [Point]) -> F64 {
+  area = label_area(label)
+  is_lost = area.overlaps(head_area(arc)) or not is_in_picture(area)
+  from_middle = (label - arc[arc.size / 2]).length()
+  unreadable * (overlaps(area, @words) + overlaps(area, @heads) + (if is_lost { 1.0 } else { 0.0 }))
+    + misleading * min(overlaps(area, @dots), 1.0)
+    + covered_figure * overlaps(area, @figures)
+    + from_middle / 50.0
+}
+
+// An arrow needs its head and a quarter of its dots to be followed.
+pub fn Crowd.cost_of_arc(self, arc: [Point], label: Point) -> F64 {
+  head = head_area(arc)
+  dots = arc.map(dot_area)
+  showing = dots.count(dot => overlaps(dot, @words) == 0.0 and not dot.overlaps(label_area(label)))
+  is_lost = 4 * showing < dots.size or not dots.all(is_in_picture)
+  unreadable * (overlaps(head, @words) + (if is_lost { 1.0 } else { 0.0 }))
+    + misleading * min(dots.sum(dot => overlaps(dot, @labels)), 1.0)
+    + untidy * overlaps(head, @heads)
+    + hidden_dot * dots.sum(dot => overlaps(dot, @words) + overlaps(dot, @dots))
+}
+
+fn overlaps(area: Area, others: [Area]) -> F64 { F64(others.count(other => other.overlaps(area))) }
+
+fn is_in_picture(area: Area) -> Bool {
+  area.reach.x < area.center.x < picture_width - area.reach.x
+    and area.reach.y < area.center.y < picture_height - area.reach.y
+}
+
+fn label_area(label: Point) -> Area { Area { center: label, reach: label_reach } }
+fn dot_area(dot: Point) -> Area { Area { center: dot, reach: point(4.0, 4.0) } }
+
+fn head_area(arc: [Point]) -> Area {
+  Area { center: arc[arc.size - 1] + heading_of(arc) * 4.0, reach: point(7.0, 7.0) }
+}
+
+// The way that an arc's end points, with a length of 1.
+pub fn heading_of(arc: [Point]) -> Point {
+  last_stretch = arc[arc.size - 1] - arc[arc.size - 2]
+  last_stretch * (1.0 / last_stretch.length())
+}

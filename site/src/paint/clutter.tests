@@ -1,0 +1,132 @@
+import random
+import ../lessons { Lesson }
+import ../performance { Performance }
+import ../position { Move }
+import ../spot { Spot, all_spots }
+import ./arrows { Arrow, arrows_in }
+import ./layout { Place }
+
+fn distance(one: Spot, other: Spot) -> F64 {
+  (place_of(one).point() - place_of(other).point()).length()
+}
+
+// Everyone presses toward one square and avoids catching, so all eight end up in a knot round it.
+fn huddle(seed: Int) -> Performance {
+  var rng = random.new(seed)
+  center = all_spots[rng.below(all_spots.size)]
+  eagerness = 1 + rng.below(8)
+  var performance = Performance(Position.opening())
+  while performance.now().outcome() is none {
+    now = copy performance.now()
+    moves = now.moves()
+    move = List.filled_by(eagerness, _ => moves[rng.below(moves.size)]).min_by(it => {
+      from = now.dancer(it.role)?.spot() else center
+      (now.caught_by(now.after(it)).size, distance(it.to, center) - distance(from, center) / 2.0)
+    }) else panic("there is a move")
+
+    expect performance.play(move)
+  }
+
+  performance
+}
+
+fn nearest_mark(to: Point) -> Spot? {
+  all_spots.min_by(spot => (place_of(spot).point() - to).length())
+}
+
+// Points along its line, 5 units apart at most.
+fn line_of(arrow: Arrow) -> List<Point> {
+  List.filled_by(
+    120,
+    i => arrow.arc[i / 5] + (arrow.arc[i / 5 + 1] - arrow.arc[i / 5]) * (F64(i % 5) / 5.0),
+  )
+}
+
+fn covers(area: Area, at: Point) -> Bool { area.overlaps(Area { center: at, reach: Point {} }) }
+
+// What would keep a player from reading this position's arrows.
+fn faults_in(position: Position) -> List<Text> {
+  dancers = position.dancers.filter(it => it.is_on_stage)
+  everyone = dancers.map(it => place_of(it.spot()))
+  warned = dancers.filter(it => it.role.troupe == position.to_move())
+  arrows = arrows_in(position)
+  labels = arrows.map(it => Area { center: it.label, reach: point(23.0, 14.0) })
+  words = labels
+    + everyone.map(it => tag_at(it, everyone))
+    + warned.map(it => warning_at(place_of(it.spot())))
+
+  var faults = List<Text>()
+  for i, arrow in arrows {
+    head = arrow.arc[24] + heading_of(arrow.arc) * 4.0
+    line = line_of(arrow)
+    is_a_step = dancers.any(it => {
+      it.role.troupe == arrow.troupe
+        and arrow.cues < it.trail.size
+        and nearest_mark(arrow.arc[0]) == it.trail[arrow.cues - 1]
+        and nearest_mark(head) == it.trail[arrow.cues]
+    })
+
+    if not is_a_step { faults.push("an arrow joins the wrong marks") }
+    if not arrow.arc.has(arrow.label) { faults.push("a label is off its arrow") }
+    if not is_in_picture(labels[i]) { faults.push("a label is out of the picture") }
+    if words.count(it => it.overlaps(labels[i])) > 1 { faults.push("a label touches a word") }
+    if words.any(it => covers(it, head)) { faults.push("a head is hidden") }
+    if line.count(dot => words.any(it => covers(it, dot))) > 90 { faults.push("a line is hidden") }
+    if arrows.count(it => line_of(it).any(dot => (dot - arrow.label).length() < 12.0)) > 1 {
+      faults.push("a label is on two arrows")
+    }
+  }
+
+  faults
+}
+
+test "in a huddle, each label is on just its own arrow, and covers no word and no head" (
+  seed: u32,
+) {
+  for position in huddle(seed).positions { expect faults_in(position) == [] }
+}
+
+// Each of these defeated a simpler layout.
+test "the same holds in the tightest knots that have been found" {
+  performance = Performance.read(
+    each(
+      "c1e3c6e4e3c5d6f6c5e5e4c6d1d3c6e4d3d5b6d6",
+      "d1b3e6e5b3d5b6c5d5e6c6d5e6c6d5d4b1c2d4b6c6e6b6d4c1c3c5d5c3d3d4e4e6d6e4c6d3e4c6c5c2c4d5d4d6d5d4b6d5d6e5e6d6d5b6d4",
+      "d1c2b6b5c1e3d6b6c2b2e6d6b1c1b5c5b2b3d6e6c1c2c5d5b3c3d5c4c3c5c6d6e1d2c4b5d2c3b6c6e3d4b5b4c2b3b4c4d4b6d6d5b3b4d5d6b4d4d6d5",
+    )
+  ) else panic("that isn't a match")
+  expect faults_in(performance.now()) == []
+}
+
+test "the same holds through the first cue of each rehearsal" {
+  start = Lesson.all[each(0..Lesson.all.size)].start()
+  expect faults_in(start) == []
+  for move in start.moves() { expect faults_in(start.after(move)) == [] }
+}
+
+// A tag has one place if someone stands in front of its dancer, and another if nobody does.
+fn worn_on(spot: Spot, is_behind_someone: Bool) -> List<Area> {
+  place = place_of(spot)
+  in_front: List<Place> = if is_behind_someone { [place - Place { row: 1.0 }] } else { [] }
+  [tag_at(place, in_front), warning_at(place)]
+}
+
+test "wherever two dancers stand, their tags and warnings are apart, and off every mark" {
+  (is_one_behind, is_other_behind) = (each(true, false), each(true, false))
+  for one in all_spots {
+    worn = worn_on(one, is_one_behind)
+    expect not worn[0].overlaps(worn[1]) and nearest_mark(worn[0].center) == one
+    for other in all_spots {
+      expect not worn.any(it => covers(it, place_of(other).point()))
+      is_just_behind = (one.column, one.row) == (other.column, other.row + 1)
+      is_just_ahead = (one.column, one.row + 1) == (other.column, other.row)
+      if one == other
+          or (is_just_behind and not is_one_behind)
+          or (is_just_ahead and not is_other_behind) {
+        continue
+      }
+
+      expect worn_on(other, is_other_behind).all(theirs => not worn.any(it => it.overlaps(theirs)))
+    }
+  }
+}
