@@ -2,7 +2,7 @@
 // Every delay and pending step that the built page shows is the true one, and can be read.
 import assert from "node:assert/strict";
 import { withTab } from "./support/chromium.mjs";
-import { openEyes, readSheets, readStage } from "./support/eyes.mjs";
+import { openEyes, readCoordinates, readSheets, readStage } from "./support/eyes.mjs";
 
 const matchA = "b1d3c6c4e1c3b6b5c1d2e6e5d2f4e5c5f4e3c5a5";
 
@@ -34,6 +34,27 @@ async function checkCrowd(tab) {
     arrows: ["b4 to c5 in 1", "c1 to d2 in 1", "d4 to c3 in 1"],
     hidden: [],
   });
+}
+
+async function checkPausedBallet(tab) {
+  await tab.visit(`/?ballet=${matchA}`);
+  await tab.run(async () => {
+    while (!document.querySelector("[type=range]")) await new Promise(requestAnimationFrame);
+
+    const slider = document.querySelector("[type=range]");
+    slider.value = 7;
+    slider.dispatchEvent(new Event("input", { bubbles: true }));
+  });
+
+  const { arrows, hidden } = await readStage(tab);
+  assert.equal(await tab.run(() => document.querySelector(".detail").textContent), "Turn 8 of 10");
+  assert.deepEqual(arrows, ["b6 to b5 in 1", "c6 to c4 in 1", "d2 to f4 in 1", "e6 to e5 in 2"]);
+  assert.deepEqual(hidden, []);
+  assert.equal(await readCoordinates(tab), "abcdef123456");
+
+  await tab.run(() => document.querySelector("[aria-label=Play]").click());
+  assert.deepEqual((await readStage(tab)).arrows, []);
+  assert.equal(await readCoordinates(tab), "");
 }
 
 // This runs in the page. It's what the stage should show, going by the cue sheets and the prompter.
@@ -107,6 +128,7 @@ await withTab(async tab => {
     await tab.resize(width, height, pixelRatio);
     await checkCrowd(tab);
     await checkMatchA(tab);
+    await checkPausedBallet(tab);
   }
 
   await tab.resize(1040, 660, 2);

@@ -1,6 +1,7 @@
 // The replay: which performance is showing, and how far it has got.
 import ./paint/scene
 import ./performance { Performance }
+import ./position { Position }
 
 pub table Tempo | title: Str | seconds_per_bar: F64 {
   adagio        | "Adagio"   | 1.9
@@ -21,6 +22,13 @@ pub live length = @show?.moves.size else 0
 pub live turn = @show.map(it => scene.turn_at(it, @playhead)) else 0
 pub live is_curtain_down = not @is_playing and @playhead == overture
 pub live is_dancing = @is_playing and @playhead >= 0.0 and @turn < @length
+
+// The position on the cue sheets, while the ballet is stopped with its curtain up. The curtain call
+// doesn't count.
+pub live paused_at: Position? = match @show?.positions[@turn] {
+  some(position) if not @is_playing and @playhead >= 0.0 and position.outcome() is none => position
+  else => none
+}
 
 pub fn open(take performance: Performance, starts: Bool = true) {
   @show = performance

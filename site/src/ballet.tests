@@ -19,7 +19,8 @@ test "a finished match replays from its first step to its curtain call" {
   // After three turns the spotlight is on Aurora, who has made one catch.
   tab.type("Turn", "3")
   expect tab.texts(css(".sun dd")) == ["1", "1", "22"]
-  expect brightness(color_near(tab, "e5", right: 40.0)) > 3 * brightness(color_near(tab, "a3"))
+  expect brightness(color_near(tab, "e5", right: 40.0))
+    > 3 * brightness(color_near(tab, "a3", right: 40.0))
 
   tab.type("Turn", "6")
   tab.type("Tempo", "Allegro")

@@ -20,7 +20,8 @@ live guides = Guides {
   hint: coach.hint,
 }
 
-live arrows = arrows_in(game.position)
+live game_arrows = arrows_in(game.position)
+live ballet_arrows = ballet.paused_at.map(arrows_in)
 
 pub view Stage() {
   <div class="stage">
@@ -39,7 +40,7 @@ pub view Stage() {
 
 fn paint(pen: Pen, seconds: F64) {
   match ballet.show {
-    some(show) => picture.paint_ballet(pen, show, ballet.playhead, seconds)
-    none => picture.paint_game(pen, game.performance, game.playhead, @guides, @arrows, seconds)
+    some(show) => picture.paint_ballet(pen, show, ballet.playhead, @ballet_arrows, seconds)
+    none => picture.paint_game(pen, game.performance, game.playhead, @guides, @game_arrows, seconds)
   }
 }

@@ -34,14 +34,19 @@ function watchCanvas() {
     });
 }
 
+// These are found once, since a ballet has no buttons on its squares.
+let squares;
+
 export async function openEyes(tab) {
   await tab.send("Page.enable");
   await tab.send("Page.addScriptToEvaluateOnNewDocument", { source: `(${watchCanvas})()` });
   const features = [{ name: "prefers-reduced-motion", value: "reduce" }];
   await tab.send("Emulation.setEmulatedMedia", { features });
+  await tab.visit("/");
+  squares = await tab.run(findSquares);
 }
 
-// The next frame's words and dotted lines, and the squares' buttons, in the picture's own units.
+// The next frame's words and dotted lines, in the picture's own units.
 async function lookAtStage() {
   for (const _ of [1, 2]) await new Promise(requestAnimationFrame);
 
@@ -71,14 +76,17 @@ async function lookAtStage() {
   };
 
   const words = frame.words.map(word => ({ ...word, contrast: contrastOf(word) }));
-  const stage = canvas.getBoundingClientRect();
-  const squares = [...document.querySelectorAll("[data-mark]")].map(button => {
+  return { words, dotted: Object.values(frame.dotted) };
+}
+
+// The middle of each square's button, in the picture's own units.
+function findSquares() {
+  const stage = document.querySelector(".stage canvas").getBoundingClientRect();
+  return [...document.querySelectorAll("[data-mark]")].map(button => {
     const { left, right, top, bottom } = button.getBoundingClientRect();
     const [x, y] = [(left + right) / 2 - stage.left, (top + bottom) / 2 - stage.top];
     return { name: button.dataset.mark, x: (x * 1000) / stage.width, y: (y * 1000) / stage.width };
   });
-
-  return { words, dotted: Object.values(frame.dotted), squares };
 }
 
 const distance = (one, other) => Math.hypot(one.x - other.x, one.y - other.y);
@@ -88,7 +96,7 @@ const least = (items, key) => items.reduce((best, it) => (key(it) < key(best) ? 
 // or the arrow that it's nearest to, as it would for a player. `hidden` has the words that can't be
 // read whole.
 export async function readStage(tab) {
-  const { words, dotted, squares } = await tab.run(lookAtStage);
+  const { words, dotted } = await tab.run(lookAtStage);
   const squareAt = point => least(squares, it => distance(it, point)).name;
   const arrowAt = point => least(dotted, dots => Math.min(...dots.map(it => distance(it, point))));
   const matching = pattern => words.filter(word => pattern.test(word.text));
@@ -113,6 +121,12 @@ export async function readStage(tab) {
     .map(word => `${word.text} near ${squareAt(word)}`);
 
   return { tags: tags.sort(), warnings: warnings.sort(), arrows: arrows.sort(), hidden };
+}
+
+// The letters and numbers round the floor of a ballet that can be read, as one string.
+export async function readCoordinates(tab) {
+  const { words } = await tab.run(lookAtStage);
+  return words.filter(it => it.text.length === 1 && it.contrast >= 3).map(it => it.text).join("");
 }
 
 // Every word and icon on the cue sheets, with the number of its pixels that stand out clearly from

@@ -62,8 +62,8 @@ fn steps_in(position: Position) -> List<PendingStep> {
 }
 
 // An arrow bows to one side, so that it can't be mistaken for a ribbon or hidden by one, and `lean`
-// moves the bow along it. It ends at most `gap` short of its mark. The least gap puts its head on the
-// mark, where there's never a tag.
+// moves the bow along it. It ends at most `gap` short of its mark. The least gap puts its head on
+// the mark, where there's never a tag.
 data Shape { bow: F64, lean: F64, gap: F64 }
 
 const usual_gap = 38.0

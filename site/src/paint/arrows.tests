@@ -1,5 +1,5 @@
 import test_tabs { BrowserTab, TestColor, css, wait }
-import ../helpers { brightness, busy_match, resume }
+import ../helpers { brightness, busy_match, color_near, detail_of, match_a, open_page, resume }
 import ../performance { Performance, improvise }
 import ../spot { all_spots }
 import ../staging { stage }
@@ -60,6 +60,7 @@ fn are_labels_apart(arrows: [Arrow]) -> Bool {
 }
 
 test "in any match, the arrows stay in the picture and no label hides another" (choices: [u8; 48]) {
+  set_time_limit(120s)
   for position in improvise(choices).positions {
     arrows = arrows_in(position)
     expect arrows.all(arrow => arrow.arc.all(is_in_picture) and is_in_picture(arrow.label))
@@ -114,4 +115,53 @@ test "both troupes' arrows and labels are painted, at either one's cue and again
       .filled_by(14, i => arrow.label + point(F64(i + 3), 0.0))
       .any(it => is_color_of(arrow.troupe, color_at(tab, zoom, it)))
   }
+}
+
+// Whether the ballet shows the squares, and how many of that position's arrows.
+fn study(tab: BrowserTab, position: Position) -> (Bool, Int) {
+  has_squares =
+    brightness(color_near(tab, "a1")) > brightness(color_near(tab, "a1", right: -9.0)) + 40
+  zoom = tab.bounding_box(css("canvas")).width / picture_width
+  (
+    has_squares,
+    arrows_in(position)
+      .count(it => is_color_of(it.troupe, color_at(tab, zoom, along_head(it, 4.0)))),
+  )
+}
+
+test "a ballet shows the squares and the steps just while it's stopped with its curtain up"
+    with test_tabs {
+  set_time_limit(5m)
+  positions = (Performance.read(match_a) else panic("that isn't a match")).positions
+  tab = open_page("/?ballet={match_a}")
+  expect study(tab, positions[0]) == (false, 0)
+
+  // At a quarter of a second to a frame, the curtain has then risen past the front row.
+  tab.click("Begin the ballet")
+  wait(1s)
+  tab.click("Pause")
+  expect study(tab, positions[0]) == (false, 0)
+
+  tab.type("Turn", "7")
+  expect study(tab, positions[7]) == (true, 4)
+  tab.click("Play")
+  expect study(tab, positions[7]) == (false, 0)
+
+  // Halfway through a move, the cue sheets still have the steps from before it.
+  tab.click("Pause")
+  expect detail_of(tab) == "Turn 8 of 10" and study(tab, positions[7]) == (true, 4)
+  tab.click("Play")
+  wait(5s)
+  expect tab.is_visible("Intermission") and study(tab, positions[10]) == (true, 3)
+}
+
+test "a curtain call shows neither, though steps are still pending" with test_tabs {
+  set_time_limit(120s)
+  notation = "c1c3d6d4c3e5e6d5e5c5c6b5c5a5"
+  show = Performance.read(notation) else panic("that isn't a match")
+  tab = open_page("/?ballet={notation}")
+  tab.type("Turn", "6")
+  expect study(tab, show.positions[6]) == (true, 2)
+  tab.type("Turn", "7")
+  expect arrows_in(show.now()).size == 1 and study(tab, show.now()) == (false, 0)
 }

@@ -2,6 +2,7 @@
 import ../position { Position }
 import ./guides { tag_at, warning_at }
 import ./layout { Area, Point, picture_height, picture_width, place_of, point }
+import ./theater { coordinates }
 
 // Each of the first three outweighs any amount of what's below it.
 const unreadable = 1_000_000.0
@@ -12,7 +13,8 @@ const hidden_dot = 1.5
 
 pub const label_reach = point(23.0, 14.0)
 
-// `words` has the tags, the places for warnings and the labels, and `figures` includes the shadows.
+// `words` has the floor's letters and numbers, the tags, the places for warnings and the labels.
+// `figures` has the dancers and their shadows.
 pub type Crowd {
   words: List<Area> = [],
   figures: List<Area> = [],
@@ -25,7 +27,10 @@ pub type Crowd {
 pub fn Crowd.new(position: Position) -> Crowd {
   dancers = position.dancers.filter(dancer => dancer.is_on_stage)
   everyone = dancers.map(dancer => place_of(dancer.spot()))
-  var crowd = Crowd {}
+  var crowd = Crowd {
+    words: coordinates.map(((_, at)) => Area { center: at, reach: point(7.0, 10.0) }),
+  }
+
   for i, dancer in dancers {
     crowd.words.push(tag_at(everyone[i], everyone))
     if dancer.role.troupe == position.to_move() { crowd.words.push(warning_at(everyone[i])) }

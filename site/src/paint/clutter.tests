@@ -70,6 +70,10 @@ fn faults_in(position: Position) -> List<Text> {
     if not arrow.arc.has(arrow.label) { faults.push("a label is off its arrow") }
     if not is_in_picture(labels[i]) { faults.push("a label is out of the picture") }
     if words.count(it => it.overlaps(labels[i])) > 1 { faults.push("a label touches a word") }
+    if coordinates.any(((_, at)) => covers(labels[i], at)) {
+      faults.push("a label hides a coordinate")
+    }
+
     if words.any(it => covers(it, head)) { faults.push("a head is hidden") }
     if line.count(dot => words.any(it => covers(it, dot))) > 90 { faults.push("a line is hidden") }
     if arrows.count(it => line_of(it).any(dot => (dot - arrow.label).length() < 12.0)) > 1 {

@@ -28,6 +28,7 @@ pub fn paint_demonstration(pen: Pen, seconds: F64) {
   pen.transform(1.15, 0, 0, 1.15, 0, -555)
   theater.paint_set(pen)
   theater.paint_marks(pen)
+  theater.paint_coordinates(pen)
   company.paint_shadows(pen, scene)
   company.paint_dancers(pen, scene)
 }

@@ -31,6 +31,7 @@ pub fn paint_game(
 
   theater.paint_set(pen)
   theater.paint_marks(pen)
+  theater.paint_coordinates(pen)
   paint_targets(pen, position, guides)
   company.paint_shadows(pen, scene)
   paint_preview(pen, position, guides)
@@ -44,8 +45,15 @@ pub fn paint_game(
   if is_settled { paint_warnings(pen, scene, guides) }
 }
 
-// A playhead below 0 has the curtain on its way up.
-pub fn paint_ballet(pen: Pen, performance: Performance, playhead: F64, seconds: F64) {
+// A playhead below 0 has the curtain on its way up. `arrows` is none unless the ballet has
+// stopped to be studied, and then the squares show too.
+pub fn paint_ballet(
+  pen: Pen,
+  performance: Performance,
+  playhead: F64,
+  arrows: List<Arrow>?,
+  seconds: F64,
+) {
   lead = lead_at(performance, playhead)
   ending = performance.positions[turn_at(performance, playhead)].outcome()
   var scene = scene_at(performance, playhead, acting.corps_pose)
@@ -53,6 +61,7 @@ pub fn paint_ballet(pen: Pen, performance: Performance, playhead: F64, seconds: 
 
   theater.paint_set(pen)
   lighting.dim_house(pen)
+  if arrows is not none { theater.paint_marks(pen) }
   lighting.paint_tracery(pen, performance, playhead)
   lighting.paint_spotlights(pen, scene, lead)
   company.paint_shadows(pen, scene)
@@ -61,4 +70,8 @@ pub fn paint_ballet(pen: Pen, performance: Performance, playhead: F64, seconds: 
   if ending is not none { lighting.paint_petals(pen, seconds) }
   if playhead < 0.0 { theater.paint_front_curtain(pen, ease(playhead + 1.0)) }
   theater.paint_proscenium(pen)
+  if arrows is some(pending) {
+    theater.paint_coordinates(pen)
+    paint_pending_steps(pen, pending)
+  }
 }

@@ -41,7 +41,7 @@ fn paint_backdrop(pen: Pen) {
   fill_shape(pen, hills + [point(picture_width, back_wall), point(0.0, back_wall)], "#191230")
 }
 
-// The squares, their names, and the pool of light in the middle where roses are earned.
+// The squares, and the pool of light in the middle where roses are earned.
 pub fn paint_marks(pen: Pen) {
   for spot in all_spots {
     place = place_of(spot)
@@ -57,10 +57,16 @@ pub fn paint_marks(pen: Pen) {
   lit = square(center_stage.column, center_stage.row, 1.0)
   fill_shape(pen, lit, lamplight.css(0.07))
   stroke_lines(pen, lit, lamplight.css(0.35), 1.5)
-  for i in 0..stage_size {
-    write(pen, "{Char("abcdef"[i])}", floor_point(F64(i), -0.62), 19.0, "#f3d8b0aa")
-    write(pen, "{i + 1}", floor_point(-0.62, F64(i)), 19.0, "#f3d8b0aa")
-  }
+}
+
+// The columns' letters and the rows' numbers, and where each is written.
+pub const coordinates: List<(Text, Point)> = List.filled_by(
+  stage_size,
+  i => ("{Char("abcdef"[i])}", floor_point(F64(i), -0.62)),
+) + List.filled_by(stage_size, i => ("{i + 1}", floor_point(-0.62, F64(i))))
+
+pub fn paint_coordinates(pen: Pen) {
+  for (text, at) in coordinates { write(pen, text, at, 19.0, "#f3d8b0aa") }
 }
 
 fn square(column: F64, row: F64, reach: F64) -> List<Point> {
