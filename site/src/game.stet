@@ -1,6 +1,7 @@
 // The game that's being played, and the dancer that has been chosen in it.
 import ./cast { Role }
 import ./lessons { Lesson }
+import ./matches { Match }
 import ./narration
 import ./paint/scene
 import ./performance { Performance }
@@ -14,7 +15,7 @@ const seconds_per_bar = 0.75
 
 // This is none when two people are playing.
 pub var opponent: Opponent? = saved.last_opponent()
-pub var performance = saved.last_performance()
+pub var performance = saved.last_match().performance
 
 // During a rehearsal, the match waits where it's saved.
 pub var lesson: Lesson? = none
@@ -41,14 +42,19 @@ pub live is_over = @outcome is not none
 pub live is_opponents_turn = not @is_over and @opponent?.troupe == @position.to_move()
 pub live is_players_turn = not @is_over and not @is_opponents_turn
 
-live last_players_turn =
-  @performance.moves.find_last_where(move => @opponent?.troupe != move.role.troupe)
+live on_stage = Match { opponent: @opponent, performance: @performance }
+live last_players_turn = @on_stage.last_players_turn()
 
 pub live can_undo = @last_players_turn is not none
 
 pub fn start(against: Opponent?) {
-  take_up(against, Performance(Position.opening()))
-  save()
+  saved.start_match(against)
+  return_to_match()
+}
+
+pub fn go_back_to_previous() {
+  saved.swap_matches()
+  return_to_match()
 }
 
 pub fn rehearse(chosen: Lesson) {
@@ -56,7 +62,7 @@ pub fn rehearse(chosen: Lesson) {
   @lesson = chosen
 }
 
-pub fn return_to_match() { take_up(saved.last_opponent(), saved.last_performance()) }
+pub fn return_to_match() { take_up(saved.last_opponent(), saved.last_match().performance) }
 
 // Every tab plays the one saved match. A tab with an old copy would save it over newer moves.
 pub fn follow_other_tab() {
@@ -125,7 +131,7 @@ pub fn play(move: Move) {
 
 fn save() {
   match @lesson {
-    none => saved.keep_match(@opponent, @performance)
+    none => saved.keep_match(@on_stage)
     some(rehearsed) => if @verdict == :passed { saved.keep_pass(rehearsed) }
   }
 }

@@ -1,6 +1,7 @@
 // What the page says about a match.
 import ./cast { Role }
 import ./foresight { Prospect }
+import ./matches { Match }
 import ./performance { Performance }
 import ./position { Position }
 import ./score { Score }
@@ -55,6 +56,15 @@ pub fn describe_result(score: Score) -> Text {
   } else {
     "{winner.title} wins by {won.roses.with_noun("rose", "roses")} to {lost.roses}."
   }
+}
+
+pub fn describe_match(played: Match) -> Text {
+  players = match played.opponent {
+    none => "Two friends"
+    some(rival) => "You as {rival.troupe.rival().title} against the {rival.level.title}"
+  }
+
+  "{players}, with {played.performance.moves.size.with_noun("turn", "turns")} played."
 }
 
 // All that the picture shows on a mark, for someone who can't see it.

@@ -3,6 +3,7 @@ import widgets/dialog
 import ./ballet
 import ./cast { Troupe }
 import ./game
+import ./narration { describe_match }
 import ./saved
 import ./search { Level, Opponent }
 
@@ -14,6 +15,12 @@ pub view NewMatch(on.close) {
     troupe = @side.rival()
     ballet.close()
     game.start(@level.map(chosen => Opponent { level: chosen, troupe }))
+    on.close()
+  }
+
+  fn go_back() {
+    ballet.close()
+    game.go_back_to_previous()
     on.close()
   }
 
@@ -70,5 +77,13 @@ pub view NewMatch(on.close) {
         <button class="primary">"Raise the curtain"</button>
       </footer>
     </form>
+    if saved.previous_match is some(previous) {
+      <div class="previous">
+        <button aria-describedby="previous-match" on.click={go_back()}>
+          "Back to the previous match"
+        </button>
+        <small id="previous-match">{describe_match(previous)}</small>
+      </div>
+    }
   </dialog.Dialog>
 }

@@ -3,12 +3,20 @@ import json { Json }
 import storage
 import ./game
 import ./lessons { Lesson }
+import ./matches { Match }
 import ./performance { Performance }
-import ./position { Position }
 import ./search { Opponent }
 
 // Only the moves are kept. They're played out again on loading, so the rules check every one.
 data SavedMatch is Json { opponent: Opponent?, notation: Text }
+
+fn SavedMatch.of(played: Match) -> SavedMatch {
+  SavedMatch { opponent: played.opponent, notation: played.performance.notation() }
+}
+
+fn SavedMatch.read(self) -> Match? {
+  Match { opponent: @opponent, performance: try Performance.read(@notation) }
+}
 
 const first_match = SavedMatch {
   opponent: Opponent { level: :understudy, troupe: :moon },
@@ -16,10 +24,12 @@ const first_match = SavedMatch {
 }
 
 live match_slot = storage.slot("match", first_match, on.outside_change: game.follow_other_tab())
+live previous_slot = storage.slot<SavedMatch?>("previous", none)
 live passed_slot = storage.slot("passed", List<Lesson>())
 live sound_slot = storage.slot("sound", true)
 live warnings_slot = storage.slot("warnings", true)
 
+pub live previous_match: Match? = @previous_slot.value?.read()
 pub live passed_lessons = @passed_slot.value
 pub live has_sound = @sound_slot.value
 pub live has_warnings = @warnings_slot.value
@@ -31,12 +41,24 @@ pub fn keep_pass(lesson: Lesson) {
   @passed_slot.change(it => if not it.has(lesson) { it.push(lesson) })
 }
 
+pub fn last_match() -> Match { @match_slot.value.read() else Match(last_opponent()) }
 pub fn last_opponent() -> Opponent? { @match_slot.value.opponent }
 
-pub fn last_performance() -> Performance {
-  Performance.read(@match_slot.value.notation) else Performance(Position.opening())
+pub fn keep_match(current: Match) { @match_slot.set(SavedMatch.of(current)) }
+
+pub fn start_match(against: Opponent?) {
+  if worth_keeping() is some(left) { @previous_slot.set(left) }
+  keep_match(Match(against))
 }
 
-pub fn keep_match(opponent: Opponent?, performance: Performance) {
-  @match_slot.set(SavedMatch { opponent, notation: performance.notation() })
+pub fn swap_matches() {
+  previous = copy @previous_match else return
+  @previous_slot.set(worth_keeping())
+  keep_match(previous)
+}
+
+// The current match, unless no person has moved in it.
+fn worth_keeping() -> SavedMatch? {
+  current = last_match()
+  current.last_players_turn().map(_ => SavedMatch.of(current))
 }
