@@ -1,7 +1,9 @@
-import test_tabs { BrowserTab, css, wait }
+import random
+import test_tabs { BrowserTab, becomes_true, css, wait }
 import ./helpers {
   click_squares, detail_of, headline_of, match_a, open_page, rehearse, resume, start_match,
 }
+import ./spot { all_spots }
 
 with test_tabs
 
@@ -100,5 +102,109 @@ test "a previous match that can't be read isn't offered, and the current one is 
 
   start_match(tab, "friend")
   go_back(tab)
+  expect sheets_of(tab) == before
+}
+
+// This model knows a match only by what its sheets show, and counts a person's moves.
+data Remembered { sheets: List<Text>, own_moves: Int }
+
+type Deed = play | undo | start | start_against_page | go_back
+type Scene = game | reloaded | rehearsal | ballet
+
+// Moves the first dancer who can, to her first square.
+fn play_any_move(tab: BrowserTab) {
+  for name in ["b1", "c1", "d1", "e1", "b6", "c6", "d6", "e6"] {
+    if tab.count(css(".own[data-mark={name}]")) == 0 { continue }
+    click_squares(tab, name)
+    to = all_spots.first_where(it => tab.count(css(".target[data-mark={it.name()}]")) == 1)
+    click_squares(tab, to?.name() else panic("she can't move"))
+    return
+  }
+
+  panic("nobody is left at her entrance")
+}
+
+test "whatever is done in two tabs, the match that was left can be brought back as it was" {
+  set_time_limit(10m)
+  tabs = [resume("c1c2"), open_page()]
+  for tab in tabs { tab.resize(320, 800) }
+
+  var rng = random.new(each(0..2))
+  var deeds = Deed.all.flat_map(it => [it, it]) + [:play, :play, :play, :go_back]
+  rng.shuffle(edit deeds)
+  var own_moves = 1
+  var previous: Remembered? = none
+  for i, deed in deeds {
+    (tab, other) = (tabs[i % 2], tabs[1 - i % 2])
+    if (deed == :undo and own_moves == 0) or (deed == :go_back and previous is none) { continue }
+    left = if own_moves > 0 { some(Remembered { sheets: sheets_of(tab), own_moves }) } else { none }
+    if deed is :start | :start_against_page | :go_back {
+      match Scene.all[rng.below(Scene.all.size)] {
+        :game => {}
+        :reloaded => tab.reload()
+        :rehearsal => {
+          rehearse(tab, "leap")
+          click_squares(tab, "c2 c3")
+        }
+        :ballet => tab.visit("/?ballet=c1c3")
+      }
+    }
+
+    match deed {
+      :play => {
+        play_any_move(tab)
+        own_moves += 1
+      }
+      :undo => {
+        tab.click("Undo")
+        own_moves -= 1
+      }
+      :start | :start_against_page => {
+        if deed == :start {
+          start_match(tab, "friend")
+        } else {
+          start_match(tab, "soloist", side: "moon")
+        }
+
+        if left is not none { previous = left }
+        own_moves = 0
+      }
+      :go_back => {
+        wanted = copy previous else panic("there is one")
+        go_back(tab)
+        expect sheets_of(tab) == wanted.sheets
+        (previous, own_moves) = (left, wanted.own_moves)
+      }
+    }
+
+    expect becomes_true(5s, () => not headline_of(tab).ends_with("thinking…"))
+    wait(500ms)
+    expect sheets_of(other) == sheets_of(tab) and tab.is_disabled("Undo") == (own_moves == 0)
+    expect offer_in(other).is_empty() == (previous is none)
+  }
+}
+
+test "a browser with no room for the previous match doesn't lose it" {
+  set_time_limit(5m)
+  tab = resume(match_a)
+  before = sheets_of(tab)
+  tab.set_storage_full(true)
+  start_match(tab, "friend")
+  click_squares(tab, "c1 c3")
+  expect detail_of(tab) == "Aurora leaps to c3."
+  match each(0..3) {
+    0 => go_back(tab)
+
+    // The new match couldn't be saved, so the old one is still the current one.
+    1 => tab.reload()
+    else => {
+      tab.set_storage_full(false)
+      click_squares(tab, "d6 d5")
+      tab.reload()
+      expect detail_of(tab) == "Odile twirls to d5."
+      go_back(tab)
+    }
+  }
+
   expect sheets_of(tab) == before
 }

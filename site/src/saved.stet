@@ -23,11 +23,16 @@ const first_match = SavedMatch {
   notation: "",
 }
 
-live match_slot = storage.slot("match", first_match, on.outside_change: game.follow_other_tab())
+live match_slot = storage.slot("match", first_match, on.outside_change: follow_other_tab())
 live previous_slot = storage.slot<SavedMatch?>("previous", none)
 live passed_slot = storage.slot("passed", List<Lesson>())
 live sound_slot = storage.slot("sound", true)
 live warnings_slot = storage.slot("warnings", true)
+
+// The current match waits here while there's no room to save the previous one, since saving it would
+// overwrite the only copy of that.
+var waiting: SavedMatch? = none
+live current = @waiting else @match_slot.value
 
 pub live previous_match: Match? = @previous_slot.value?.read()
 pub live passed_lessons = @passed_slot.value
@@ -41,10 +46,23 @@ pub fn keep_pass(lesson: Lesson) {
   @passed_slot.change(it => if not it.has(lesson) { it.push(lesson) })
 }
 
-pub fn last_match() -> Match { @match_slot.value.read() else Match(last_opponent()) }
-pub fn last_opponent() -> Opponent? { @match_slot.value.opponent }
+pub fn last_match() -> Match { @current.read() else Match(last_opponent()) }
+pub fn last_opponent() -> Opponent? { @current.opponent }
 
-pub fn keep_match(current: Match) { @match_slot.set(SavedMatch.of(current)) }
+pub fn keep_match(played: Match) {
+  if @previous_slot.has_failed { @previous_slot.set(copy @previous_slot.value) }
+  if @previous_slot.has_failed {
+    @waiting = SavedMatch.of(played)
+  } else {
+    @waiting = none
+    @match_slot.set(SavedMatch.of(played))
+  }
+}
+
+fn follow_other_tab() {
+  @waiting = none
+  game.follow_other_tab()
+}
 
 pub fn start_match(against: Opponent?) {
   if worth_keeping() is some(left) { @previous_slot.set(left) }
@@ -59,6 +77,5 @@ pub fn swap_matches() {
 
 // The current match, unless no person has moved in it.
 fn worth_keeping() -> SavedMatch? {
-  current = last_match()
-  current.last_players_turn().map(_ => SavedMatch.of(current))
+  if last_match().last_players_turn() is none { none } else { @current }
 }
