@@ -1,6 +1,6 @@
 #!/usr/bin/env node
-// Storage that's really full still takes a shorter text, which a page test's doesn't. So a new match
-// could be saved over the old one, with no room to keep that as the previous match.
+// Storage that's really full still takes a shorter text, which a page test's doesn't. So a new
+// match could be saved over the old one, with no room to keep that as the previous match.
 import assert from "node:assert/strict";
 import { withTab } from "./support/chromium.mjs";
 
@@ -23,7 +23,8 @@ async function click(label) {
   await new Promise(requestAnimationFrame);
 }
 
-const scores = () => [...document.querySelectorAll(".sheet dd")].map(it => it.textContent).join(" ");
+const scores = () =>
+  [...document.querySelectorAll(".sheet dd")].map(it => it.textContent).join(" ");
 
 await withTab(async tab => {
   await tab.resume(matchA);

@@ -80,11 +80,12 @@ function stageFromSheets() {
   return { saved, tags: tags.sort(), warnings: warnings.sort(), arrows: arrows.sort(), hidden: [] };
 }
 
-// This runs in the page. It makes the move that's aimed at, and then aims at the nearest to `center`
-// of a few random ones. It returns false once the match is over.
+// This runs in the page. It makes the move that's aimed at, and then aims at the nearest to
+// `center` of a few random ones. It returns false once the match is over.
 async function playOn(center) {
   const squares = kind => [...document.querySelectorAll(kind)];
-  const pick = items => items[(window.seed = ((window.seed ?? 1) * 48271) % 2147483647) % items.length];
+  const random = () => (window.seed = ((window.seed ?? 1) * 48271) % 2147483647);
+  const pick = items => items[random() % items.length];
   const farness = ({ dataset: { mark } }) =>
     Math.hypot(mark.charCodeAt(0) - center.charCodeAt(0), mark[1] - center[1]);
   const click = async button => {

@@ -62,7 +62,9 @@ pub fn rehearse(chosen: Lesson) {
   @lesson = chosen
 }
 
-pub fn return_to_match() { take_up(saved.last_opponent(), saved.last_match().performance) }
+pub fn return_to_match() {
+  take_up(saved.last_opponent(), saved.last_match().performance)
+}
 
 // Every tab plays the one saved match. A tab with an old copy would save it over newer moves.
 pub fn follow_other_tab() {

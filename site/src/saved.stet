@@ -29,8 +29,8 @@ live passed_slot = storage.slot("passed", List<Lesson>())
 live sound_slot = storage.slot("sound", true)
 live warnings_slot = storage.slot("warnings", true)
 
-// The current match waits here while there's no room to save the previous one, since saving it would
-// overwrite the only copy of that.
+// The current match waits here while there's no room to save the previous one, since saving it
+// would overwrite the only copy of that.
 var waiting: SavedMatch? = none
 live current = @waiting else @match_slot.value
 

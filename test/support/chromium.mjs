@@ -1,4 +1,4 @@
-// Serves the built site on the loopback address, and drives it in Chromium by its DevTools protocol.
+// Serves the built site on the loopback address, and drives it by Chromium's DevTools protocol.
 import { spawn } from "node:child_process";
 import { once } from "node:events";
 import { mkdtemp, readFile, rm } from "node:fs/promises";

@@ -52,8 +52,9 @@ async function lookAtStage() {
 
   const canvas = document.querySelector(".stage canvas");
   const zoom = canvas.width / 1000;
-  const [picture, stencil] = [1, 2].map(_ =>
-    new OffscreenCanvas(canvas.width, canvas.height).getContext("2d", { willReadFrequently: true }));
+  const [picture, stencil] = [1, 2]
+    .map(_ => new OffscreenCanvas(canvas.width, canvas.height))
+    .map(it => it.getContext("2d", { willReadFrequently: true }));
   picture.drawImage(canvas, 0, 0);
   stencil.scale(zoom, zoom);
 
@@ -172,6 +173,7 @@ export async function readSheets(tab) {
   }
 
   const marks = await tab.run(compareSheets, pictures);
-  const textsOf = isClear => marks.filter(it => it.clearPixels >= 20 === isClear).map(it => it.text);
+  const textsOf = isClear =>
+    marks.filter(it => (it.clearPixels >= 20) === isClear).map(it => it.text);
   return { clear: textsOf(true), faint: textsOf(false) };
 }

@@ -14,7 +14,7 @@ const hidden_dot = 1.5
 pub const label_reach = point(23.0, 14.0)
 
 // `words` has the floor's letters and numbers, the tags, the places for warnings and the labels.
-// `figures` has the dancers and their shadows.
+// `figures` has the dancers and their shadows. The rest are the parts of the arrows so far.
 pub type Crowd {
   words: List<Area> = [],
   figures: List<Area> = [],
