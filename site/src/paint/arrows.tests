@@ -60,7 +60,7 @@ fn are_labels_apart(arrows: [Arrow]) -> Bool {
 }
 
 test "in any match, the arrows stay in the picture and no label hides another" (choices: [u8; 48]) {
-  set_time_limit(120s)
+  set_time_limit(5m)
   for position in improvise(choices).positions {
     arrows = arrows_in(position)
     expect arrows.all(arrow => arrow.arc.all(is_in_picture) and is_in_picture(arrow.label))

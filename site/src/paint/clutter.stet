@@ -1,5 +1,6 @@
 // What's in the way of an arrow and its label, and what it costs to cross each thing.
 import ../position { Position }
+import ../spot { all_spots }
 import ./guides { tag_at, warning_at }
 import ./layout { Area, Point, picture_height, picture_width, place_of, point }
 import ./theater { coordinates }
@@ -14,7 +15,8 @@ const hidden_dot = 1.5
 pub const label_reach = point(23.0, 14.0)
 
 // `words` has the floor's letters and numbers, the tags, the places for warnings and the labels.
-// `figures` has the dancers and their shadows. The rest are the parts of the arrows so far.
+// `figures` has the dancers, their shadows, and the marks, where a star may show. The rest are the
+// parts of the arrows so far.
 pub type Crowd {
   words: List<Area> = [],
   figures: List<Area> = [],
@@ -29,6 +31,7 @@ pub fn Crowd.new(position: Position) -> Crowd {
   everyone = dancers.map(dancer => place_of(dancer.spot()))
   var crowd = Crowd {
     words: coordinates.map(((_, at)) => Area { center: at, reach: point(7.0, 10.0) }),
+    figures: all_spots.map(spot => dot_area(place_of(spot).point())),
   }
 
   for i, dancer in dancers {

@@ -2,7 +2,8 @@ import random
 import ../lessons { Lesson }
 import ../performance { Performance }
 import ../position { Move }
-import ../spot { Spot, all_spots }
+import ../spot { Spot }
+import ../staging { stage }
 import ./arrows { Arrow, arrows_in }
 import ./layout { Place }
 
@@ -131,6 +132,17 @@ test "wherever two dancers stand, their tags and warnings are apart, and off eve
       }
 
       expect worn_on(other, is_other_behind).all(theirs => not worn.any(it => it.overlaps(theirs)))
+    }
+  }
+}
+
+test "where there's room, a label keeps off the marks, so that it hides no star" {
+  for from in all_spots {
+    for to in from.landings() {
+      for arrow in arrows_in(stage("giselle {from.name()} {to.name()}")) {
+        label = Area { center: arrow.label, reach: point(23.0, 14.0) }
+        expect not all_spots.any(spot => covers(label, place_of(spot).point()))
+      }
     }
   }
 }
