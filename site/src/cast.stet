@@ -1,4 +1,4 @@
-// Who dances, for which troupe, and how late her shadow is.
+// Who dances, for which troupe, and how she starts in the classic opening.
 import json { Json }
 
 pub table Troupe | title: Str {
@@ -19,7 +19,7 @@ pub type Delay = Int where 1 <= it <= 3
 
 pub const cast_size = 8
 
-pub table Role | title: Str | troupe: Troupe | delay: Delay | entrance: Str {
+pub table Role | title: Str | troupe: Troupe | classic_delay: Delay | classic_mark: Str {
   aurora       | "Aurora"   | :sun           | 1            | "c1"
   clara        | "Clara"    | :sun           | 2            | "b1"
   kitri        | "Kitri"    | :sun           | 2            | "e1"

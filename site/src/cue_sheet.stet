@@ -50,7 +50,7 @@ pub view CueSheet(
 view Line(dancer: Dancer, cues_left: Int) {
   <li class="line" class.gone={not dancer.is_on_stage} data-dancer={dancer.role.name}>
     <h3>
-      {dancer.role.title} " " <small>"{dancer.role.delay.with_noun("cue", "cues")} late"</small>
+      {dancer.role.title} " " <small>"{dancer.delay().with_noun("cue", "cues")} late"</small>
     </h3>
     if dancer.is_on_stage {
       <div class="queue">

@@ -91,11 +91,11 @@ pub proof fn shadow_is_exactly_late(performance: Performance, turn: Size, index:
 
   spec dancer = performance.dancer_at(turn, index)
 
-  require turn + 2 * dancer.role.delay < performance.positions.size
+  require turn + 2 * dancer.delay() < performance.positions.size
 
-  claim performance.dancer_at(turn + 2 * dancer.role.delay, index).shadow() == dancer.spot()
+  claim performance.dancer_at(turn + 2 * dancer.delay(), index).shadow() == dancer.spot()
 
-  trail_slides(performance, turn, index, dancer.role.delay)
+  trail_slides(performance, turn, index, dancer.delay())
 }
 
 // With each cue, the mark where she stood comes one place nearer to the shadow's end of her trail.
@@ -105,11 +105,12 @@ proof fn trail_slides(performance: Performance, turn: Size, index: Size, cues: S
 
   spec first = performance.dancer_at(turn, index)
 
-  require cues <= first.role.delay
+  require cues <= first.delay()
 
   claim index < performance.positions[turn + 2 * cues].dancers.size
   claim performance.dancer_at(turn + 2 * cues, index).role == first.role
-  claim performance.dancer_at(turn + 2 * cues, index).trail[first.role.delay - cues] == first.spot()
+  claim performance.dancer_at(turn + 2 * cues, index).delay() == first.delay()
+  claim performance.dancer_at(turn + 2 * cues, index).trail[first.delay() - cues] == first.spot()
 
   if cues > 0 { trail_slides(performance, turn, index, cues - 1) }
 }

@@ -32,8 +32,8 @@ fn Model.ribbon(self) -> List<Spot> {
 test "whole matches agree with a model whose shadows walk by their own queues" (choices: [u8; 48]) {
   performance = improvise(choices)
   var models = Role.all.map(role => {
-    spot = mark(role.entrance)
-    Model { role, spot, shadow: spot, queue: List.filled(role.delay, pause) }
+    spot = mark(role.classic_mark)
+    Model { role, spot, shadow: spot, queue: List.filled(role.classic_delay, pause) }
   })
 
   for turn, move in performance.moves {

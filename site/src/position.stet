@@ -51,8 +51,8 @@ pub proof fn nobody_is_in_the_way(position: Position) {
 }
 
 pub fn Position.opening() -> Position {
-  dancers = Role.all.map(role => Dancer(role, mark(role.entrance)))
-  Position.staged(dancers) else panic("every dancer has an entrance of her own")
+  dancers = Role.all.map(role => Dancer(role, role.classic_delay, mark(role.classic_mark)))
+  Position.staged(dancers) else panic("every dancer has a mark of her own")
 }
 
 // A position with Sun to move, or none if the rules wouldn't let the dancers stand like that.

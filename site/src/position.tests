@@ -62,7 +62,7 @@ test "a shadow in the spotlight earns no rose, and nor does a dancer who was cau
 }
 
 test "nobody can start in the wings" {
-  var odile = Dancer(:odile, mark("d6"))
+  var odile = Dancer(:odile, 1, mark("d6"))
   expect Position.staged([odile]) is not none
   odile.leave()
   expect Position.staged([odile]) is none

@@ -5,7 +5,7 @@ import ./position { Move, Position }
 import ./spot { mark }
 
 // Reads a list such as "clara b1 b3 b3, odile c4". Each dancer has her trail, from her shadow to
-// herself, or just one mark if she's at rest.
+// herself, or just one mark if she's at rest. She has her classic delay.
 pub fn stage(directions: Str) -> Position {
   dancers = directions.split(',').list().map(direction => place(direction.trim()))
   Position.staged(dancers) else panic("these dancers can't share the stage")
@@ -13,7 +13,8 @@ pub fn stage(directions: Str) -> Position {
 
 fn place(direction: Str) -> Dancer {
   words = direction.split(' ').list()
-  var dancer = Dancer(role_named(words[0]), mark(words[1]))
+  role = role_named(words[0])
+  var dancer = Dancer(role, role.classic_delay, mark(words[1]))
   for name in words[2..] { dancer.take_cue(mark(name)) }
 
   dancer

@@ -27,7 +27,7 @@ pub fn melody(performance: Performance, turn: Size) -> List<Tone> {
       tones.push(Tone {
         voice: :shadow,
         pitch: pitch_of(shadow),
-        beat: 0.5 + 0.5 * F64(dancer.role.delay),
+        beat: 0.5 + 0.5 * F64(dancer.delay()),
       })
     }
   }

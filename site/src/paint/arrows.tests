@@ -35,7 +35,7 @@ test "in any match, each step has one arrow until its shadow takes it" (choices:
   arrows = arrows_in(performance.now())
   var pending = 0
   for turn, move in performance.moves {
-    cues = move.role.delay - (performance.moves.size - 1 - turn) / 2
+    cues = move.role.classic_delay - (performance.moves.size - 1 - turn) / 2
     if cues < 1 or performance.now().dancer(move.role)?.is_on_stage != true { continue }
     pending += 1
     expect arrows.any(arrow => {

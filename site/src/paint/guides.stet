@@ -58,7 +58,7 @@ fn paint_name_tag(pen: Pen, figure: Figure, tag: Area) {
   stroke_lines(pen, [tag.center - point(tag.reach.x - 11.0, 0.0), delay], "#1d1020", 22.0)
   write(pen, figure.role.title, tag.center - point(11.0, 0.0), 15.0, color)
   fill_oval(pen, delay, tag.reach.y, tag.reach.y, color)
-  write(pen, "{figure.role.delay}", delay + point(0.0, 1.0), 19.0, "#1d1020")
+  write(pen, "{figure.delay}", delay + point(0.0, 1.0), 19.0, "#1d1020")
   pen.global_alpha = 1
 }
 

@@ -1,7 +1,7 @@
 // The choreography: where everyone is, and in what pose, at any instant of a match.
 // A playhead counts turns, so 2.5 is halfway through the third one.
 import math { pi, tau }
-import ../cast { Role }
+import ../cast { Delay, Role }
 import ../dancer { Dancer }
 import ../performance { Performance }
 import ../spot { Spot }
@@ -15,6 +15,7 @@ pub data Stance { place: Place, pose: Pose = resting, lift: F64 = 0.0, facing: F
 // The numbers run from 0 to 1. A ribbon flares while it's making a catch.
 pub data Figure {
   role: Role,
+  delay: Delay,
   body: Stance,
   shadow: Stance,
   opacity: F64 = 1.0,
@@ -73,7 +74,7 @@ pub fn scene_at(performance: Performance, playhead: F64, idle_at: fn(F64) -> Pos
     if not dancer.is_on_stage { continue }
     later = after.dancers[i]
     idle = idle_at(playhead)
-    shadow_idle = idle_at(playhead - F64(2 * dancer.role.delay))
+    shadow_idle = idle_at(playhead - F64(2 * dancer.delay()))
     var figure = stepping(dancer, later, min(bars, 1.0), idle, shadow_idle)
     if bars > 1.0 and not later.is_on_stage {
       figure.make_exit(bars - 1.0)
@@ -96,6 +97,7 @@ pub fn scene_at(performance: Performance, playhead: F64, idle_at: fn(F64) -> Pos
 fn stepping(before: Dancer, after: Dancer, progress: F64, idle: Pose, shadow_idle: Pose) -> Figure {
   Figure {
     role: before.role,
+    delay: before.delay(),
     body: stance_between(before.spot(), after.spot(), progress, idle),
     shadow: stance_between(before.shadow(), after.shadow(), progress, shadow_idle),
     ribbon: ribbon_of(before) + (ribbon_of(after) - ribbon_of(before)) * ease(progress),
