@@ -74,3 +74,7 @@ pub fn resume(notation: Str, page_dances: Str? = none) -> BrowserTab {
 
 // Ten turns, after which it's Sun's cue, with roses 9 to 5 and a crowd in the middle.
 pub const match_a = "b1d3c6c4e1c3b6b5c1d2e6e5d2f4e5c5f4e3c5a5"
+
+// Aurora 3 on a1, Odile 3 on c5, Clara 3 on d1, Myrtha 1 on f6, Kitri 1 on c1, Sylvia 2 on b6,
+// Giselle 1 on f1 and Nikiya 2 on e6.
+pub const casting_b = "3a13c53d11f61c12b61f12e6"

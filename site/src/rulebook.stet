@@ -2,7 +2,8 @@
 //
 // It repeats the code's numbers and tests on purpose, so that one slip can't change both. It does
 // call `is_between`, `rival` and `Score.of`, which have claims of their own.
-import ./cast { Troupe }
+import ./cast { Role, Troupe }
+import ./casting { Entrance }
 import ./dancer { Dancer }
 import ./position { Move, Position }
 import ./score { Tally }
@@ -125,4 +126,71 @@ pub proof fn only_one_is_next(before: Position, move: Move, one: Position, other
 
   prove every i, dancer in one.dancers { dancer.is_on_stage == other.dancers[i].is_on_stage }
   prove one.dancers == other.dancers
+}
+
+// Casting's rules 1 to 3, for a casting that may be half made.
+pub spec fn is_legal_casting(entrances: [Entrance]) -> Bool {
+  entrances.size <= 8
+    and can_add_up(entrances, 0)
+    and can_add_up(entrances, 1)
+    and every i, entrance in entrances {
+      enters_at(entrance.role) == i
+        and is_on_her_rows(entrance)
+        and every j in 0..i { entrances[j].spot != entrance.spot }
+    }
+}
+
+// Casting's rule 1.
+spec fn enters_at(role: Role) -> Int {
+  match role {
+    :aurora => 0
+    :odile => 1
+    :clara => 2
+    :myrtha => 3
+    :kitri => 4
+    :sylvia => 5
+    :giselle => 6
+    :nikiya => 7
+  }
+}
+
+// Casting's rule 2: row 1 for Sun, and row 5 or 6 for Moon.
+spec fn is_on_her_rows(entrance: Entrance) -> Bool {
+  (entrance.role.troupe, entrance.spot.row + 1) is (:sun, 1) | (:moon, 5) | (:moon, 6)
+}
+
+// Casting's rule 3: some four delays add up to 8, and begin with those that a troupe has chosen.
+spec fn can_add_up(entrances: [Entrance], first: Int) -> Bool {
+  any a in 1..=3 {
+    any b in 1..=3 {
+      any c in 1..=3 {
+        any d in 1..=3 {
+          a + b + c + d == 8
+            and may_be(entrances, first, a)
+            and may_be(entrances, first + 2, b)
+            and may_be(entrances, first + 4, c)
+            and may_be(entrances, first + 6, d)
+        }
+      }
+    }
+  }
+}
+
+spec fn may_be(entrances: [Entrance], index: Int, delay: Int) -> Bool {
+  if 0 <= index < entrances.size { entrances[index].delay == delay } else { true }
+}
+
+// Casting's rule 4: just these dancers are on the stage, each with her shadow at her feet and as
+// many waits as her delay. No cue has been spent, and nothing has been earned.
+pub spec fn has_entered(entrances: [Entrance], position: Position) -> Bool {
+  position.turn == 0
+    and position.score.sun == Tally { catches: 0, roses: 0 }
+    and position.score.moon == Tally { catches: 0, roses: 0 }
+    and position.dancers.size == entrances.size
+    and every i, dancer in position.dancers {
+      dancer.role == entrances[i].role
+        and dancer.is_on_stage
+        and dancer.trail.size == entrances[i].delay + 1
+        and every spot in dancer.trail { spot == entrances[i].spot }
+    }
 }

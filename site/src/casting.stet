@@ -1,0 +1,111 @@
+// The entrances with which a cast match opens, and the rules for making them.
+import random
+import ./cast { Delay, Role, Troupe, cast_size }
+import ./dancer { Dancer }
+import ./position { Position }
+import ./rulebook
+import ./spot { Spot, all_spots }
+
+// What each troupe's delays add up to.
+pub const total_delay = 8
+pub const all_delays: List<Delay> = [1, 2, 3]
+
+const running_order: List<Role> = [
+  :aurora, :odile, :clara, :myrtha, :kitri, :sylvia, :giselle, :nikiya,
+]
+
+pub data Entrance { role: Role, delay: Delay, spot: Spot }
+
+// The entrances so far. People, the opponent, links and saved matches all make theirs by `enter`.
+pub type Casting { pub readonly entrances: List<Entrance> }
+  claim rulebook.is_legal_casting(@entrances)
+
+pub fn Casting.new() -> Casting {
+  claim result.entrances.is_empty()
+
+  Casting { entrances: [] }
+}
+
+// Those who haven't entered yet, in their order.
+pub fn Casting.waiting(self) -> List<Role> { running_order[@entrances.size..] }
+
+// This is none once the casting is finished.
+pub fn Casting.next(self) -> Role? { running_order.get(@entrances.size) }
+
+pub fn Casting.delay_left(self, troupe: Troupe) -> Int {
+  total_delay - @entrances.sum(it => if it.role.troupe == troupe { it.delay } else { 0 })
+}
+
+// Whether the next dancer's partners could still share out what she'd leave them.
+pub fn Casting.allows_delay(self, delay: Delay) -> Bool {
+  role = @next() else return false
+  partners = (cast_size - 1 - @entrances.size) / 2
+  partners <= @delay_left(role.troupe) - delay <= 3 * partners
+}
+
+pub fn Casting.allows_spot(self, spot: Spot) -> Bool {
+  role = @next() else return false
+  is_on_her_rows = if role.troupe == :sun { spot.row == 0 } else { spot.row >= 4 }
+  is_on_her_rows and not @entrances.any(it => it.spot == spot)
+}
+
+pub fn Casting.delays(self) -> List<Delay> { all_delays.filter(delay => @allows_delay(delay)) }
+pub fn Casting.spots(self) -> List<Spot> { all_spots.filter(spot => @allows_spot(spot)) }
+
+pub fn Casting.allows(self, entrance: Entrance) -> Bool {
+  claim result == rulebook.is_legal_casting(@entrances + [entrance])
+
+  @next() == entrance.role and @allows_delay(entrance.delay) and @allows_spot(entrance.spot)
+}
+
+// Returns false, and changes nothing, if the entrance isn't allowed.
+pub fn Casting.enter(edit self, entrance: Entrance) -> Bool {
+  claim result == (old self).allows(entrance)
+  claim if result { @entrances == old @entrances + [entrance] } else { identical(self, old self) }
+
+  if not @allows(entrance) { return false }
+  @entrances.push(entrance)
+  true
+}
+
+// Keeps just the first `count` entrances.
+pub fn Casting.rewind(edit self, count: Size) {
+  claim @entrances == (old @entrances)[..min(count, old @entrances.size)]
+
+  if count < @entrances.size { @entrances.truncate(count) }
+}
+
+// This is none once the casting is finished.
+pub fn Casting.random_entrance(self, seed: Int) -> Entrance? {
+  var rng = random.new(seed)
+  Entrance { role: try @next(), delay: try rng.choice(@delays()), spot: try rng.choice(@spots()) }
+}
+
+// The stage, with those who have entered.
+pub fn Casting.position(self) -> Position {
+  claim rulebook.has_entered(@entrances, result)
+
+  dancers = @entrances.map(it => Dancer(it.role, it.delay, it.spot))
+  Position.staged(dancers) else panic("every dancer enters on a mark of her own")
+}
+
+// Each entrance as a delay and a mark, such as "3a1".
+pub fn Casting.notation(self) -> Text {
+  @entrances.map(it => "{it.delay}{it.spot.name()}").join("")
+}
+
+// This is none if any of the notation is unreadable or against the rules. It may be half made.
+pub fn Casting.read(notation: [u8]) -> Casting? {
+  var casting = Casting()
+  for written in notation.chunks(3) {
+    entrance = Entrance {
+      role: try casting.next(),
+      delay: try Delay.of(Int(written[0]) - '0'),
+      spot: try Spot.parse(written[1..]),
+    }
+
+    if not casting.enter(entrance) { return none }
+  }
+
+  casting
+}
