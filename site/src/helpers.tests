@@ -78,3 +78,6 @@ pub const match_a = "b1d3c6c4e1c3b6b5c1d2e6e5d2f4e5c5f4e3c5a5"
 // Aurora 3 on a1, Odile 3 on c5, Clara 3 on d1, Myrtha 1 on f6, Kitri 1 on c1, Sylvia 2 on b6,
 // Giselle 1 on f1 and Nikiya 2 on e6.
 pub const casting_b = "3a13c53d11f61c12b61f12e6"
+
+// Aurora's last move catches Odile on d4, and it's then Moon's cue.
+pub const match_b = "{casting_b}a1a3c5d4a3c5f6f4c5e5"

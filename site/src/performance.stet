@@ -1,22 +1,73 @@
-// A whole match: every position so far, and the moves that led from each to the next.
+// A whole match: its casting, every position so far, and the moves that led from each to the next.
 import ./cast { Role, Troupe }
+import ./casting { Casting, Entrance }
 import ./dancer { Dancer }
 import ./position { Move, Position }
 import ./rulebook
 import ./spot { Spot }
 
+pub table Opening | title: Str      | summary: Str {
+  classic         | "Classic"       | "is the same in every match."
+  cast            | "Cast your own" | "lets you choose each dancer's delay and square."
+}
+
 // Play, Undo and the replay all read this, so none of them can show what the rules didn't produce.
-pub type Performance { pub readonly positions: List<Position>, pub readonly moves: List<Move> }
+// A classic match and a rehearsal have no casting.
+pub type Performance {
+  pub readonly casting: Casting?,
+  pub readonly positions: List<Position>,
+  pub readonly moves: List<Move>,
+}
   claim @positions.size == @moves.size + 1
   claim every turn, move in @moves {
     rulebook.is_legal(@positions[turn], move)
       and rulebook.is_next(@positions[turn], move, @positions[turn + 1])
   }
+  // A cast match starts as it was cast, and nobody moves until all eight have entered.
+  claim if @casting is some(casting) {
+    rulebook.has_entered(casting.entrances, @positions[0])
+      and (@moves.is_empty() or casting.entrances.size == 8)
+  }
 
 pub fn Performance.new(take start: Position) -> Performance {
   claim result.positions == [old start]
 
-  Performance { positions: [start], moves: [] }
+  Performance { casting: none, positions: [start], moves: [] }
+}
+
+pub fn Performance.cast(take casting: Casting) -> Performance {
+  claim result.casting == old casting and result.moves.is_empty()
+
+  start = casting.position()
+  Performance { casting, positions: [start], moves: [] }
+}
+
+pub fn Performance.open(opening: Opening) -> Performance {
+  match opening {
+    :classic => Performance(Position.opening())
+    :cast => Performance.cast(Casting())
+  }
+}
+
+pub fn Performance.opening(self) -> Opening {
+  if @casting is none { :classic } else { :cast }
+}
+
+// This is none unless the casting is still going on.
+pub fn Performance.next_to_enter(self) -> Role? { @casting?.next() }
+
+// Returns false, and changes nothing, if the entrance isn't allowed.
+pub fn Performance.enter(edit self, entrance: Entrance) -> Bool {
+  claim result == (old @casting is some(before) and before.allows(entrance))
+  claim if not result { identical(self, old self) }
+  claim if result and old @casting is some(before) {
+    @casting is some(after) and after.entrances == before.entrances + [entrance]
+  }
+
+  var casting = copy @casting else return false
+  if not casting.enter(entrance) { return false }
+  self = Performance.cast(casting)
+  true
 }
 
 pub fn Performance.now(self) -> read Position {
@@ -27,11 +78,11 @@ pub fn Performance.now(self) -> read Position {
 
 // Returns false, and changes nothing, if the move isn't allowed.
 pub fn Performance.play(edit self, move: Move) -> Bool {
-  claim result == (old self).now().allows(move)
+  claim result == ((old self).next_to_enter() is none and (old self).now().allows(move))
   claim if result { @moves == old @moves + [move] } else { identical(self, old self) }
-  claim (old @positions).is_prefix_of(@positions)
+  claim (old @positions).is_prefix_of(@positions) and @casting == old @casting
 
-  if not @now().allows(move) { return false }
+  if @next_to_enter() is not none or not @now().allows(move) { return false }
   next = @now().after(move)
   @positions.push(next)
   @moves.push(move)
@@ -42,6 +93,7 @@ pub fn Performance.play(edit self, move: Move) -> Bool {
 pub fn Performance.rewind(edit self, turns: Size) {
   spec kept = min(turns, old @moves.size)
   claim @moves == (old @moves)[..kept] and @positions == (old @positions)[..kept + 1]
+  claim @casting == old @casting
 
   if turns >= @moves.size { return }
   @moves.truncate(turns)
@@ -58,21 +110,30 @@ pub fn Performance.origin(self, turn: Size) -> Spot {
   dancer.spot()
 }
 
-// The moves as pairs of marks, such as "c1c3d6d4".
+// Any entrances, and then the moves as pairs of marks, such as "c1c3d6d4".
 pub fn Performance.notation(self) -> Text {
-  var text = ""
+  var text = @casting?.notation() else ""
   for turn, move in @moves { text.add("{@origin(turn).name()}{move.to.name()}") }
 
   text
 }
 
 // Plays the notation out from the opening. It's none if any of it is unreadable or against the
-// rules.
-pub fn Performance.read(notation: Str) -> Performance? {
-  if notation.size % 4 != 0 { return none }
+// rules. `opening` is for a notation without entrances, which may be a casting that has just begun.
+pub fn Performance.read(notation: Str, opening: Opening = :classic) -> Performance? {
+  // An entrance begins with a digit, and a move with a letter.
+  first_move = notation.bytes.chunks(3).list().find_where(it => not it[0].is_digit())
+  cut = first_move.map(it => 3 * it) else notation.size
+  (entrances, moves) = (notation.bytes[..cut], notation.bytes[cut..])
+  if moves.size % 4 != 0 { return none }
 
-  var performance = Performance(Position.opening())
-  for pair in notation.bytes.chunks(4) {
+  var performance = if entrances.is_empty() {
+    Performance.open(opening)
+  } else {
+    Performance.cast(try Casting.read(entrances))
+  }
+
+  for pair in moves.chunks(4) {
     role = (try performance.now().dancer_on(try Spot.parse(pair[..2]))).role
     if not performance.play(Move { role, to: try Spot.parse(pair[2..]) }) { return none }
   }

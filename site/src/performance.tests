@@ -1,7 +1,24 @@
+import ./casting { cast_at_random }
+import ./helpers { casting_b, match_b }
 import ./spot { Step, mark, pause }
+import ./staging { move_of }
 
-pub fn improvise(choices: [u8]) -> Performance {
-  var performance = Performance(Position.opening())
+// The classic opening, or a random casting if there's a seed.
+pub fn opening_for(cast_seed: u32?) -> Performance {
+  cast_seed.map(seed => Performance.cast(cast_at_random(seed))) else Performance.open(:classic)
+}
+
+// How the dancers start, going by the casting or the cast list, and not by any position.
+pub fn entrances_of(performance: Performance) -> List<Entrance> {
+  performance.casting?.entrances else Role.all.map(role => Entrance {
+    role,
+    delay: role.classic_delay,
+    spot: mark(role.classic_mark),
+  })
+}
+
+pub fn improvise(choices: [u8], cast_seed: u32? = none) -> Performance {
+  var performance = opening_for(cast_seed)
   for choice in choices {
     moves = performance.now().moves()
     if not moves.is_empty() { _ = performance.play(moves[Int(choice) % moves.size]) }
@@ -29,11 +46,16 @@ fn Model.ribbon(self) -> List<Spot> {
   })
 }
 
-test "whole matches agree with a model whose shadows walk by their own queues" (choices: [u8; 48]) {
-  performance = improvise(choices)
-  var models = Role.all.map(role => {
-    spot = mark(role.classic_mark)
-    Model { role, spot, shadow: spot, queue: List.filled(role.classic_delay, pause) }
+test "whole matches agree with a model whose shadows walk by their own queues" (
+  choices: [u8; 48],
+  cast_seed: u32,
+) {
+  performance = improvise(choices, cast_seed: each(none, some(cast_seed)))
+  var models = entrances_of(performance).map(it => Model {
+    role: it.role,
+    spot: it.spot,
+    shadow: it.spot,
+    queue: List.filled(it.delay, pause),
   })
 
   for turn, move in performance.moves {
@@ -59,8 +81,8 @@ test "whole matches agree with a model whose shadows walk by their own queues" (
   expect performance.now().score.sun.catches == gone
 }
 
-test "notation reads back" (choices: List<u8>) {
-  performance = improvise(choices)
+test "notation reads back" (choices: List<u8>, cast_seed: u32) {
+  performance = improvise(choices, cast_seed: each(none, some(cast_seed)))
   expect Performance.read(performance.notation()) == performance
 }
 
@@ -72,3 +94,46 @@ test "rewinding brings back the queues and the score" (choices: [u8; 12], more: 
 
 // These are cut short, out of turn, too far, from an empty mark and off the stage.
 expect Performance.read(each("c1c", "d6d4", "c1c4", "a1a2", "c1c0")) is none
+
+test "match B catches Odile, and the same moves don't if Aurora is cast as 1" {
+  late = Performance.read(match_b) else panic("that isn't a match")
+  expect late.caught_in(4) == [:odile] and late.notation() == match_b
+  expect (late.now().score.sun.roses, late.now().score.moon.roses) == (0, 2)
+  expect late.now().dancer(:aurora)?.shadow() == mark("a1")
+
+  prompt = Performance.read(match_b.replace("3a1", "1a1").replace("1c1", "3c1"))
+    else panic("that isn't a match")
+  expect prompt.now().dancers.all(dancer => dancer.is_on_stage)
+  expect prompt.now().dancer(:aurora)?.shadow() == mark("c5")
+}
+
+test "nobody moves until the eighth entrance, and nobody enters after it" {
+  var performance =
+    Performance.read(casting_b.strip_suffix("2e6") else "") else panic("that isn't a match")
+  nikiya = Entrance { role: :nikiya, delay: 2, spot: mark("e6") }
+  expect not performance.play(move_of("aurora a3"))
+  expect performance.enter(nikiya) and not performance.enter(nikiya)
+  expect performance.play(move_of("aurora a3"))
+}
+
+test "a cast match is never read as a classic one" {
+  expect Performance.read("", opening: :cast)?.next_to_enter() == Role.aurora
+  expect Performance.read("c1c3", opening: :cast) is none
+}
+
+// Sun adds up to 7, Aurora is on row 2, two dancers are on c5, there are seven entrances, there are
+// nine, and an entrance follows a move.
+pub const miscast: List<Text> = [
+  "2a13c53d11f61c12b61f12e6a1a3",
+  "3a23c53d11f61c12b61f12e6a2a3",
+  "3a13c53d11f61c12b61f12c5a1a3",
+  "3a13c53d11f61c12b61f1a1a3",
+  "3a13c53d11f61c12b61f12e61b1a1a3",
+  "3a13c53d11f61c12b61f1a1a32e6",
+]
+
+expect miscast.all(notation => Performance.read(notation) is none)
+
+test "no text makes the reader panic" (size: u8, rest: Text) {
+  _ = Performance.read("{match_b.first_bytes(Int(size) % 45)}{rest}")
+}

@@ -1,6 +1,6 @@
 import test_tabs { BrowserTab, TestColor, css, wait }
 import ../helpers { brightness, busy_match, color_near, detail_of, match_a, open_page, resume }
-import ../performance { Performance, improvise }
+import ../performance { Performance, entrances_of, improvise }
 import ../spot { all_spots }
 import ../staging { stage }
 import ./layout { picture_height, picture_width }
@@ -30,12 +30,17 @@ fn along_head(arrow: Arrow, distance: F64) -> Point {
 }
 
 // What's pending is worked out from the moves here, and not from the trails.
-test "in any match, each step has one arrow until its shadow takes it" (choices: List<u8>) {
-  performance = improvise(choices)
+test "in any match, each step has one arrow until its shadow takes it" (
+  choices: List<u8>,
+  cast_seed: u32,
+) {
+  performance = improvise(choices, cast_seed: each(none, some(cast_seed)))
   arrows = arrows_in(performance.now())
   var pending = 0
   for turn, move in performance.moves {
-    cues = move.role.classic_delay - (performance.moves.size - 1 - turn) / 2
+    entrance =
+      entrances_of(performance).first_where(it => it.role == move.role) else panic("she entered")
+    cues = entrance.delay - (performance.moves.size - 1 - turn) / 2
     if cues < 1 or performance.now().dancer(move.role)?.is_on_stage != true { continue }
     pending += 1
     expect arrows.any(arrow => {
