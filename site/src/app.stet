@@ -38,6 +38,7 @@ view Page() {
           position = show.positions[ballet.turn]
           <CueSheet
             position={position}
+            waiting={[]}
             troupe={troupe}
             turns_left={position.turns_left()}
             player=""
@@ -85,7 +86,13 @@ view PlayersSheet(troupe: Troupe) {
     some(rival) => if rival.troupe == troupe { "The {rival.level.title}" } else { "You" }
   }
 
-  <CueSheet position={game.position} troupe={troupe} turns_left={game.turns_left} player={@player}>
+  <CueSheet
+    position={game.position}
+    waiting={game.casting?.waiting() else []}
+    troupe={troupe}
+    turns_left={game.turns_left}
+    player={@player}
+  >
     if game.opponent?.troupe == troupe and opponent.last_choice is some(choice) {
       <p class="search">
         "She weighed {choice.positions_seen.with_commas()} positions with their queues, "

@@ -1,6 +1,8 @@
 // The buttons under the stage.
 import icons { Icon }
 import ./ballet
+import ./cast { Troupe }
+import ./casting { all_delays }
 import ./coach
 import ./game
 import ./lessons { Lesson }
@@ -18,6 +20,8 @@ pub view GameControls() {
     </button>
     if game.lesson is some(lesson) {
       <RehearsalButtons lesson={lesson}/>
+    } else if game.entering is some(role) {
+      <CastingButtons troupe={role.troupe}/>
     } else {
       <MatchButtons/>
     }
@@ -30,6 +34,22 @@ pub view GameControls() {
       />
       "Warnings"
     </label>
+  </div>
+}
+
+view CastingButtons(troupe: Troupe) {
+  <div class="delays {troupe.name}" role="group" aria-label="Delay">
+    "Delay"
+    for delay in all_delays {
+      <button
+        aria-label="{delay.with_noun("cue", "cues")} late"
+        aria-pressed={game.chosen_delay == delay}
+        disabled={not game.delays_on_offer.has(delay)}
+        on.click={game.choose_delay(delay)}
+      >
+        "{delay}"
+      </button>
+    }
   </div>
 }
 

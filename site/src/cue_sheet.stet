@@ -1,13 +1,15 @@
 // A troupe's score, and the queue of each of its shadows. Both troupes' sheets always show.
 import icons { Icon }
-import ./cast { Troupe }
+import ./cast { Role, Troupe }
 import ./dancer { Dancer }
 import ./narration { describe_step }
 import ./position { Position }
 import ./spot { Step, pause }
 
+// `waiting` has the dancers of both troupes who are yet to enter, in their order.
 pub view CueSheet(
   position: Position,
+  waiting: [Role],
   troupe: Troupe,
   turns_left: Int,
   player: Str,
@@ -20,9 +22,14 @@ pub view CueSheet(
     turns_left / 2
   }
 
+  live is_cued = match waiting.first() {
+    some(role) => role.troupe == troupe
+    none => position.to_move() == troupe and turns_left > 0 and position.outcome() is none
+  }
+
   <section
     class="sheet {troupe.name}"
-    class.cued={position.to_move() == troupe and turns_left > 0 and position.outcome() is none}
+    class.cued={@is_cued}
     aria-label="{troupe.title} troupe"
   >
     <h2>
@@ -40,6 +47,14 @@ pub view CueSheet(
       for dancer in position.dancers key dancer.role.name {
         if dancer.role.troupe == troupe {
           <Line dancer={dancer} cues_left={@cues_left}/>
+        }
+      }
+      for role in waiting {
+        if role.troupe == troupe {
+          <li class="line gone" data-dancer={role.name}>
+            <h3>{role.title}</h3>
+            <div class="queue">"Yet to enter"</div>
+          </li>
         }
       }
     </ul>

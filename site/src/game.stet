@@ -1,5 +1,6 @@
 // The game that's being played, and the dancer that has been chosen in it.
-import ./cast { Role }
+import ./cast { Delay, Role }
+import ./casting { Casting, Entrance }
 import ./lessons { Lesson }
 import ./matches { Match }
 import ./narration
@@ -23,6 +24,7 @@ pub var lesson: Lesson? = none
 // A move counts at once, and the picture catches up with it.
 pub var playhead = F64(@performance.moves.size)
 pub var selected: Role? = none
+var picked_delay: Delay? = none
 pub var remark: Text? = none
 
 pub live position = @performance.now()
@@ -31,7 +33,12 @@ pub live is_settled = @shown_turn == @performance.moves.size
 pub live verdict = @lesson?.verdict(@position)
 pub live turns_left = @lesson?.turns_left(@position) else @position.turns_left()
 
+// This is none unless dancers are still entering.
+pub live casting: Casting? = if @entering is none { none } else { @performance.casting }
+pub live entering = @performance.next_to_enter()
+
 pub live outcome: Outcome? = match @verdict {
+  none if @entering is not none => none
   none => @position.outcome()
   some(:passed) => :won(:sun)
   some(:missed) => :won(:moon)
@@ -39,13 +46,24 @@ pub live outcome: Outcome? = match @verdict {
 }
 
 pub live is_over = @outcome is not none
-pub live is_opponents_turn = not @is_over and @opponent?.troupe == @position.to_move()
-pub live is_players_turn = not @is_over and not @is_opponents_turn
+live due_troupe = @entering?.troupe else @position.to_move()
+pub live is_opponents_turn = not @is_over and @opponent?.troupe == @due_troupe
+
+// A person is to move a dancer, or to bring one on.
+pub live is_players_turn = not @is_over and not @is_opponents_turn and @entering is none
+pub live is_players_entrance = not @is_opponents_turn and @entering is not none
+
+live players_casting: Casting? = if @is_players_entrance { @casting } else { none }
+pub live delays_on_offer: List<Delay> = @players_casting?.delays() else []
+pub live spots_on_offer: List<Spot> = @players_casting?.spots() else []
+
+// A delay that's the only one left needn't be picked.
+pub live chosen_delay: Delay? = if @delays_on_offer is [only] { only } else { @picked_delay }
 
 live on_stage = Match { opponent: @opponent, performance: @performance }
-live last_players_turn = @on_stage.last_players_turn()
+live before_players_move = @on_stage.before_players_move()
 
-pub live can_undo = @last_players_turn is not none
+pub live can_undo = @before_players_move is not none
 
 pub fn start(against: Opponent?) {
   saved.start_match(against)
@@ -78,9 +96,9 @@ fn take_up(against: Opponent?, take so_far: Performance) {
   settle()
 }
 
-// Takes back a person's last move, along with the page's answer to it.
+// Takes back a person's last move or entrance, along with the page's answer to it.
 pub fn undo() {
-  @performance.rewind(@last_players_turn else return)
+  @performance = @before_players_move else return
   settle()
   save()
 }
@@ -90,8 +108,29 @@ fn settle() {
   deselect()
 }
 
-// Selects the dancer on that mark, or sends the selected one there.
+pub fn choose_delay(delay: Delay) {
+  if not @delays_on_offer.has(delay) { return }
+  @picked_delay = delay
+  @remark = none
+}
+
+fn bring_on(role: Role, spot: Spot) {
+  if @chosen_delay is some(delay) and @spots_on_offer.has(spot) {
+    enter(Entrance { role, delay, spot })
+  } else {
+    @remark = narration.explain_refused_entrance(@casting else return, role, spot)
+  }
+}
+
+pub fn enter(entrance: Entrance) {
+  if not @performance.enter(entrance) { panic("only an allowed entrance is offered or answered") }
+  deselect()
+  save()
+}
+
+// Brings the next dancer on at that mark, selects the one who's there, or sends the selected one.
 pub fn choose(spot: Spot) {
+  if @entering is some(role) and @is_players_entrance { return bring_on(role, spot) }
   if not @is_players_turn { return }
   skip_to_end()
   @remark = none
@@ -122,6 +161,7 @@ pub fn select(role: Role) {
 
 pub fn deselect() {
   @selected = none
+  @picked_delay = none
   @remark = none
 }
 

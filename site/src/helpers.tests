@@ -63,11 +63,13 @@ pub const quick_win = "c1 c3 d6 d4 c3 e5 e6 d5 e5 c5 c6 b5 c5 a5"
 pub const busy_match = "d1d3c6c4b1a2e6f5d3e4c4b3"
 
 // Opens the page on a saved match. `page_dances` is "sun" or "moon", or none for two people.
-pub fn resume(notation: Str, page_dances: Str? = none) -> BrowserTab {
+// Without an opening, it's saved as it was before there was casting.
+pub fn resume(notation: Str, page_dances: Str? = none, opening: Str? = none) -> BrowserTab {
+  more = opening.map(it => `,"opening":"` + it + `"`) else ""
   opponent = page_dances.map(it => `{"level":"understudy","troupe":"` + it + `"}`) else "null"
   tab = open_blank_tab()
   tab.set_frame_rate(4)
-  tab.store(:local, "match", `{"opponent":` + opponent + `,"notation":"` + notation + `"}`)
+  tab.store(:local, "match", `{"opponent":` + opponent + `,"notation":"` + notation + `"` + more + `}`)
   tab.visit("/")
   tab
 }
@@ -81,3 +83,13 @@ pub const casting_b = "3a13c53d11f61c12b61f12e6"
 
 // Aurora's last move catches Odile on d4, and it's then Moon's cue.
 pub const match_b = "{casting_b}a1a3c5d4a3c5f6f4c5e5"
+
+// Makes each entrance of a list such as "3a13c5".
+pub fn make_entrances(tab: BrowserTab, entrances: Str) {
+  for entrance in entrances.bytes.chunks(3) {
+    tab.click(delay_button(Int(entrance[0]) - '0'))
+    tab.click(square(entrance[1..].utf8_lossy()))
+  }
+}
+
+pub fn delay_button(delay: Int) -> Text { "{delay.with_noun("cue", "cues")} late" }

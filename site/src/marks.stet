@@ -22,19 +22,20 @@ view Mark(spot: Spot) {
   live right = floor_point(@place.column + 0.5, @place.row).x / picture_width * 100.0
   live top = floor_point(@place.column, @place.row + 0.5).y / picture_height * 100.0
   live bottom = floor_point(@place.column, @place.row - 0.5).y / picture_height * 100.0
-  live is_target = game.move_to(spot) is not none
+  live is_target = game.move_to(spot) is not none or game.spots_on_offer.has(spot)
+  live verb = if game.entering is none { "Move to" } else { "Enter on" }
 
   <button
     id="mark-{spot.column}-{spot.row}"
     data-mark={spot.name()}
-    class.occupied={game.position.dancer_on(spot) is not none}
+    class.occupied={game.entering is none and game.position.dancer_on(spot) is not none}
     class.own={game.own_dancer_on(spot) is not none}
     class.target={@is_target}
     style.left="{@left}%"
     style.top="{@top}%"
     style.width="{@right - @left}%"
     style.height="{@bottom - @top}%"
-    aria-label="{if @is_target { "Move to " } else { "" }}{describe_spot(game.position, spot)}"
+    aria-label="{if @is_target { "{@verb} " } else { "" }}{describe_spot(game.position, spot)}"
     tabindex={if @tab_stop == spot { 0 } else { -1 }}
     on.click={game.choose(spot)}
     on.pointerdown={if event.button == 0 { @drag_start = spot }}

@@ -1,16 +1,27 @@
 // A match, and who is dancing it.
-import ./performance { Performance }
-import ./position { Position }
+import ./cast { Role }
+import ./performance { Opening, Performance }
 import ./search { Opponent }
 
 // The opponent is none when two people are playing.
 pub data Match { opponent: Opponent?, performance: Performance }
 
-pub fn Match.new(opponent: Opponent?) -> Match {
-  Match { opponent, performance: Performance(Position.opening()) }
+pub fn Match.new(opponent: Opponent?, opening: Opening) -> Match {
+  Match { opponent, performance: Performance.open(opening) }
 }
 
-// The last turn that a person took. Undo goes back to it, and a match without one isn't kept.
-pub fn Match.last_players_turn(self) -> Int? {
-  @performance.moves.find_last_where(move => @opponent?.troupe != move.role.troupe)
+// The performance as it was before a person's last move or entrance. Undo goes back to it, and a
+// match without one isn't kept.
+pub fn Match.before_players_move(self) -> Performance? {
+  var earlier = copy @performance
+  if earlier.moves.find_last_where(move => @is_players(move.role)) is some(turn) {
+    earlier.rewind(turn)
+    return earlier
+  }
+
+  var casting = try earlier.casting
+  casting.rewind(try casting.entrances.find_last_where(entrance => @is_players(entrance.role)))
+  Performance.cast(casting)
 }
+
+fn Match.is_players(self, role: Role) -> Bool { @opponent?.troupe != role.troupe }

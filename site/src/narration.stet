@@ -1,5 +1,6 @@
 // What the page says about a match.
 import ./cast { Role }
+import ./casting { Casting, Entrance, total_delay }
 import ./foresight { Prospect }
 import ./matches { Match }
 import ./performance { Performance }
@@ -24,6 +25,16 @@ pub fn describe_step(step: Step) -> Text {
   }
 
   "{step.length()} {ways.join(" and ")}"
+}
+
+pub fn describe_entrance(entrance: Entrance) -> Text {
+  lateness = entrance.delay.with_noun("cue", "cues")
+  "{entrance.role.title} enters on {entrance.spot.name()}, {lateness} late."
+}
+
+pub fn announce_entrance(casting: Casting, role: Role) -> Text {
+  left = casting.delay_left(role.troupe)
+  "{role.title} is next, with {left} of {role.troupe.title}'s {total_delay} left."
 }
 
 pub fn describe_turn(performance: Performance, turn: Size) -> Text {
@@ -95,4 +106,15 @@ pub fn explain_refusal(position: Position, selected: Role?, spot: Spot) -> Text 
   }
 
   "{role.title} moves one or two squares, along a row, a column or a diagonal."
+}
+
+// Why choosing that mark brought nobody on.
+pub fn explain_refused_entrance(casting: Casting, role: Role, spot: Spot) -> Text {
+  if casting.allows_spot(spot) { return "Choose {role.title}'s delay first." }
+  if casting.entrances.first_where(it => it.spot == spot) is some(other) {
+    return "{other.role.title} is on {spot.name()}. {role.title} needs an empty square."
+  }
+
+  rows = if role.troupe == :sun { "row 1" } else { "row 5 or 6" }
+  "{role.title} enters on {rows}, like all of {role.troupe.title}'s dancers."
 }

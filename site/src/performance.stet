@@ -1,4 +1,5 @@
 // A whole match: its casting, every position so far, and the moves that led from each to the next.
+import json { Json }
 import ./cast { Role, Troupe }
 import ./casting { Casting, Entrance }
 import ./dancer { Dancer }
@@ -10,6 +11,8 @@ pub table Opening | title: Str      | summary: Str {
   classic         | "Classic"       | "is the same in every match."
   cast            | "Cast your own" | "lets you choose each dancer's delay and square."
 }
+
+pub Opening is Json
 
 // Play, Undo and the replay all read this, so none of them can show what the rules didn't produce.
 // A classic match and a rehearsal have no casting.

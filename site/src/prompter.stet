@@ -1,9 +1,12 @@
 // The two lines under the stage, which say what to do and what has just happened.
 import ./ballet
+import ./cast { Role }
 import ./coach
 import ./game
 import ./lessons { advice_for }
-import ./narration { describe_prospect, describe_result, describe_turn, names_of }
+import ./narration {
+  announce_entrance, describe_entrance, describe_prospect, describe_result, describe_turn, names_of,
+}
 import ./performance { Performance }
 
 pub view Prompter() {
@@ -35,6 +38,10 @@ pub view Surtitles(show: Performance) {
 }
 
 fn headline() -> Text {
+  if game.casting is some(casting) and game.entering is some(role) {
+    return announce_entrance(casting, role)
+  }
+
   if game.verdict == :passed { return "Brava!" }
   if game.verdict == :missed { return "Not this time." }
   if game.is_over { return describe_result(game.position.score) }
@@ -56,6 +63,7 @@ fn headline() -> Text {
 fn detail() -> Text {
   if coach.aimed_at is some(prospect) { return describe_prospect(prospect) }
   if game.remark is some(remark) { return remark }
+  if game.entering is some(role) { return prompt_entrance(role) }
   if game.performance.moves.is_empty() {
     if game.lesson is some(lesson) { return advice_for(lesson) }
     return "Catch a rival on a straight line between a dancer and her late shadow."
@@ -67,4 +75,15 @@ fn detail() -> Text {
   } else {
     "{last_turn} Look after {names_of(coach.endangered)}."
   }
+}
+
+fn prompt_entrance(role: Role) -> Text {
+  prompt = if game.chosen_delay is some(delay) {
+    "{role.title} will be {delay.with_noun("cue", "cues")} late. Choose a ringed square."
+  } else {
+    "Choose {role.title}'s delay, and then a ringed square."
+  }
+
+  last = game.casting?.entrances.last() else return prompt
+  "{describe_entrance(last)} {prompt}"
 }

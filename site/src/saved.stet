@@ -4,18 +4,23 @@ import storage
 import ./game
 import ./lessons { Lesson }
 import ./matches { Match }
-import ./performance { Performance }
+import ./performance { Opening, Performance }
 import ./search { Opponent }
 
-// Only the moves are kept. They're played out again on loading, so the rules check every one.
-data SavedMatch is Json { opponent: Opponent?, notation: Text }
+// Only the entrances and moves are kept. They're played out again on loading, so the rules check
+// every one.
+data SavedMatch is Json { opponent: Opponent?, notation: Text, opening: Opening = :classic }
 
 fn SavedMatch.of(played: Match) -> SavedMatch {
-  SavedMatch { opponent: played.opponent, notation: played.performance.notation() }
+  SavedMatch {
+    opponent: played.opponent,
+    notation: played.performance.notation(),
+    opening: played.performance.opening(),
+  }
 }
 
 fn SavedMatch.read(self) -> Match? {
-  Match { opponent: @opponent, performance: try Performance.read(@notation) }
+  Match { opponent: @opponent, performance: try Performance.read(@notation, opening: @opening) }
 }
 
 const first_match = SavedMatch {
@@ -46,7 +51,7 @@ pub fn keep_pass(lesson: Lesson) {
   @passed_slot.change(it => if not it.has(lesson) { it.push(lesson) })
 }
 
-pub fn last_match() -> Match { @current.read() else Match(last_opponent()) }
+pub fn last_match() -> Match { @current.read() else Match(last_opponent(), :classic) }
 pub fn last_opponent() -> Opponent? { @current.opponent }
 
 pub fn keep_match(played: Match) {
@@ -66,7 +71,7 @@ fn follow_other_tab() {
 
 pub fn start_match(against: Opponent?) {
   if worth_keeping() is some(left) { @previous_slot.set(left) }
-  keep_match(Match(against))
+  keep_match(Match(against, :classic))
 }
 
 pub fn swap_matches() {
@@ -77,5 +82,5 @@ pub fn swap_matches() {
 
 // The current match, unless no person has moved in it.
 fn worth_keeping() -> SavedMatch? {
-  if last_match().last_players_turn() is none { none } else { @current }
+  if last_match().before_players_move() is none { none } else { @current }
 }

@@ -18,6 +18,8 @@ live guides = Guides {
   prospects: coach.prospects,
   endangered: coach.endangered,
   hint: coach.hint,
+  entering: game.entering,
+  entrances: game.spots_on_offer,
 }
 
 live game_arrows = arrows_in(game.position)

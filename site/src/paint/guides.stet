@@ -23,6 +23,9 @@ pub data Guides {
   prospects: List<Prospect>,
   endangered: List<Role>,
   hint: Move?,
+  // During a casting, who is next, and the marks where a person may bring her on.
+  entering: Role?,
+  entrances: List<Spot>,
 }
 
 const alarm = rgb(255, 72, 104)
@@ -73,6 +76,16 @@ pub fn paint_targets(pen: Pen, position: Position, guides: Guides) {
   }
 }
 
+// She's shown faintly on the ringed mark that's aimed at.
+pub fn paint_entrances(pen: Pen, guides: Guides) {
+  role = guides.entering else return
+  for to in guides.entrances {
+    paint_target(pen, Prospect { move: Move { role, to }, catches: [], risks: [] })
+  }
+
+  if guides.aim is some(aim) and guides.entrances.has(aim) { paint_arrival(pen, role, aim) }
+}
+
 // A star marks a catch and a broken red ring marks a risk, so neither depends on color alone.
 fn paint_target(pen: Pen, prospect: Prospect) {
   center = point_of(prospect.move.to)
@@ -111,7 +124,11 @@ pub fn paint_preview(pen: Pen, position: Position, guides: Guides) {
     if dancer.is_on_stage and dancer.role.troupe == role.troupe { paint_next_shadow(pen, dancer) }
   }
 
-  paint_dancer(pen, role.troupe, Stance { place: place_of(to), pose: crown }, 0.55)
+  paint_arrival(pen, role, to)
+}
+
+fn paint_arrival(pen: Pen, role: Role, spot: Spot) {
+  paint_dancer(pen, role.troupe, Stance { place: place_of(spot), pose: crown }, 0.55)
 }
 
 fn paint_next_shadow(pen: Pen, dancer: Dancer) {

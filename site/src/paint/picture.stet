@@ -5,7 +5,7 @@ import ./acting
 import ./arrows { Arrow, paint_pending_steps }
 import ./brush { Pen }
 import ./company
-import ./guides { Guides, paint_name_tags, paint_preview, paint_targets, paint_warnings }
+import ./guides { Guides, paint_entrances, paint_name_tags, paint_preview, paint_targets, paint_warnings }
 import ./lighting
 import ./pose { resting }
 import ./scene { ease, lead_at, scene_at, turn_at }
@@ -33,6 +33,7 @@ pub fn paint_game(
   theater.paint_marks(pen)
   theater.paint_coordinates(pen)
   paint_targets(pen, position, guides)
+  paint_entrances(pen, guides)
   company.paint_shadows(pen, scene)
   paint_preview(pen, position, guides)
   company.paint_dancers(pen, scene)
