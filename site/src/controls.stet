@@ -51,9 +51,14 @@ view CastingButtons(troupe: Troupe) {
       </button>
     }
   </div>
+  <button disabled={not game.is_players_entrance} on.click={game.surprise()}>
+    <Icon name={icons.dices}/>"Surprise me"
+  </button>
 }
 
 view MatchButtons() {
+  live opening = game.performance.opening()
+
   <button
     class.primary={game.is_over}
     disabled={game.performance.moves.is_empty()}
@@ -62,9 +67,9 @@ view MatchButtons() {
     <Icon name={icons.sparkles}/>"Watch the ballet"
   </button>
   if next_challenge() is some(rival) {
-    <button on.click={game.start(rival)}>"Face the {rival.level.title}"</button>
+    <button on.click={game.start(rival, @opening)}>"Face the {rival.level.title}"</button>
   } else if game.is_over {
-    <button on.click={game.start(game.opponent)}>"Dance again"</button>
+    <button on.click={game.start(game.opponent, @opening)}>"Dance again"</button>
   } else if game.performance.moves.is_empty() and saved.passed_lessons.is_empty() {
     <button class="primary" on.click={game.rehearse(:leap)}>"Teach me"</button>
   }

@@ -5,7 +5,7 @@ import ./lessons { Lesson }
 import ./matches { Match }
 import ./narration
 import ./paint/scene
-import ./performance { Performance }
+import ./performance { Opening, Performance }
 import ./position { Move, Position }
 import ./saved
 import ./score { Outcome }
@@ -65,8 +65,8 @@ live before_players_move = @on_stage.before_players_move()
 
 pub live can_undo = @before_players_move is not none
 
-pub fn start(against: Opponent?) {
-  saved.start_match(against)
+pub fn start(against: Opponent?, opening: Opening) {
+  saved.start_match(against, opening)
   return_to_match()
 }
 
@@ -122,7 +122,17 @@ fn bring_on(role: Role, spot: Spot) {
   }
 }
 
-pub fn enter(entrance: Entrance) {
+// All the entrances that are left, of both troupes.
+pub fn surprise() {
+  if not @is_players_entrance { return }
+  while @entering is not none { enter_at_random() }
+}
+
+pub fn enter_at_random() {
+  enter(@casting?.random_entrance(Random.below(1_000_000)) else panic("someone is due to enter"))
+}
+
+fn enter(entrance: Entrance) {
   if not @performance.enter(entrance) { panic("only an allowed entrance is offered or answered") }
   deselect()
   save()

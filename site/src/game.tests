@@ -141,3 +141,37 @@ test "a saved match whose casting breaks a rule gives way to a new one" {
   expect headline_of(tab) == "Sun's cue. Choose a dancer." and tab.is_disabled("Undo")
   expect lines_of(tab)[0] == "Aurora 1 cue late Shadow c1 wait"
 }
+
+test "Surprise me keeps the entrances so far, and one Undo then takes off just Nikiya" {
+  set_time_limit(120s)
+  tab = resume("", opening: "cast")
+  make_entrances(tab, "1a11c51b11d5")
+  tab.click("Surprise me")
+  cast = lines_of(tab)
+  expect [cast[0], cast[1], cast[4], cast[5]] == [
+    "Aurora 1 cue late Shadow a1 wait",
+    "Clara 1 cue late Shadow b1 wait",
+    "Odile 1 cue late Shadow c5 wait",
+    "Myrtha 1 cue late Shadow d5 wait",
+  ]
+
+  expect tab.count(css(".line small", text: "3 cues late")) == 4
+  expect headline_of(tab) == "Sun's cue. Choose a dancer." and not tab.is_visible("Surprise me")
+  tab.click("Undo")
+  expect lines_of(tab) == cast[..7] + ["Nikiya Yet to enter"] and tab.is_visible("Surprise me")
+}
+
+test "twenty surprises give at least fifteen different castings" {
+  set_time_limit(5m)
+  tab = resume("", opening: "cast")
+  tab.resize(320, 800)
+  var seen = Set<List<Text>>()
+  for _ in 0..20 {
+    tab.click("Surprise me")
+    seen.add(lines_of(tab))
+    tab.click("New match")
+    tab.click("Raise the curtain")
+  }
+
+  expect seen.size >= 15
+}

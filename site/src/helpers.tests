@@ -38,10 +38,11 @@ pub fn is_blue(color: TestColor) -> Bool { color.b > 230 and color.b > color.r }
 pub fn brightness(color: TestColor) -> Int { color.r + color.g + color.b }
 
 // `against` is a level's name, or "friend".
-pub fn start_match(tab: BrowserTab, against: Str, side: Str? = none) {
+pub fn start_match(tab: BrowserTab, against: Str, side: Str? = none, opening: Str? = none) {
   tab.click("New match")
   tab.click(css("input[value={against}]"))
   if side is some(troupe) { tab.click(css("input[value={troupe}]")) }
+  if opening is some(kind) { tab.click(css("input[value={kind}]")) }
   tab.click("Raise the curtain")
 }
 

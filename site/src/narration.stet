@@ -1,5 +1,5 @@
 // What the page says about a match.
-import ./cast { Role }
+import ./cast { Role, cast_size }
 import ./casting { Casting, Entrance, total_delay }
 import ./foresight { Prospect }
 import ./matches { Match }
@@ -75,7 +75,10 @@ pub fn describe_match(played: Match) -> Text {
     some(rival) => "You as {rival.troupe.rival().title} against the {rival.level.title}"
   }
 
-  "{players}, with {played.performance.moves.size.with_noun("turn", "turns")} played."
+  turns = "{played.performance.moves.size.with_noun("turn", "turns")} played"
+  casting = played.performance.casting else return "{players}, with {turns}."
+  entrances = "{casting.entrances.size} of {cast_size} entrances made"
+  "{players}, in a cast match, with {if casting.next() is none { turns } else { entrances }}."
 }
 
 // All that the picture shows on a mark, for someone who can't see it.

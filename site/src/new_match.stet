@@ -4,17 +4,19 @@ import ./ballet
 import ./cast { Troupe }
 import ./game
 import ./narration { describe_match }
+import ./performance { Opening }
 import ./saved
 import ./search { Level, Opponent }
 
 pub view NewMatch(on.close) {
   var level = saved.last_opponent()?.level
   var side = saved.last_opponent()?.troupe.rival() else Troupe.sun
+  var opening = saved.last_match().performance.opening()
 
   fn begin() {
     troupe = @side.rival()
     ballet.close()
-    game.start(@level.map(chosen => Opponent { level: chosen, troupe }))
+    game.start(@level.map(chosen => Opponent { level: chosen, troupe }), @opening)
     on.close()
   }
 
@@ -69,6 +71,21 @@ pub view NewMatch(on.close) {
                 if troupe == :sun { "moves first." } else { "moves second." }
               </small>
             </span>
+          </label>
+        }
+      </fieldset>
+      <fieldset>
+        <legend>"Opening"</legend>
+        for choice in Opening.all {
+          <label>
+            <input
+              type="radio"
+              name="opening"
+              value={choice.name}
+              checked={@opening == choice}
+              on.change={@opening = choice}
+            />
+            <span>"{choice.title} " <small>{choice.summary}</small></span>
           </label>
         }
       </fieldset>

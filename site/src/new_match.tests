@@ -1,7 +1,8 @@
 import random
 import test_tabs { BrowserTab, becomes_true, css, wait }
 import ./helpers {
-  click_squares, detail_of, headline_of, match_a, open_page, rehearse, resume, start_match,
+  click_squares, detail_of, headline_of, make_entrances, match_a, match_b, open_page, rehearse,
+  resume, start_match,
 }
 import ./spot { all_spots }
 
@@ -207,4 +208,52 @@ test "a browser with no room for the previous match doesn't lose it" {
   }
 
   expect sheets_of(tab) == before
+}
+
+test "the dialog starts on the current match's opening, whatever has been on the stage since" {
+  set_time_limit(120s)
+  (opening, link) = each(("classic", match_b), ("cast", match_a))
+  tab = open_page()
+  tab.click("New match")
+  expect tab.is_checked(css("input[value=classic]"))
+  tab.click("Cancel")
+  start_match(tab, "friend", opening: opening)
+  tab.visit("/?ballet={link}")
+  for _ in 0..2 {
+    tab.click("New match")
+    expect tab.is_checked(css("input[value={opening}]"))
+    tab.click("Cancel")
+    rehearse(tab, "leap")
+  }
+}
+
+test "a half-made casting is kept as the previous match, but not one that only the page began" {
+  set_time_limit(5m)
+  tab = open_page()
+  start_match(tab, "friend", opening: "cast")
+  make_entrances(tab, "3a13c53d1")
+  before = sheets_of(tab)
+  start_match(tab, "soloist", side: "moon")
+  wait(1s)
+  expect headline_of(tab) == "Odile is next, with 8 of Moon's 8 left."
+  start_match(tab, "friend", opening: "classic")
+  expect tab.texts(css("[data-dancer=aurora]")) == ["Aurora 1 cue late Shadow c1 wait"]
+  tab.reload()
+  expect offer_in(tab) == ["Two friends, in a cast match, with 3 of 8 entrances made."]
+  go_back(tab)
+  expect sheets_of(tab) == before and headline_of(tab) == "Myrtha is next, with 5 of Moon's 8 left."
+}
+
+test "Dance again and Face the… keep a cast match's opening, and cast afresh" {
+  set_time_limit(5m)
+  (page_dances, button, side) =
+    each(("moon", "Face the Soloist", "Sun"), ("sun", "Dance again", "Moon"))
+
+  // This casting is the classic opening, so the same seven moves win it.
+  notation = "1c11d62b12e62e12b63d13c6c1c3d6d4c3e5e6d5e5c5c6b5c5a5"
+  tab = resume(notation, page_dances: page_dances, opening: "cast")
+  tab.click(button)
+  expect headline_of(tab) == "Aurora is next, with 8 of Sun's 8 left."
+  expect offer_in(tab)
+    == ["You as {side} against the Understudy, in a cast match, with 7 turns played."]
 }

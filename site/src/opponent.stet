@@ -47,6 +47,11 @@ task answer {
   // A hidden tab gets no frames, so it leaves the answer to the tab where it can be seen danced.
   if not Window.is_visible() { _ = await Window.next_frame() }
 
+  if game.entering is not none {
+    await sleep(600ms)
+    return game.enter_at_random()
+  }
+
   opponent = game.opponent else return
   choice = await think(opponent.level.depth)
   await until game.is_settled

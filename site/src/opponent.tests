@@ -1,5 +1,7 @@
-import test_tabs { css, wait }
-import ./helpers { click_squares, detail_of, headline_of, open_page, square, start_match }
+import test_tabs { BrowserTab, css, wait }
+import ./helpers {
+  click_squares, detail_of, headline_of, make_entrances, open_page, resume, square, start_match,
+}
 
 with test_tabs
 
@@ -83,4 +85,73 @@ test "a hidden tab leaves the answer to one that's showing" {
   hidden.show()
   wait(1s)
   expect hidden.texts(css(".moon dd")) == ["0", "1", "23"]
+}
+
+fn count_entered(tab: BrowserTab) -> Int { tab.count(css(".line small")) }
+
+test "the page answers an entrance at every level, and one Undo takes back both or stops it" {
+  set_time_limit(5m)
+  tab = open_page()
+  start_match(tab, each("understudy", "soloist", "principal", "prima"), opening: "cast")
+  for (pause, entered) in [(0s, 1), (2s, 2)] {
+    make_entrances(tab, "3a1")
+    wait(pause)
+    expect count_entered(tab) == entered
+    tab.click("Undo")
+    wait(1s)
+    expect count_entered(tab) == 0 and tab.is_disabled("Undo")
+  }
+}
+
+test "the page brings on Aurora if you dance Moon, and that's not yours to make or to undo" {
+  set_time_limit(120s)
+  tab = open_page()
+  start_match(tab, "soloist", side: "moon", opening: "cast")
+  tab.press("1")
+  click_squares(tab, "a1")
+  expect detail_of(tab) == "The Soloist is casting Aurora…" and tab.count(css(".target")) == 0
+  expect tab.is_disabled("Surprise me") and tab.is_disabled("1 cue late")
+  wait(2s)
+  expect headline_of(tab) == "Odile is next, with 8 of Moon's 8 left."
+  expect count_entered(tab) == 1 and tab.is_disabled("Undo")
+}
+
+test "the page's entrances vary from match to match" {
+  set_time_limit(120s)
+  tab = open_page()
+  tab.resize(320, 800)
+  var seen = Set<Text>()
+  for _ in 0..6 {
+    start_match(tab, "prima", side: "moon", opening: "cast")
+    wait(700ms)
+    seen.add(detail_of(tab))
+  }
+
+  expect seen.size >= 3 and seen.all(it => it.starts_with("Aurora enters on"))
+}
+
+test "after a surprise, Undo takes back your last entrance and all that the page did after it" {
+  set_time_limit(120s)
+  (page_dances, entered, cues_left) = each(("moon", 6, "24 24"), ("sun", 7, "23 24"))
+  tab = resume("", page_dances: page_dances, opening: "cast")
+  wait(1s)
+  tab.click("Surprise me")
+  wait(2s)
+  expect count_entered(tab) == 8 and tab.texts(css("dl div:last-child dd")).join(" ") == cues_left
+  tab.click("Undo")
+  wait(1s)
+  expect count_entered(tab) == entered and tab.is_enabled("Surprise me")
+}
+
+test "two tabs that both owe an entrance make just one, and agree on it" {
+  set_time_limit(120s)
+  tabs = [resume("", page_dances: "moon", opening: "cast"), open_page()]
+  for tab in tabs { tab.resize(320, 800) }
+
+  for i, entrance in ["2a1", "2b1", "2c1", "2d1"] {
+    make_entrances(tabs[i % 2], entrance)
+    wait(1s)
+    expect count_entered(tabs[0]) == 2 * i + 2
+    expect tabs[0].texts(css(".line")) == tabs[1].texts(css(".line"))
+  }
 }

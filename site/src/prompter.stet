@@ -78,7 +78,9 @@ fn detail() -> Text {
 }
 
 fn prompt_entrance(role: Role) -> Text {
-  prompt = if game.chosen_delay is some(delay) {
+  prompt = if game.opponent is some(rival) and game.is_opponents_turn {
+    "The {rival.level.title} is casting {role.title}…"
+  } else if game.chosen_delay is some(delay) {
     "{role.title} will be {delay.with_noun("cue", "cues")} late. Choose a ringed square."
   } else {
     "Choose {role.title}'s delay, and then a ringed square."

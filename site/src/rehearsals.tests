@@ -1,5 +1,7 @@
 import test_tabs { BrowserTab, css, wait }
-import ./helpers { click_squares, detail_of, headline_of, open_duet, open_page, rehearse, square }
+import ./helpers {
+  click_squares, detail_of, headline_of, match_b, open_duet, open_page, rehearse, resume, square,
+}
 
 with test_tabs
 
@@ -111,4 +113,19 @@ test "in Coda, Moon holds out until the third cue" {
   expect tab.texts(css(".sun dd")) == ["0", "0", "1"]
   take_hint(tab)
   expect headline_of(tab) == "Brava!"
+}
+
+test "a rehearsal keeps its own delays, and leaves a cast match as it was, even half made" {
+  set_time_limit(5m)
+  tab = resume(each(match_b, "3a13c53d1"), opening: "cast")
+  tab.resize(320, 640)
+  before = tab.screen()
+  rehearse(tab, "coda")
+  expect tab.texts(css(".line h3"))
+    == ["Clara 2 cues late", "Giselle 3 cues late", "Myrtha 2 cues late", "Nikiya 3 cues late"]
+  for _ in 0..3 { take_hint(tab) }
+
+  expect headline_of(tab) == "Brava!"
+  tab.click("Back to the match")
+  expect tab.screen() == before
 }

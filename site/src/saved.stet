@@ -69,9 +69,9 @@ fn follow_other_tab() {
   game.follow_other_tab()
 }
 
-pub fn start_match(against: Opponent?) {
+pub fn start_match(against: Opponent?, opening: Opening) {
   if worth_keeping() is some(left) { @previous_slot.set(left) }
-  keep_match(Match(against, :classic))
+  keep_match(Match(against, opening))
 }
 
 pub fn swap_matches() {
