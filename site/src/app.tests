@@ -68,3 +68,11 @@ test "random clicking breaks nothing" {
   set_time_limit(5m)
   open_page().run_random_steps(40)
 }
+
+test "How to play explains casting" {
+  tab = open_page()
+  tab.click("How to play")
+  for words in ["Sun uses row 1, and Moon row 5 or 6", "add up to exactly 8", "Surprise me"] {
+    expect tab.has_text(css(".help"), words)
+  }
+}

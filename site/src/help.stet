@@ -2,6 +2,7 @@
 import browser
 import widgets/dialog
 import ./canvas { keep_painted }
+import ./casting { total_delay }
 import ./paint/demonstration { paint_demonstration }
 import ./position { max_turns }
 import ./score { catches_to_win }
@@ -38,6 +39,10 @@ pub view Help(on.close, children: view()) {
     </ol>
     <p>
       "A star marks a move that catches. A broken red ring marks one that lets your rival catch."
+    </p>
+    <p>
+      <b>"Cast your own troupe"</b>
+      " from New match. The stage starts empty, and the troupes take turns to bring on a dancer. Choose her delay, 1, 2 or 3, and then an empty square: Sun uses row 1, and Moon row 5 or 6. A troupe's four delays add up to exactly {total_delay}, since short ones are stronger. Entrances cost no cues and earn no roses, and after the eighth Sun has the first cue. “Surprise me” makes the rest of them at random."
     </p>
     <details>
       <summary>"Keys"</summary>
