@@ -23,6 +23,9 @@ pub live turn = @show.map(it => scene.turn_at(it, @playhead)) else 0
 pub live is_curtain_down = not @is_playing and @playhead == overture
 pub live is_dancing = @is_playing and @playhead >= 0.0 and @turn < @length
 
+// The slider stops the ballet here, where the turn's step hasn't begun.
+pub live is_before_step = not @is_playing and @playhead == F64(@turn)
+
 // The position on the cue sheets, while the ballet is stopped with its curtain up. The curtain call
 // doesn't count.
 pub live paused_at: Position? = match @show?.positions[@turn] {

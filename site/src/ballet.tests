@@ -1,7 +1,7 @@
 import test_tabs { css, wait }
 import ./helpers {
-  brightness, click_squares, color_near, detail_of, headline_of, open_duet, open_page, quick_win,
-  start_match,
+  brightness, click_squares, color_near, detail_of, headline_of, match_a, open_duet, open_page,
+  quick_win, start_match,
 }
 
 with test_tabs
@@ -56,4 +56,20 @@ test "a new match ends the ballet" {
   tab.click("Watch the ballet")
   start_match(tab, "friend")
   expect headline_of(tab) == "Sun's cue. Choose a dancer."
+}
+
+test "a caption begins with Next just while the ballet is stopped before its step" {
+  set_time_limit(120s)
+  tab = open_page("/?ballet={match_a}")
+  tab.type("Turn", "7")
+  expect headline_of(tab) == "Next: Myrtha leaps to c5."
+  tab.click("Play")
+  expect headline_of(tab) == "Myrtha leaps to c5."
+  wait(600ms)
+  tab.click("Pause")
+  expect headline_of(tab) == "Myrtha leaps to c5."
+  tab.type("Turn", "0")
+  expect headline_of(tab) == "Next: Clara leaps to d3."
+  tab.type("Turn", "10")
+  expect headline_of(tab) == "Intermission"
 }

@@ -22,6 +22,8 @@ pub view Surtitles(show: Performance) {
       <p class="headline">
         if ballet.is_curtain_down {
           "Please take your seat."
+        } else if ballet.is_before_step {
+          "Next: {describe_turn(show, ballet.turn)}"
         } else {
           {describe_turn(show, ballet.turn)}
         }

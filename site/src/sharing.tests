@@ -37,6 +37,7 @@ test "a linked ballet has its own delays, and the visitor's match keeps hers" {
   tab.visit("/?ballet={match_b}")
   tab.type("Turn", "4")
   expect detail_of(tab) == "Turn 5 of 5"
+  expect headline_of(tab) == "Next: Aurora leaps to e5. Aurora and her shadow catch Odile!"
   expect tab.texts(css("[data-dancer=aurora] h3")) == ["Aurora 3 cues late"]
   tab.click("Copy link")
   expect (tab.copied() else "").ends_with("/?ballet=3a13c53d11f61c12b61f12e6a1a3c5d4a3c5f6f4c5e5")
