@@ -1,7 +1,6 @@
 // The replay: which performance is showing, and how far it has got.
 import ./paint/scene
 import ./performance { Performance }
-import ./position { Position }
 
 pub table Tempo | title: Str | seconds_per_bar: F64 {
   adagio        | "Adagio"   | 1.9
@@ -26,11 +25,10 @@ pub live is_dancing = @is_playing and @playhead >= 0.0 and @turn < @length
 // The slider stops the ballet here, where the turn's step hasn't begun.
 pub live is_before_step = not @is_playing and @playhead == F64(@turn)
 
-// The position on the cue sheets, while the ballet is stopped with its curtain up. The curtain call
-// doesn't count.
-pub live paused_at: Position? = match @show?.positions[@turn] {
-  some(position) if not @is_playing and @playhead >= 0.0 and position.outcome() is none => position
-  else => none
+// Whether the ballet is stopped with its curtain up. The curtain call doesn't count.
+pub live is_studied = match @show?.positions[@turn] {
+  some(position) => not @is_playing and @playhead >= 0.0 and position.outcome() is none
+  none => false
 }
 
 pub fn open(take performance: Performance, starts: Bool = true) {

@@ -27,11 +27,7 @@ pub view CueSheet(
     none => position.to_move() == troupe and turns_left > 0 and position.outcome() is none
   }
 
-  <section
-    class="sheet {troupe.name}"
-    class.cued={@is_cued}
-    aria-label="{troupe.title} troupe"
-  >
+  <section class="sheet {troupe.name}" class.cued={@is_cued} aria-label="{troupe.title} troupe">
     <h2>
       <Icon name={if troupe == :sun { icons.sun } else { icons.moon }}/>
       {troupe.title}

@@ -22,7 +22,7 @@ pub view Help(on.close, children: view()) {
       </li>
       <li>
         <b>"All your shadows then advance."</b>
-        " Each repeats its dancer's steps and pauses, 1, 2 or 3 of your cues late. Her tag says which, and the dotted arrows show what's to come."
+        " Each repeats its dancer's steps and pauses, 1, 2 or 3 of your cues late. Her tag says which, and the dotted arrows show what's to come. A shadow that's left behind wears her initial."
       </li>
       <li>
         <b>"A ribbon joins a dancer to her own shadow"</b>

@@ -70,7 +70,11 @@ pub fn resume(notation: Str, page_dances: Str? = none, opening: Str? = none) -> 
   opponent = page_dances.map(it => `{"level":"understudy","troupe":"` + it + `"}`) else "null"
   tab = open_blank_tab()
   tab.set_frame_rate(4)
-  tab.store(:local, "match", `{"opponent":` + opponent + `,"notation":"` + notation + `"` + more + `}`)
+  tab.store(
+    :local,
+    "match",
+    `{"opponent":` + opponent + `,"notation":"` + notation + `"` + more + `}`,
+  )
   tab.visit("/")
   tab
 }

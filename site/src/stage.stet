@@ -5,9 +5,9 @@ import ./canvas { keep_painted }
 import ./coach
 import ./game
 import ./marks { Marks }
-import ./paint/arrows { arrows_in }
 import ./paint/brush { Pen }
 import ./paint/guides { Guides }
+import ./paint/labels { Labels, labels_at }
 import ./paint/picture
 
 live guides = Guides {
@@ -22,8 +22,12 @@ live guides = Guides {
   entrances: game.spots_on_offer,
 }
 
-live game_arrows = arrows_in(game.position)
-live ballet_arrows = ballet.paused_at.map(arrows_in)
+live game_labels = labels_at(game.performance, F64(game.performance.moves.size))
+
+live ballet_labels: Labels? = match ballet.show {
+  some(show) if ballet.is_studied => labels_at(show, ballet.playhead)
+  else => none
+}
 
 pub view Stage() {
   <div class="stage">
@@ -42,7 +46,7 @@ pub view Stage() {
 
 fn paint(pen: Pen, seconds: F64) {
   match ballet.show {
-    some(show) => picture.paint_ballet(pen, show, ballet.playhead, @ballet_arrows, seconds)
-    none => picture.paint_game(pen, game.performance, game.playhead, @guides, @game_arrows, seconds)
+    some(show) => picture.paint_ballet(pen, show, ballet.playhead, @ballet_labels, seconds)
+    none => picture.paint_game(pen, game.performance, game.playhead, @guides, @game_labels, seconds)
   }
 }

@@ -93,9 +93,9 @@ function findSquares() {
 const distance = (one, other) => Math.hypot(one.x - other.x, one.y - other.y);
 const least = (items, key) => items.reduce((best, it) => (key(it) < key(best) ? it : best));
 
-// Returns lists such as ["e3 Aurora 1"], ["c3"] and ["f4 to e3 in 1"]. A word goes with the square
-// or the arrow that it's nearest to, as it would for a player. `hidden` has the words that can't be
-// read whole.
+// Returns lists such as ["e3 Aurora 1"], ["f4 A"], ["c3"] and ["f4 to e3 in 1"]. A word goes with
+// the square or the arrow that it's nearest to, as it would for a player. `hidden` has the words
+// that can't be read whole.
 export async function readStage(tab) {
   const { words, dotted } = await tab.run(lookAtStage);
   const squareAt = point => least(squares, it => distance(it, point)).name;
@@ -105,10 +105,15 @@ export async function readStage(tab) {
   // The rows' numbers are to the left of the floor.
   const isOnFloor = word => squares.some(it => distance(it, word) < 60);
   const digits = matching(/^\d+$/).filter(isOnFloor);
-  const tags = matching(/^[A-Z]/).map(name => {
+
+  // A name is just before a delay, and any other capital is a shadow's initial.
+  const capitals = matching(/^[A-Z]/);
+  const names = digits.map(({ x, y }) => least(capitals, it => distance(it, { x: x - 40, y })));
+  const tags = names.map(name => {
     const delays = digits.filter(it => squareAt(it) === squareAt(name)).map(it => it.text);
     return [squareAt(name), name.text, ...delays].join(" ");
   });
+  const initials = capitals.filter(it => !names.includes(it)).map(it => `${squareAt(it)} ${it.text}`);
 
   // A warning is about 60 units above its dancer's feet.
   const warnings = matching(/^!$/).map(({ x, y }) => squareAt({ x, y: y + 60 }));
@@ -121,13 +126,15 @@ export async function readStage(tab) {
     .filter(word => word.contrast < 3)
     .map(word => `${word.text} near ${squareAt(word)}`);
 
-  return { tags: tags.sort(), warnings: warnings.sort(), arrows: arrows.sort(), hidden };
+  for (const list of [tags, initials, warnings, arrows]) list.sort();
+  return { tags, initials, warnings, arrows, hidden };
 }
 
 // The letters and numbers round the floor of a ballet that can be read, as one string.
 export async function readCoordinates(tab) {
   const { words } = await tab.run(lookAtStage);
-  return words.filter(it => it.text.length === 1 && it.contrast >= 3).map(it => it.text).join("");
+  const isCoordinate = word => /^[a-z\d]$/.test(word.text);
+  return words.filter(it => isCoordinate(it) && it.contrast >= 3).map(it => it.text).join("");
 }
 
 // Every word and icon on the cue sheets, with the number of its pixels that stand out clearly from

@@ -3,11 +3,11 @@ import browser
 import ../cast { Troupe }
 import ../position { Position }
 import ./brush { Pen, color_of, fill_oval, fill_shape, stroke_lines, write }
-import ./clutter { Crowd, heading_of, label_reach, untidy }
+import ./clutter { Crowd, heading_of, label_reach }
 import ./layout { Point, place_of, point }
 
 // `cues` is how many more it will be until the shadow takes this step.
-data PendingStep { troupe: Troupe, cues: Int, from: Point, to: Point }
+pub data PendingStep { troupe: Troupe, cues: Int, from: Point, to: Point }
 
 // The label is one of the arc's own points, and the head begins where the arc ends.
 pub data Arrow { troupe: Troupe, cues: Int, arc: List<Point>, label: Point }
@@ -21,32 +21,7 @@ pub fn paint_pending_steps(pen: Pen, arrows: [Arrow]) {
   }
 }
 
-const max_tries = 12
-
-// Each arrow takes the clearest way that's left. If one finds no room, they start over with that
-// one first. This is too slow to do at every frame.
-pub fn arrows_in(position: Position) -> List<Arrow> {
-  var steps = steps_in(position)
-  var tries = List<List<Route>>()
-  for _ in 0..max_tries {
-    var crowd = Crowd(position), routes = List<Route>()
-    for step in steps {
-      route = clearest_route(step, crowd)
-      crowd.add(route.arrow.arc, route.arrow.label)
-      routes.push(route)
-    }
-
-    tries.push(routes)
-    squeezed = routes.find_where(route => route.cost >= untidy) else break
-    step = steps.remove(squeezed)
-    steps.insert(0, step)
-  }
-
-  best = tries.min_by(routes => routes.sum(route => route.cost)) else panic("there is a first try")
-  best.map(route => route.arrow)
-}
-
-fn steps_in(position: Position) -> List<PendingStep> {
+pub fn steps_in(position: Position) -> List<PendingStep> {
   var steps = List<PendingStep>()
   for dancer in position.dancers.filter(it => it.is_on_stage) {
     trail = dancer.trail.map(spot => place_of(spot).point())
@@ -88,9 +63,9 @@ fn Shape.oddness(self, cues: Int) -> F64 {
     + (usual_gap - @gap) / 15.0
 }
 
-data Route { arrow: Arrow, cost: F64 }
+pub data Route { arrow: Arrow, cost: F64 }
 
-fn clearest_route(step: PendingStep, crowd: Crowd) -> Route {
+pub fn clearest_route(step: PendingStep, crowd: Crowd) -> Route {
   var best: Route? = none
   for shape in shapes.sorted_by(it => it.oddness(step.cues)) {
     oddness = shape.oddness(step.cues)

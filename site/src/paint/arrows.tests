@@ -3,6 +3,7 @@ import ../helpers { brightness, busy_match, color_near, detail_of, match_a, open
 import ../performance { Performance, entrances_of, improvise }
 import ../spot { all_spots }
 import ../staging { stage }
+import ./labels { labels_in }
 import ./layout { picture_height, picture_width }
 
 fn nearest_mark(to: Point) -> Text {
@@ -10,7 +11,7 @@ fn nearest_mark(to: Point) -> Text {
 }
 
 test "both troupes' pending steps have arrows, and the pauses count toward their numbers" {
-  arrows = arrows_in(stage("giselle d1 d3 d3 e4, myrtha e6 e6 c4, odile a6"))
+  arrows = labels_in(stage("giselle d1 d3 d3 e4, myrtha e6 e6 c4, odile a6")).arrows
   shown = arrows.map(
     it => "{it.troupe.name} {nearest_mark(it.arc[0])}-{nearest_mark(it.arc[24])} in {it.cues}"
   )
@@ -18,7 +19,7 @@ test "both troupes' pending steps have arrows, and the pauses count toward their
 }
 
 test "a step that's pending twice has two labels that can both be read" {
-  arrows = arrows_in(stage("giselle a6 b6 a6 b6"))
+  arrows = labels_in(stage("giselle a6 b6 a6 b6")).arrows
   gap = arrows[0].label - arrows[2].label
   expect gap.x.abs() > 38.0 or gap.y.abs() > 22.0
 }
@@ -35,7 +36,7 @@ test "in any match, each step has one arrow until its shadow takes it" (
   cast_seed: u32,
 ) {
   performance = improvise(choices, cast_seed: each(none, some(cast_seed)))
-  arrows = arrows_in(performance.now())
+  arrows = labels_in(performance.now()).arrows
   var pending = 0
   for turn, move in performance.moves {
     entrance =
@@ -67,7 +68,7 @@ fn are_labels_apart(arrows: [Arrow]) -> Bool {
 test "in any match, the arrows stay in the picture and no label hides another" (choices: [u8; 48]) {
   set_time_limit(5m)
   for position in improvise(choices).positions {
-    arrows = arrows_in(position)
+    arrows = labels_in(position).arrows
     expect arrows.all(arrow => arrow.arc.all(is_in_picture) and is_in_picture(arrow.label))
     expect are_labels_apart(arrows)
   }
@@ -75,7 +76,7 @@ test "in any match, the arrows stay in the picture and no label hides another" (
 
 fn arrows_after(notation: Str) -> List<Arrow> {
   performance = Performance.read(notation) else panic("that isn't a match")
-  arrows_in(performance.now())
+  labels_in(performance.now()).arrows
 }
 
 test "a label steps aside when its arrow is too crowded to hold it" {
@@ -129,7 +130,7 @@ fn study(tab: BrowserTab, position: Position) -> (Bool, Int) {
   zoom = tab.bounding_box(css("canvas")).width / picture_width
   (
     has_squares,
-    arrows_in(position)
+    labels_in(position).arrows
       .count(it => is_color_of(it.troupe, color_at(tab, zoom, along_head(it, 4.0)))),
   )
 }
@@ -168,5 +169,5 @@ test "a curtain call shows neither, though steps are still pending" with test_ta
   tab.type("Turn", "6")
   expect study(tab, show.positions[6]) == (true, 2)
   tab.type("Turn", "7")
-  expect arrows_in(show.now()).size == 1 and study(tab, show.now()) == (false, 0)
+  expect labels_in(show.now()).arrows.size == 1 and study(tab, show.now()) == (false, 0)
 }

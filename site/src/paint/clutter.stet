@@ -1,4 +1,5 @@
-// What's in the way of an arrow and its label, and what it costs to cross each thing.
+// What's in the way of an initial, or of an arrow and its label, and what it costs to cross each
+// thing.
 import ../position { Position }
 import ../spot { all_spots }
 import ./guides { tag_at, warning_at }
@@ -13,13 +14,17 @@ const covered_figure = 8.0
 const hidden_dot = 1.5
 
 pub const label_reach = point(23.0, 14.0)
+pub const initial_reach = point(14.0, 14.0)
+const head_reach = point(7.0, 7.0)
 
-// `words` has the floor's letters and numbers, the tags, the places for warnings and the labels.
-// `figures` has the dancers, their shadows, and the marks, where a star may show. The rest are the
-// parts of the arrows so far.
+// `words` has the floor's letters and numbers, the tags, the places for warnings, the initials and
+// the labels. A star may show on any of the `marks`. The last three are the parts of the arrows so
+// far.
 pub type Crowd {
   words: List<Area> = [],
-  figures: List<Area> = [],
+  marks: List<Area> = [],
+  dancers: List<Area> = [],
+  shadows: List<Area> = [],
   labels: List<Area> = [],
   heads: List<Area> = [],
   dots: List<Area> = [],
@@ -31,18 +36,31 @@ pub fn Crowd.new(position: Position) -> Crowd {
   everyone = dancers.map(dancer => place_of(dancer.spot()))
   var crowd = Crowd {
     words: coordinates.map(((_, at)) => Area { center: at, reach: point(7.0, 10.0) }),
-    figures: all_spots.map(spot => dot_area(place_of(spot).point())),
+    marks: all_spots.map(spot => dot_area(place_of(spot).point())),
   }
 
   for i, dancer in dancers {
     crowd.words.push(tag_at(everyone[i], everyone))
     if dancer.role.troupe == position.to_move() { crowd.words.push(warning_at(everyone[i])) }
     (feet, shadow) = (everyone[i].point(), place_of(dancer.shadow()).point())
-    crowd.figures.push(Area { center: feet + point(0.0, -50.0), reach: point(20.0, 50.0) })
-    crowd.figures.push(Area { center: shadow + point(20.0, -32.0), reach: point(16.0, 20.0) })
+    crowd.dancers.push(Area { center: feet + point(0.0, -50.0), reach: point(20.0, 50.0) })
+    crowd.shadows.push(Area { center: shadow + point(20.0, -32.0), reach: point(16.0, 20.0) })
   }
 
   crowd
+}
+
+pub fn Crowd.add_initial(edit self, center: Point) {
+  @words.push(Area { center, reach: initial_reach })
+}
+
+// A mark has to stay clear for an arrow's head, and an initial on a dancer could be taken for hers.
+pub fn Crowd.cost_of_initial(self, center: Point) -> F64 {
+  area = Area { center, reach: initial_reach }
+  unreadable * (overlaps(area, @words) + overlaps(area, @heads))
+    + misleading * overlaps(Area { center, reach: initial_reach + head_reach }, @marks)
+    + covered_figure * overlaps(area, @dancers)
+    + untidy * min(overlaps(area, @dots), 1.0)
 }
 
 pub fn Crowd.add(edit self, arc: [Point], label: Point) {
@@ -52,14 +70,15 @@ pub fn Crowd.add(edit self, arc: [Point], label: Point) {
   @dots.append(arc.map(dot_area))
 }
 
-// A label that another arrow ran through could be taken for that one's.
 pub fn Crowd.cost_of_label(self, label: Point, arc: [Point]) -> F64 {
   area = label_area(label)
   is_lost = area.overlaps(head_area(arc)) or not is_in_picture(area)
   from_middle = (label - arc[arc.size / 2]).length()
   unreadable * (overlaps(area, @words) + overlaps(area, @heads) + (if is_lost { 1.0 } else { 0.0 }))
-    + misleading * min(overlaps(area, @dots), 1.0)
-    + covered_figure * overlaps(area, @figures)
+    + cost_of_crossing([area], @dots)
+    + covered_figure * (
+      overlaps(area, @marks) + overlaps(area, @dancers) + overlaps(area, @shadows)
+    )
     + from_middle / 50.0
 }
 
@@ -70,9 +89,19 @@ pub fn Crowd.cost_of_arc(self, arc: [Point], label: Point) -> F64 {
   showing = dots.count(dot => overlaps(dot, @words) == 0.0 and not dot.overlaps(label_area(label)))
   is_lost = 4 * showing < dots.size or not dots.all(is_in_picture)
   unreadable * (overlaps(head, @words) + (if is_lost { 1.0 } else { 0.0 }))
-    + misleading * min(dots.sum(dot => overlaps(dot, @labels)), 1.0)
+    + cost_of_crossing(@labels, dots)
     + untidy * overlaps(head, @heads)
     + hidden_dot * dots.sum(dot => overlaps(dot, @words) + overlaps(dot, @dots))
+}
+
+// A label that another arrow ran through could be taken for that one's, above all if the arrow
+// passed through its middle.
+fn cost_of_crossing(labels: [Area], dots: [Area]) -> F64 {
+  labels.sum(label => {
+    if overlaps(label, dots) == 0.0 { return 0.0 }
+    middle = Area { center: label.center, reach: point(11.0, 11.0) }
+    if overlaps(middle, dots) == 0.0 { misleading } else { 10.0 * misleading }
+  })
 }
 
 fn overlaps(area: Area, others: [Area]) -> F64 { F64(others.count(other => other.overlaps(area))) }
@@ -86,7 +115,7 @@ fn label_area(label: Point) -> Area { Area { center: label, reach: label_reach }
 fn dot_area(dot: Point) -> Area { Area { center: dot, reach: point(4.0, 4.0) } }
 
 fn head_area(arc: [Point]) -> Area {
-  Area { center: arc[arc.size - 1] + heading_of(arc) * 4.0, reach: point(7.0, 7.0) }
+  Area { center: arc[arc.size - 1] + heading_of(arc) * 4.0, reach: head_reach }
 }
 
 // The way that an arc's end points, with a length of 1.

@@ -1,10 +1,11 @@
 import random
 import ../lessons { Lesson }
-import ../performance { Performance }
+import ../performance { Performance, opening_for }
 import ../position { Move }
 import ../spot { Spot }
 import ../staging { stage }
-import ./arrows { Arrow, arrows_in }
+import ./arrows { Arrow }
+import ./labels { Labels, labels_in }
 import ./layout { Place }
 
 fn distance(one: Spot, other: Spot) -> F64 {
@@ -12,11 +13,11 @@ fn distance(one: Spot, other: Spot) -> F64 {
 }
 
 // Everyone presses toward one square and avoids catching, so all eight end up in a knot round it.
-fn huddle(seed: Int) -> Performance {
+fn huddle(seed: u32, is_cast: Bool) -> Performance {
   var rng = random.new(seed)
   center = all_spots[rng.below(all_spots.size)]
   eagerness = 1 + rng.below(8)
-  var performance = Performance(Position.opening())
+  var performance = opening_for(if is_cast { some(seed) } else { none })
   while performance.now().outcome() is none {
     now = copy performance.now()
     moves = now.moves()
@@ -45,18 +46,31 @@ fn line_of(arrow: Arrow) -> List<Point> {
 
 fn covers(area: Area, at: Point) -> Bool { area.overlaps(Area { center: at, reach: Point {} }) }
 
-// What would keep a player from reading this position's arrows.
+// What would keep a player from reading this position's arrows and initials.
 fn faults_in(position: Position) -> List<Text> {
   dancers = position.dancers.filter(it => it.is_on_stage)
   everyone = dancers.map(it => place_of(it.spot()))
   warned = dancers.filter(it => it.role.troupe == position.to_move())
-  arrows = arrows_in(position)
+  Labels { initials, arrows } = labels_in(position)
+  worn = initials.map(it => Area { center: it.center, reach: point(14.0, 14.0) })
   labels = arrows.map(it => Area { center: it.label, reach: point(23.0, 14.0) })
   words = labels
+    + worn
     + everyone.map(it => tag_at(it, everyone))
     + warned.map(it => warning_at(place_of(it.spot())))
 
   var faults = List<Text>()
+  for i, initial in initials {
+    if words.count(it => it.overlaps(worn[i])) > 1 { faults.push("an initial touches a word") }
+    if coordinates.any(((_, at)) => covers(worn[i], at)) {
+      faults.push("an initial hides a coordinate")
+    }
+
+    if nearest_mark(initial.center) != position.dancer(initial.role)?.shadow() {
+      faults.push("an initial is off her shadow's square")
+    }
+  }
+
   for i, arrow in arrows {
     head = arrow.arc[24] + heading_of(arrow.arc) * 4.0
     line = line_of(arrow)
@@ -88,7 +102,7 @@ fn faults_in(position: Position) -> List<Text> {
 test "in a huddle, each label is on just its own arrow, and covers no word and no head" (
   seed: u32,
 ) {
-  for position in huddle(seed).positions { expect faults_in(position) == [] }
+  for position in huddle(seed, each(false, true)).positions { expect faults_in(position) == [] }
 }
 
 // Each of these defeated a simpler layout.
@@ -139,7 +153,7 @@ test "wherever two dancers stand, their tags and warnings are apart, and off eve
 test "where there's room, a label keeps off the marks, so that it hides no star" {
   for from in all_spots {
     for to in from.landings() {
-      for arrow in arrows_in(stage("giselle {from.name()} {to.name()}")) {
+      for arrow in labels_in(stage("giselle {from.name()} {to.name()}")).arrows {
         label = Area { center: arrow.label, reach: point(23.0, 14.0) }
         expect not all_spots.any(spot => covers(label, place_of(spot).point()))
       }

@@ -2,10 +2,12 @@
 import browser
 import ../performance { Performance }
 import ./acting
-import ./arrows { Arrow, paint_pending_steps }
 import ./brush { Pen }
 import ./company
-import ./guides { Guides, paint_entrances, paint_name_tags, paint_preview, paint_targets, paint_warnings }
+import ./guides {
+  Guides, paint_entrances, paint_name_tags, paint_preview, paint_targets, paint_warnings,
+}
+import ./labels { Labels, paint_labels }
 import ./lighting
 import ./pose { resting }
 import ./scene { ease, lead_at, scene_at, turn_at }
@@ -16,7 +18,7 @@ pub fn paint_game(
   performance: Performance,
   playhead: F64,
   guides: Guides,
-  arrows: [Arrow],
+  labels: Labels,
   seconds: F64,
 ) {
   position = performance.now()
@@ -41,18 +43,18 @@ pub fn paint_game(
   theater.paint_proscenium(pen)
 
   // Whatever has to be read goes in front, where no dancer, petal or curtain can hide it.
-  if is_settled { paint_pending_steps(pen, arrows) }
+  if is_settled { paint_labels(pen, labels) }
   paint_name_tags(pen, scene)
   if is_settled { paint_warnings(pen, scene, guides) }
 }
 
-// A playhead below 0 has the curtain on its way up. `arrows` is none unless the ballet has
+// A playhead below 0 has the curtain on its way up. `labels` is none unless the ballet has
 // stopped to be studied, and then the squares show too.
 pub fn paint_ballet(
   pen: Pen,
   performance: Performance,
   playhead: F64,
-  arrows: List<Arrow>?,
+  labels: Labels?,
   seconds: F64,
 ) {
   lead = lead_at(performance, playhead)
@@ -62,7 +64,7 @@ pub fn paint_ballet(
 
   theater.paint_set(pen)
   lighting.dim_house(pen)
-  if arrows is not none { theater.paint_marks(pen) }
+  if labels is not none { theater.paint_marks(pen) }
   lighting.paint_tracery(pen, performance, playhead)
   lighting.paint_spotlights(pen, scene, lead)
   company.paint_shadows(pen, scene)
@@ -71,8 +73,8 @@ pub fn paint_ballet(
   if ending is not none { lighting.paint_petals(pen, seconds) }
   if playhead < 0.0 { theater.paint_front_curtain(pen, ease(playhead + 1.0)) }
   theater.paint_proscenium(pen)
-  if arrows is some(pending) {
+  if labels is some(shown) {
     theater.paint_coordinates(pen)
-    paint_pending_steps(pen, pending)
+    paint_labels(pen, shown)
   }
 }

@@ -1,0 +1,45 @@
+import ../helpers { match_b }
+import ../performance { improvise }
+import ../position { Position }
+import ../spot { all_spots }
+import ../staging { stage }
+import ./layout { place_of }
+
+pub fn labels_in(position: Position) -> Labels { labels_at(Performance(position), 0.0) }
+
+// Each initial, with the mark that it's nearest to.
+fn initials_of(labels: Labels) -> List<Text> {
+  labels.initials.sorted_by(it => Int(it.role)).map(initial => {
+    nearest = all_spots.min_by(spot => (place_of(spot).point() - initial.center).length())
+    "{initial.role.initial()} {nearest?.name() else ""}"
+  })
+}
+
+test "a shadow wears her initial just while she's apart from a dancer who is on the stage" {
+  // Clara is back where her shadow is, though she has two steps pending.
+  expect initials_of(labels_in(stage("clara b1 b3 b1, giselle d1 d3, odile a6"))) == ["G d1"]
+
+  // Odile has been caught, and left her shadow on c5.
+  performance = Performance.read(match_b) else panic("that isn't a match")
+  expect initials_of(labels_at(performance, 4.0)) == ["A a1", "O c5", "M f6"]
+  expect initials_of(labels_at(performance, 5.0)) == ["A a1", "M f6"]
+}
+
+test "in the middle of a turn, the initials are with the shadows as they're drawn" {
+  // Aurora's shadow is leaping from c1 to c3, and Clara is just leaving hers.
+  performance = Performance.read("c1c3d6d5b1a1") else panic("that isn't a match")
+  expect initials_of(labels_at(performance, 2.0)) == ["A c1", "O d6"]
+  expect initials_of(labels_at(performance, 2.5)) == ["A c2", "C b1", "O d6"]
+}
+
+test "in any match, each initial is on her own shadow's square" (
+  choices: List<u8>,
+  cast_seed: u32,
+) {
+  position = copy improvise(choices, cast_seed: each(none, some(cast_seed))).now()
+  apart = position.dancers
+    .filter(it => it.is_on_stage and it.shadow() != it.spot())
+    .sorted_by(it => Int(it.role))
+  expect initials_of(labels_in(position))
+    == apart.map(it => "{it.role.title.first_bytes(1)} {it.shadow().name()}")
+}
