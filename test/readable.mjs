@@ -3,13 +3,14 @@
 import assert from "node:assert/strict";
 import { withTab } from "./support/chromium.mjs";
 import { openEyes, readCoordinates, readSheets, readStage } from "./support/eyes.mjs";
+import { checkMatchAround, expectStage } from "./support/stage.mjs";
 
 const matchA = "b1d3c6c4e1c3b6b5c1d2e6e5d2f4e5c5f4e3c5a5";
 const castingB = "3a13c53d11f61c12b61f12e6";
 
 async function checkMatchA(tab) {
   await tab.resume(matchA);
-  assert.deepEqual(await readStage(tab), {
+  await expectStage(tab, {
     tags: [
       "a5 Myrtha 2", "b5 Sylvia 2", "c3 Kitri 2", "c4 Nikiya 3",
       "d1 Giselle 3", "d3 Clara 2", "d6 Odile 1", "e3 Aurora 1",
@@ -27,7 +28,7 @@ async function checkMatchA(tab) {
 
 async function checkMatchB(tab) {
   await tab.resume(`${castingB}a1a3c5d4a3c5f6f4c5e5`);
-  assert.deepEqual(await readStage(tab), {
+  await expectStage(tab, {
     tags: [
       "b6 Sylvia 2", "c1 Kitri 1", "d1 Clara 3", "e5 Aurora 3",
       "e6 Nikiya 2", "f1 Giselle 1", "f4 Myrtha 1",
@@ -41,7 +42,7 @@ async function checkMatchB(tab) {
 
 async function checkCrowd(tab) {
   await tab.resume("b1d3c6c4e1c3b6b5c3d4e6f5d4c3d6b4c1d2b4c5");
-  assert.deepEqual(await readStage(tab), {
+  await expectStage(tab, {
     tags: [
       "b5 Sylvia 2", "c3 Kitri 2", "c4 Nikiya 3", "c5 Odile 1",
       "d1 Giselle 3", "d2 Aurora 1", "d3 Clara 2", "f5 Myrtha 2",
@@ -76,78 +77,10 @@ async function checkPausedBallet(tab) {
   assert.equal(await readCoordinates(tab), "");
 }
 
-// This runs in the page. It's what the stage should show, going by the cue sheets and the prompter.
-function stageFromSheets() {
-  const [tags, initials, warnings, arrows] = [[], [], [], []];
-  const [, endangered = ""] = (window.unaimedDetail ?? "").split("Look after");
-  for (const line of document.querySelectorAll(".line:not(.gone)")) {
-    const [name, delay] = line.querySelector("h3").textContent.split(" ");
-    const shadow = line.querySelector(".shadow b").textContent;
-    let square = shadow;
-    line.querySelectorAll(".step").forEach((step, i) => {
-      if (!step.matches(".moving")) return;
-      const to = step.textContent.slice(-2);
-      arrows.push(`${square} to ${to} in ${i + 1}`);
-      square = to;
-    });
-
-    tags.push(`${square} ${name} ${delay}`);
-    if (square !== shadow) initials.push(`${shadow} ${name[0]}`);
-    if (endangered.includes(name)) warnings.push(square);
-  }
-
-  // The saved match is there to name the position, if this fails.
-  const saved = localStorage.getItem("match");
-  for (const list of [tags, initials, warnings, arrows]) list.sort();
-  return { saved, tags, initials, warnings, arrows, hidden: [] };
-}
-
-// This runs in the page. It makes the move that's aimed at, and then aims at the nearest to
-// `center` of a few random ones. It returns false once the match is over.
-async function playOn(center) {
-  const squares = kind => [...document.querySelectorAll(kind)];
-  const random = () => (window.seed = ((window.seed ?? 1) * 48271) % 2147483647);
-  const pick = items => items[random() % items.length];
-  const farness = ({ dataset: { mark } }) =>
-    Math.hypot(mark.charCodeAt(0) - center.charCodeAt(0), mark[1] - center[1]);
-  const click = async button => {
-    button.click();
-    await new Promise(requestAnimationFrame);
-  };
-
-  const aimed = document.activeElement;
-  aimed.blur();
-  if (aimed.matches(".target")) await click(aimed);
-  if (squares(".own").length === 0) return false;
-
-  // Choosing a dancer also brings the last move to its end.
-  while (squares(".target").length === 0) await click(pick(squares(".own")));
-
-  // The prompter says who's in danger only until a move is aimed at.
-  window.unaimedDetail = document.querySelector(".detail").textContent;
-  [1, 2, 3].map(_ => pick(squares(".target"))).sort((a, b) => farness(a) - farness(b))[0].focus();
-  return true;
-}
-
-async function checkAgainstSheets(tab) {
-  const expected = await tab.run(stageFromSheets);
-  assert.deepEqual({ saved: expected.saved, ...(await readStage(tab)) }, expected);
-}
-
-// Both troupes wander toward one square, so that they crowd round it. The stage is read at each
-// turn with a move aimed at, and at the end, under the petals.
-async function checkMatchAround(tab, center, casting = "") {
-  await tab.resume(casting);
-  while (await tab.run(playOn, center)) await checkAgainstSheets(tab);
-
-  await tab.visit("/");
-  await checkAgainstSheets(tab);
-  assert.deepEqual((await readSheets(tab)).faint, []);
-}
-
 await withTab(async tab => {
   await openEyes(tab);
-  for (const [width, height, pixelRatio] of [[1280, 800, 2], [320, 1000, 4]]) {
+  const windows = [[1280, 800, 2], [1040, 660, 2], [360, 1000, 3], [320, 1000, 4]];
+  for (const [width, height, pixelRatio] of windows) {
     await tab.resize(width, height, pixelRatio);
     await checkCrowd(tab);
     await checkMatchA(tab);
@@ -155,7 +88,12 @@ await withTab(async tab => {
     await checkPausedBallet(tab);
   }
 
-  await tab.resize(1040, 660, 2);
-  for (const center of ["c3", "a6", "f1"]) await checkMatchAround(tab, center);
-  await checkMatchAround(tab, "d4", castingB);
+  await tab.resize(360, 1000, 3);
+  await checkMatchAround(tab, "c5", castingB);
+
+  // A phone is turned, or a window is dragged wider, with no reload.
+  for (let width = 360; width <= 680; width += 16) {
+    await tab.resize(width, 640, 2);
+    assert.deepEqual([width, (await readStage(tab)).hidden], [width, []]);
+  }
 });

@@ -8,6 +8,7 @@ import ./marks { Marks }
 import ./paint/brush { Pen }
 import ./paint/guides { Guides }
 import ./paint/labels { Labels, labels_at }
+import ./paint/lettering { Lettering }
 import ./paint/picture
 
 live guides = Guides {
@@ -22,10 +23,11 @@ live guides = Guides {
   entrances: game.spots_on_offer,
 }
 
-live game_labels = labels_at(game.performance, F64(game.performance.moves.size))
+var lettering = Lettering.small
+live game_labels = labels_at(game.performance, F64(game.performance.moves.size), @lettering)
 
 live ballet_labels: Labels? = match ballet.show {
-  some(show) if ballet.is_studied => labels_at(show, ballet.playhead)
+  some(show) if ballet.is_studied => labels_at(show, ballet.playhead, @lettering)
   else => none
 }
 
@@ -45,8 +47,13 @@ pub view Stage() {
 }
 
 fn paint(pen: Pen, seconds: F64) {
+  fitting = Lettering.for_canvas(pen.canvas.client_width)
+  if @lettering != fitting { @lettering = fitting }
   match ballet.show {
-    some(show) => picture.paint_ballet(pen, show, ballet.playhead, @ballet_labels, seconds)
-    none => picture.paint_game(pen, game.performance, game.playhead, @guides, @game_labels, seconds)
+    some(show) =>
+      picture.paint_ballet(pen, show, ballet.playhead, @ballet_labels, @lettering, seconds)
+    none => picture.paint_game(
+      pen, game.performance, game.playhead, @guides, @game_labels, @lettering, seconds,
+    )
   }
 }

@@ -76,7 +76,9 @@ async function lookAtStage() {
     return lightestDark < darkestLight ? contrast(lightestDark, darkestLight) : 1;
   };
 
-  const words = frame.words.map(word => ({ ...word, contrast: contrastOf(word) }));
+  const pixelsOf = ({ style }) =>
+    (style.font.match(/([\d.]+)px/)[1] * canvas.getBoundingClientRect().width) / 1000;
+  const words = frame.words.map(it => ({ ...it, contrast: contrastOf(it), pixels: pixelsOf(it) }));
   return { words, dotted: Object.values(frame.dotted) };
 }
 
@@ -95,7 +97,7 @@ const least = (items, key) => items.reduce((best, it) => (key(it) < key(best) ? 
 
 // Returns lists such as ["e3 Aurora 1"], ["f4 A"], ["c3"] and ["f4 to e3 in 1"]. A word goes with
 // the square or the arrow that it's nearest to, as it would for a player. `hidden` has the words
-// that can't be read whole.
+// that can't be read whole, or that are under 9 pixels in a window of 360 or more.
 export async function readStage(tab) {
   const { words, dotted } = await tab.run(lookAtStage);
   const squareAt = point => least(squares, it => distance(it, point)).name;
@@ -108,12 +110,16 @@ export async function readStage(tab) {
 
   // A name is just before a delay, and any other capital is a shadow's initial.
   const capitals = matching(/^[A-Z]/);
-  const names = digits.map(({ x, y }) => least(capitals, it => distance(it, { x: x - 40, y })));
+  const isBefore = (name, digit) => Math.abs(name.y - digit.y) < 1 && name.x < digit.x;
+  const names = digits.map(digit =>
+    least(capitals.filter(it => isBefore(it, digit)), it => distance(it, digit)));
   const tags = names.map(name => {
     const delays = digits.filter(it => squareAt(it) === squareAt(name)).map(it => it.text);
     return [squareAt(name), name.text, ...delays].join(" ");
   });
-  const initials = capitals.filter(it => !names.includes(it)).map(it => `${squareAt(it)} ${it.text}`);
+  const initials = capitals
+    .filter(it => !names.includes(it))
+    .map(it => `${squareAt(it)} ${it.text}`);
 
   // A warning is about 60 units above its dancer's feet.
   const warnings = matching(/^!$/).map(({ x, y }) => squareAt({ x, y: y + 60 }));
@@ -122,8 +128,9 @@ export async function readStage(tab) {
     return [squareAt(dots[0]), "to", squareAt(dots.at(-1)), ...labels].join(" ");
   });
 
+  const leastPixels = (await tab.run(() => innerWidth)) >= 360 ? 9 : 0;
   const hidden = [...matching(/^([A-Z]|!|in )/), ...digits]
-    .filter(word => word.contrast < 3)
+    .filter(word => word.contrast < 3 || word.pixels < leastPixels)
     .map(word => `${word.text} near ${squareAt(word)}`);
 
   for (const list of [tags, initials, warnings, arrows]) list.sort();

@@ -2,9 +2,10 @@
 import browser
 import ../cast { Troupe }
 import ../position { Position }
-import ./brush { Pen, color_of, fill_oval, fill_shape, stroke_lines, write }
-import ./clutter { Crowd, heading_of, label_reach }
-import ./layout { Point, place_of, point }
+import ./brush { Pen, color_of, fill_badge, fill_shape, stroke_lines }
+import ./clutter { Crowd, heading_of }
+import ./layout { Area, Point, place_of, point }
+import ./lettering { Lettering }
 
 // `cues` is how many more it will be until the shadow takes this step.
 pub data PendingStep { troupe: Troupe, cues: Int, from: Point, to: Point }
@@ -12,12 +13,13 @@ pub data PendingStep { troupe: Troupe, cues: Int, from: Point, to: Point }
 // The label is one of the arc's own points, and the head begins where the arc ends.
 pub data Arrow { troupe: Troupe, cues: Int, arc: List<Point>, label: Point }
 
-pub fn paint_pending_steps(pen: Pen, arrows: [Arrow]) {
+pub fn paint_pending_steps(pen: Pen, arrows: [Arrow], lettering: Lettering) {
   for arrow in arrows { paint_arrow(pen, arrow) }
 
   for arrow in arrows {
-    fill_oval(pen, arrow.label, label_reach.x, label_reach.y, "#1d1020")
-    write(pen, "in {arrow.cues}", arrow.label, 16.0, color_of(arrow.troupe).css())
+    color = color_of(arrow.troupe).css()
+    fill_badge(pen, Area { center: arrow.label, reach: lettering.label }, "#1d1020")
+    lettering.write(pen, "in {arrow.cues}", arrow.label, 16.0, color)
   }
 }
 
@@ -47,7 +49,7 @@ const shapes = all_shapes()
 fn all_shapes() -> List<Shape> {
   var all = List<Shape>()
   for bow in List.filled_by(17, i => F64(16 + 8 * i)).flat_map(it => [it, -it]) {
-    for lean in [0.0, 24.0, -24.0] {
+    for lean in [0.0, 24.0, -24.0, 48.0, -48.0] {
       for gap in [usual_gap, 22.0, 7.0] { all.push(Shape { bow, lean, gap }) }
     }
   }
@@ -71,8 +73,12 @@ pub fn clearest_route(step: PendingStep, crowd: Crowd) -> Route {
     oddness = shape.oddness(step.cues)
     if best is some(route) and route.cost <= oddness { break }
     arc = arc_of(step, shape)
+
+    // Finding the label's place is the slow part, and most arcs can be ruled out without it.
+    bare_cost = oddness + crowd.cost_of_arc(arc)
+    if best is some(route) and route.cost <= bare_cost { continue }
     label = arc[2..22].min_by(it => crowd.cost_of_label(it, arc)) else panic("an arc has points")
-    cost = oddness + crowd.cost_of_arc(arc, label) + crowd.cost_of_label(label, arc)
+    cost = bare_cost + crowd.cost_of_label(label, arc) + crowd.cost_of_cover(label, arc)
     if best is some(route) and route.cost <= cost { continue }
     best = Route { arrow: Arrow { troupe: step.troupe, cues: step.cues, arc, label }, cost }
   }

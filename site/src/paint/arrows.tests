@@ -74,9 +74,9 @@ test "in any match, the arrows stay in the picture and no label hides another" (
   }
 }
 
-fn arrows_after(notation: Str) -> List<Arrow> {
+fn arrows_after(notation: Str, lettering: Lettering = :small) -> List<Arrow> {
   performance = Performance.read(notation) else panic("that isn't a match")
-  labels_in(performance.now()).arrows
+  labels_in(performance.now(), lettering: lettering).arrows
 }
 
 test "a label steps aside when its arrow is too crowded to hold it" {
@@ -108,7 +108,8 @@ test "both troupes' arrows and labels are painted, at either one's cue and again
   tab.resize(if page_dances is none { 1280 } else { 362 }, 800, pixel_ratio: 3.0)
   wait(300ms)
   zoom = tab.bounding_box(css("canvas")).width / picture_width
-  arrows = arrows_after(notation)
+  lettering: Lettering = if page_dances is none { :small } else { :large }
+  arrows = arrows_after(notation, lettering: lettering)
   expect arrows.count(it => it.troupe == :sun) == if more == "" { 3 } else { 2 }
   expect arrows.count(it => it.troupe == :moon) == 3
 
@@ -116,9 +117,9 @@ test "both troupes' arrows and labels are painted, at either one's cue and again
   for arrow in arrows {
     expect is_color_of(arrow.troupe, color_at(tab, zoom, arrow.arc[0]))
     expect is_color_of(arrow.troupe, color_at(tab, zoom, along_head(arrow, 4.0)))
-    expect brightness(color_at(tab, zoom, arrow.label + point(0.0, 11.0))) < 90
+    expect brightness(color_at(tab, zoom, arrow.label + point(0.0, lettering.label.y - 3.0))) < 90
     expect List
-      .filled_by(14, i => arrow.label + point(F64(i + 3), 0.0))
+      .filled_by(14, i => arrow.label + point(F64(i + 3) * lettering.label.x / 23.0, 0.0))
       .any(it => is_color_of(arrow.troupe, color_at(tab, zoom, it)))
   }
 }

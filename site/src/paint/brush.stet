@@ -2,7 +2,7 @@
 import browser
 import math { tau }
 import ../cast { Troupe }
-import ./layout { Point }
+import ./layout { Area, Point }
 
 pub type Pen = CanvasRenderingContext2D
 
@@ -42,6 +42,15 @@ pub fn fill_shape(pen: Pen, points: [Point], color: Str) {
 pub fn fill_oval(pen: Pen, center: Point, half_width: F64, half_height: F64, color: Str) {
   pen.begin_path()
   pen.ellipse(center.x, center.y, half_width, half_height, 0, 0, tau)
+  pen.fill_style = color
+  pen.fill()
+}
+
+// The area with its corners rounded, for a word to be written on.
+pub fn fill_badge(pen: Pen, area: Area, color: Str) {
+  corner = area.center - area.reach
+  pen.begin_path()
+  pen.round_rect(corner.x, corner.y, 2.0 * area.reach.x, 2.0 * area.reach.y, 11.0)
   pen.fill_style = color
   pen.fill()
 }

@@ -4,6 +4,7 @@ import ../position { Position }
 import ../spot { all_spots }
 import ./guides { tag_at, warning_at }
 import ./layout { Area, Point, picture_height, picture_width, place_of, point }
+import ./lettering { Lettering }
 import ./theater { coordinates }
 
 // Each of the first three outweighs any amount of what's below it.
@@ -13,14 +14,13 @@ pub const untidy = 500.0
 const covered_figure = 8.0
 const hidden_dot = 1.5
 
-pub const label_reach = point(23.0, 14.0)
-pub const initial_reach = point(14.0, 14.0)
 const head_reach = point(7.0, 7.0)
 
 // `words` has the floor's letters and numbers, the tags, the places for warnings, the initials and
 // the labels. A star may show on any of the `marks`. The last three are the parts of the arrows so
 // far.
 pub type Crowd {
+  lettering: Lettering,
   words: List<Area> = [],
   marks: List<Area> = [],
   dancers: List<Area> = [],
@@ -31,16 +31,17 @@ pub type Crowd {
 }
 
 // Room is left for every warning that could show, so the Warnings switch moves no arrow.
-pub fn Crowd.new(position: Position) -> Crowd {
+pub fn Crowd.new(position: Position, lettering: Lettering) -> Crowd {
   dancers = position.dancers.filter(dancer => dancer.is_on_stage)
   everyone = dancers.map(dancer => place_of(dancer.spot()))
   var crowd = Crowd {
+    lettering,
     words: coordinates.map(((_, at)) => Area { center: at, reach: point(7.0, 10.0) }),
     marks: all_spots.map(spot => dot_area(place_of(spot).point())),
   }
 
   for i, dancer in dancers {
-    crowd.words.push(tag_at(everyone[i], everyone))
+    crowd.words.push(tag_at(everyone[i], everyone, lettering))
     if dancer.role.troupe == position.to_move() { crowd.words.push(warning_at(everyone[i])) }
     (feet, shadow) = (everyone[i].point(), place_of(dancer.shadow()).point())
     crowd.dancers.push(Area { center: feet + point(0.0, -50.0), reach: point(20.0, 50.0) })
@@ -51,27 +52,27 @@ pub fn Crowd.new(position: Position) -> Crowd {
 }
 
 pub fn Crowd.add_initial(edit self, center: Point) {
-  @words.push(Area { center, reach: initial_reach })
+  @words.push(Area { center, reach: @lettering.initial })
 }
 
 // A mark has to stay clear for an arrow's head, and an initial on a dancer could be taken for hers.
 pub fn Crowd.cost_of_initial(self, center: Point) -> F64 {
-  area = Area { center, reach: initial_reach }
+  area = Area { center, reach: @lettering.initial }
   unreadable * (overlaps(area, @words) + overlaps(area, @heads))
-    + misleading * overlaps(Area { center, reach: initial_reach + head_reach }, @marks)
+    + misleading * overlaps(Area { center, reach: @lettering.initial + head_reach }, @marks)
     + covered_figure * overlaps(area, @dancers)
     + untidy * min(overlaps(area, @dots), 1.0)
 }
 
 pub fn Crowd.add(edit self, arc: [Point], label: Point) {
-  @words.push(label_area(label))
-  @labels.push(label_area(label))
+  @words.push(@area_of(label))
+  @labels.push(@area_of(label))
   @heads.push(head_area(arc))
   @dots.append(arc.map(dot_area))
 }
 
 pub fn Crowd.cost_of_label(self, label: Point, arc: [Point]) -> F64 {
-  area = label_area(label)
+  area = @area_of(label)
   is_lost = area.overlaps(head_area(arc)) or not is_in_picture(area)
   from_middle = (label - arc[arc.size / 2]).length()
   unreadable * (overlaps(area, @words) + overlaps(area, @heads) + (if is_lost { 1.0 } else { 0.0 }))
@@ -82,16 +83,22 @@ pub fn Crowd.cost_of_label(self, label: Point, arc: [Point]) -> F64 {
     + from_middle / 50.0
 }
 
-// An arrow needs its head and a quarter of its dots to be followed.
-pub fn Crowd.cost_of_arc(self, arc: [Point], label: Point) -> F64 {
+// This is what the arc costs wherever its label goes.
+pub fn Crowd.cost_of_arc(self, arc: [Point]) -> F64 {
   head = head_area(arc)
   dots = arc.map(dot_area)
-  showing = dots.count(dot => overlaps(dot, @words) == 0.0 and not dot.overlaps(label_area(label)))
-  is_lost = 4 * showing < dots.size or not dots.all(is_in_picture)
+  is_lost = not dots.all(is_in_picture)
   unreadable * (overlaps(head, @words) + (if is_lost { 1.0 } else { 0.0 }))
     + cost_of_crossing(@labels, dots)
     + untidy * overlaps(head, @heads)
     + hidden_dot * dots.sum(dot => overlaps(dot, @words) + overlaps(dot, @dots))
+}
+
+// An arrow needs a quarter of its dots to be followed.
+pub fn Crowd.cost_of_cover(self, label: Point, arc: [Point]) -> F64 {
+  dots = arc.map(dot_area)
+  showing = dots.count(dot => overlaps(dot, @words) == 0.0 and not dot.overlaps(@area_of(label)))
+  if 4 * showing < dots.size { unreadable } else { 0.0 }
 }
 
 // A label that another arrow ran through could be taken for that one's, above all if the arrow
@@ -111,7 +118,7 @@ fn is_in_picture(area: Area) -> Bool {
     and area.reach.y < area.center.y < picture_height - area.reach.y
 }
 
-fn label_area(label: Point) -> Area { Area { center: label, reach: label_reach } }
+fn Crowd.area_of(self, label: Point) -> Area { Area { center: label, reach: @lettering.label } }
 fn dot_area(dot: Point) -> Area { Area { center: dot, reach: point(4.0, 4.0) } }
 
 fn head_area(arc: [Point]) -> Area {

@@ -9,9 +9,10 @@ import ../score { Outcome }
 import ../spot { Spot }
 import ./ballerina { paint_dancer, paint_shadow }
 import ./brush {
-  Pen, color_of, fill_oval, fill_shape, glow, lamplight, rgb, stroke_lines, stroke_oval, write,
+  Pen, color_of, fill_badge, fill_oval, fill_shape, glow, lamplight, rgb, stroke_lines, stroke_oval,
 }
 import ./layout { Area, Place, Point, place_of, point }
+import ./lettering { Lettering }
 import ./pose { crown }
 import ./scene { Figure, Scene, Stance }
 
@@ -34,11 +35,11 @@ fn point_of(spot: Spot) -> Point { place_of(spot).point() }
 
 // A dancer's tag has her name, and how late her shadow is. It's under her feet, or across her legs
 // if someone stands in front of her. Either way it stays on her own square, and so off the others.
-pub fn tag_at(place: Place, everyone: [Place]) -> Area {
+pub fn tag_at(place: Place, everyone: [Place], lettering: Lettering) -> Area {
   is_behind_someone = everyone.has(place - Place { row: 1.0 })
   Area {
     center: place.point() + point(0.0, if is_behind_someone { -24.0 } else { 25.0 }),
-    reach: point(48.0, 12.5),
+    reach: lettering.tag,
   }
 }
 
@@ -47,21 +48,23 @@ pub fn warning_at(place: Place) -> Area {
   Area { center: place.point() + point(24.0, -54.0), reach: point(14.0, 14.0) }
 }
 
-pub fn paint_name_tags(pen: Pen, scene: Scene) {
+pub fn paint_name_tags(pen: Pen, scene: Scene, lettering: Lettering) {
   everyone = scene.figures.map(figure => figure.body.place)
   for figure in scene.figures {
-    paint_name_tag(pen, figure, tag_at(figure.body.place, everyone))
+    paint_name_tag(pen, figure, tag_at(figure.body.place, everyone, lettering), lettering)
   }
 }
 
-fn paint_name_tag(pen: Pen, figure: Figure, tag: Area) {
+fn paint_name_tag(pen: Pen, figure: Figure, tag: Area, lettering: Lettering) {
   color = color_of(figure.role.troupe).css()
   delay = tag.center + point(tag.reach.x - tag.reach.y, 0.0)
+  band = Area { ..tag, reach: tag.reach - point(0.0, 1.5) }
+  name = lettering.name_for(figure.role)
   pen.global_alpha = figure.opacity
-  stroke_lines(pen, [tag.center - point(tag.reach.x - 11.0, 0.0), delay], "#1d1020", 22.0)
-  write(pen, figure.role.title, tag.center - point(11.0, 0.0), 15.0, color)
+  fill_badge(pen, band, "#1d1020")
+  lettering.write(pen, name, tag.center - point(band.reach.y, 0.0), 15.0, color)
   fill_oval(pen, delay, tag.reach.y, tag.reach.y, color)
-  write(pen, "{figure.delay}", delay + point(0.0, 1.0), 19.0, "#1d1020")
+  lettering.write(pen, "{figure.delay}", delay, 19.0, "#1d1020")
   pen.global_alpha = 1
 }
 
@@ -106,12 +109,12 @@ fn star(center: Point, radius: F64) -> List<Point> {
   })
 }
 
-pub fn paint_warnings(pen: Pen, scene: Scene, guides: Guides) {
+pub fn paint_warnings(pen: Pen, scene: Scene, guides: Guides, lettering: Lettering) {
   for figure in scene.figures {
     if not guides.endangered.has(figure.role) { continue }
     warning = warning_at(figure.body.place)
     fill_oval(pen, warning.center, warning.reach.x, warning.reach.y, alarm.css())
-    write(pen, "!", warning.center + point(0.0, 1.0), 21.0, "#fff")
+    lettering.write(pen, "!", warning.center, 21.0, "#fff")
   }
 }
 

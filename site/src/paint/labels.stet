@@ -1,11 +1,13 @@
 // What's written on a stage that's at rest: whose each shadow is, and where it's going.
 import browser
+import random
 import ../cast { Role }
 import ../performance { Performance }
 import ./arrows { Arrow, PendingStep, clearest_route, paint_pending_steps, steps_in }
-import ./brush { Pen, color_of, fill_oval, write }
-import ./clutter { Crowd, initial_reach, untidy }
-import ./layout { Point, point }
+import ./brush { Pen, color_of, fill_badge }
+import ./clutter { Crowd, untidy }
+import ./layout { Area, Point, point }
+import ./lettering { Lettering }
 import ./pose { resting }
 import ./scene { scene_at, turn_at }
 
@@ -21,15 +23,19 @@ const max_tries = 12
 //
 // In the middle of a turn the initials go with the shadows, while the arrows keep to the cue
 // sheets.
-pub fn labels_at(performance: Performance, playhead: F64) -> Labels {
+pub fn labels_at(performance: Performance, playhead: F64, lettering: Lettering) -> Labels {
   position = performance.positions[turn_at(performance, playhead)]
   apart = scene_at(performance, playhead, _ => resting).figures.filter(it => it.separation() > 0.0)
   var needs = apart.map(it => Need.initial(it.role, it.shadow.place.point()))
     + steps_in(position).map(step => Need.arrow(step))
 
   var tries = List<(Labels, F64)>()
+  var orders = List<List<Need>>(), rng = random.new(0)
   for _ in 0..max_tries {
-    (labels, costs) = lay_out(needs, Crowd(position))
+    // Two that keep pushing each other out would otherwise use up all the tries.
+    if orders.has(needs) { rng.shuffle(edit needs) }
+    orders.push(needs)
+    (labels, costs) = lay_out(needs, Crowd(position, lettering))
     tries.push((labels, costs.sum()))
     squeezed = costs.find_where(cost => cost >= untidy) else break
     need = needs.remove(squeezed)
@@ -82,12 +88,13 @@ fn clearest_place(feet: Point, crowd: Crowd) -> (Point, F64) {
   best
 }
 
-pub fn paint_labels(pen: Pen, labels: Labels) {
-  paint_pending_steps(pen, labels.arrows)
+pub fn paint_labels(pen: Pen, labels: Labels, lettering: Lettering) {
+  paint_pending_steps(pen, labels.arrows, lettering)
   for initial in labels.initials {
     color = color_of(initial.role.troupe).css()
-    fill_oval(pen, initial.center, initial_reach.x, initial_reach.y, color)
-    fill_oval(pen, initial.center, initial_reach.x - 1.5, initial_reach.y - 1.5, "#1d1020")
-    write(pen, initial.role.initial(), initial.center + point(0.0, 1.0), 16.0, color)
+    rim = Area { center: initial.center, reach: lettering.initial }
+    fill_badge(pen, rim, color)
+    fill_badge(pen, Area { ..rim, reach: rim.reach - point(1.5, 1.5) }, "#1d1020")
+    lettering.write(pen, initial.role.initial(), initial.center, 16.0, color)
   }
 }

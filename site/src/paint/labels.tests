@@ -5,7 +5,9 @@ import ../spot { all_spots }
 import ../staging { stage }
 import ./layout { place_of }
 
-pub fn labels_in(position: Position) -> Labels { labels_at(Performance(position), 0.0) }
+pub fn labels_in(position: Position, lettering: Lettering = :small) -> Labels {
+  labels_at(Performance(position), 0.0, lettering)
+}
 
 // Each initial, with the mark that it's nearest to.
 fn initials_of(labels: Labels) -> List<Text> {
@@ -21,15 +23,15 @@ test "a shadow wears her initial just while she's apart from a dancer who is on 
 
   // Odile has been caught, and left her shadow on c5.
   performance = Performance.read(match_b) else panic("that isn't a match")
-  expect initials_of(labels_at(performance, 4.0)) == ["A a1", "O c5", "M f6"]
-  expect initials_of(labels_at(performance, 5.0)) == ["A a1", "M f6"]
+  expect initials_of(labels_at(performance, 4.0, :small)) == ["A a1", "O c5", "M f6"]
+  expect initials_of(labels_at(performance, 5.0, :small)) == ["A a1", "M f6"]
 }
 
 test "in the middle of a turn, the initials are with the shadows as they're drawn" {
   // Aurora's shadow is leaping from c1 to c3, and Clara is just leaving hers.
   performance = Performance.read("c1c3d6d5b1a1") else panic("that isn't a match")
-  expect initials_of(labels_at(performance, 2.0)) == ["A c1", "O d6"]
-  expect initials_of(labels_at(performance, 2.5)) == ["A c2", "C b1", "O d6"]
+  expect initials_of(labels_at(performance, 2.0, :small)) == ["A c1", "O d6"]
+  expect initials_of(labels_at(performance, 2.5, :small)) == ["A c2", "C b1", "O d6"]
 }
 
 test "in any match, each initial is on her own shadow's square" (
@@ -40,6 +42,6 @@ test "in any match, each initial is on her own shadow's square" (
   apart = position.dancers
     .filter(it => it.is_on_stage and it.shadow() != it.spot())
     .sorted_by(it => Int(it.role))
-  expect initials_of(labels_in(position))
+  expect initials_of(labels_in(position, lettering: each(:small, :medium, :large)))
     == apart.map(it => "{it.role.title.first_bytes(1)} {it.shadow().name()}")
 }

@@ -8,6 +8,7 @@ import ./guides {
   Guides, paint_entrances, paint_name_tags, paint_preview, paint_targets, paint_warnings,
 }
 import ./labels { Labels, paint_labels }
+import ./lettering { Lettering }
 import ./lighting
 import ./pose { resting }
 import ./scene { ease, lead_at, scene_at, turn_at }
@@ -19,6 +20,7 @@ pub fn paint_game(
   playhead: F64,
   guides: Guides,
   labels: Labels,
+  lettering: Lettering,
   seconds: F64,
 ) {
   position = performance.now()
@@ -43,9 +45,9 @@ pub fn paint_game(
   theater.paint_proscenium(pen)
 
   // Whatever has to be read goes in front, where no dancer, petal or curtain can hide it.
-  if is_settled { paint_labels(pen, labels) }
-  paint_name_tags(pen, scene)
-  if is_settled { paint_warnings(pen, scene, guides) }
+  if is_settled { paint_labels(pen, labels, lettering) }
+  paint_name_tags(pen, scene, lettering)
+  if is_settled { paint_warnings(pen, scene, guides, lettering) }
 }
 
 // A playhead below 0 has the curtain on its way up. `labels` is none unless the ballet has
@@ -55,6 +57,7 @@ pub fn paint_ballet(
   performance: Performance,
   playhead: F64,
   labels: Labels?,
+  lettering: Lettering,
   seconds: F64,
 ) {
   lead = lead_at(performance, playhead)
@@ -75,6 +78,6 @@ pub fn paint_ballet(
   theater.paint_proscenium(pen)
   if labels is some(shown) {
     theater.paint_coordinates(pen)
-    paint_labels(pen, shown)
+    paint_labels(pen, shown, lettering)
   }
 }
