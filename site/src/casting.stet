@@ -4,7 +4,7 @@ import ./cast { Delay, Role, Troupe, cast_size }
 import ./dancer { Dancer }
 import ./position { Position }
 import ./rulebook
-import ./spot { Spot, all_spots }
+import ./spot { Coordinate, Spot, all_spots }
 
 // What each troupe's delays add up to.
 pub const total_delay = 8
@@ -49,8 +49,17 @@ pub fn Casting.allows_spot(self, spot: Spot) -> Bool {
   is_on_her_rows and not @entrances.any(it => it.spot == spot)
 }
 
-pub fn Casting.delays(self) -> List<Delay> { all_delays.filter(delay => @allows_delay(delay)) }
-pub fn Casting.spots(self) -> List<Spot> { all_spots.filter(spot => @allows_spot(spot)) }
+pub fn Casting.delays(self) -> List<Delay> {
+  claim every delay: Delay { result.has(delay) == @allows_delay(delay) }
+
+  all_delays.filter(delay => @allows_delay(delay))
+}
+
+pub fn Casting.spots(self) -> List<Spot> {
+  claim every spot: Spot { result.has(spot) == @allows_spot(spot) }
+
+  all_spots.filter(spot => @allows_spot(spot))
+}
 
 pub fn Casting.allows(self, entrance: Entrance) -> Bool {
   claim result == rulebook.is_legal_casting(@entrances + [entrance])
@@ -77,6 +86,8 @@ pub fn Casting.rewind(edit self, count: Size) {
 
 // This is none once the casting is finished.
 pub fn Casting.random_entrance(self, seed: Int) -> Entrance? {
+  claim if result is some(entrance) { @allows(entrance) }
+
   var rng = random.new(seed)
   Entrance { role: try @next(), delay: try rng.choice(@delays()), spot: try rng.choice(@spots()) }
 }
@@ -84,6 +95,7 @@ pub fn Casting.random_entrance(self, seed: Int) -> Entrance? {
 // The stage, with those who have entered.
 pub fn Casting.position(self) -> Position {
   claim rulebook.has_entered(@entrances, result)
+  claim never panics
 
   dancers = @entrances.map(it => Dancer(it.role, it.delay, it.spot))
   Position.staged(dancers) else panic("every dancer enters on a mark of her own")
@@ -108,4 +120,32 @@ pub fn Casting.read(notation: [u8]) -> Casting? {
   }
 
   casting
+}
+
+// No choice leaves a player with no way to go on.
+pub proof fn never_gets_stuck(casting: Casting) {
+  require casting.entrances.size < 8
+
+  claim any delay: Delay { casting.allows_delay(delay) }
+  claim any spot: Spot { casting.allows_spot(spot) }
+
+  // Only her partners can be on her back row, and three can't fill four of its marks.
+  spec size = casting.entrances.size
+  spec row: Coordinate = if size % 2 == 0 { 0 } else { 5 }
+  prove every i, it in casting.entrances {
+    if it.spot.row == row { i == size - 2 or i == size - 4 or i == size - 6 }
+  }
+
+  prove casting.allows_spot(Spot { column: 0, row })
+    or casting.allows_spot(Spot { column: 1, row })
+    or casting.allows_spot(Spot { column: 2, row })
+    or casting.allows_spot(Spot { column: 3, row })
+}
+
+// Neither troupe ends up with more dancers or shorter delays than the other.
+pub proof fn is_even_when_finished(casting: Casting, troupe: Troupe) {
+  require casting.next() is none
+
+  claim casting.entrances.count(it => it.role.troupe == troupe) == 4
+  claim casting.entrances.sum(it => if it.role.troupe == troupe { it.delay } else { 0 }) == 8
 }

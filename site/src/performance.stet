@@ -162,6 +162,18 @@ pub proof fn shadow_is_exactly_late(performance: Performance, turn: Size, index:
   trail_slides(performance, turn, index, dancer.delay())
 }
 
+// The delay in that claim is the one that she was cast with, at every turn of a cast match.
+pub proof fn delay_is_as_cast(performance: Performance, casting: Casting, turn: Size) {
+  require performance.casting == casting and turn < performance.positions.size
+
+  claim performance.positions[turn].dancers.size == casting.entrances.size
+  claim every i, dancer in performance.positions[turn].dancers {
+    dancer.role == casting.entrances[i].role and dancer.delay() == casting.entrances[i].delay
+  }
+
+  if turn > 0 { delay_is_as_cast(performance, casting, turn - 1) }
+}
+
 // With each cue, the mark where she stood comes one place nearer to the shadow's end of her trail.
 proof fn trail_slides(performance: Performance, turn: Size, index: Size, cues: Size) {
   require turn + 2 * cues < performance.positions.size
