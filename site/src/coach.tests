@@ -1,6 +1,7 @@
 import test_tabs { TestColor, wait }
 import ./helpers {
-  brightness, click_squares, color_near, detail_of, headline_of, open_duet, square,
+  brightness, casting_b, click_squares, color_near, detail_of, headline_of, open_duet, resume,
+  square,
 }
 
 with test_tabs
@@ -36,4 +37,39 @@ test "a hint finds a free catch, and goes once a move is made" {
   expect headline_of(tab) == "Try Aurora to a5."
   click_squares(tab, "a5")
   expect headline_of(tab) == "Moon's cue. Choose a dancer."
+}
+
+// Aurora is on c5 and Odile on d4. At Sun's next cue, Aurora's shadow is still on a1 if she's 3
+// cues late, and comes to c5 if she's 1.
+fn four_turns_of_b(delay: Int) -> Text {
+  casting_b.replace("3a1", "{delay}a1").replace("1c1", "{4 - delay}c1") + "a1a3c5d4a3c5f6f4"
+}
+
+test "warnings and previews go by the delay that was cast" {
+  set_time_limit(120s)
+  (delay, catch_words, risk_words) =
+    each((3, " catches Odile.", " Sun could then catch Odile."), (1, ".", ""))
+  tab = resume(four_turns_of_b(delay), opening: "cast")
+  click_squares(tab, "c5")
+  tab.hover(square("e5"))
+  expect detail_of(tab).starts_with("Aurora to e5{catch_words}")
+  tab.click("Undo")
+  click_squares(tab, "d4")
+  tab.hover(square("c3"))
+  expect detail_of(tab) == "Odile to c3.{risk_words}"
+}
+
+test "so do the hint and the opponent" {
+  set_time_limit(120s)
+  (delay, to) = each((3, "e5"), (1, "e3"))
+  tab = resume(four_turns_of_b(delay), opening: "cast")
+  tab.click("Hint")
+  wait(300ms)
+  expect headline_of(tab) == "Try Aurora to {to}."
+  tab.close()
+
+  against_page = resume(four_turns_of_b(delay), page_dances: "sun", opening: "cast")
+  wait(1s)
+  expect detail_of(against_page)
+    .starts_with("Aurora leaps to {to}. Aurora and her shadow catch Odile!")
 }

@@ -95,7 +95,8 @@ test "a previous match that can't be read isn't offered, and the current one is 
   tab = resume(match_a)
   before = sheets_of(tab)
   unknown_level = `{"opponent":{"level":"diva","troupe":"sun"},"notation":"c1c3d6d4"}`
-  for text in [`{"notation":"c1`, `{"notation":"c1c6"}`, unknown_level, "7"] {
+  miscast = `{"notation":"3a13c53a1","opening":"cast"}`
+  for text in [`{"notation":"c1`, `{"notation":"c1c6"}`, unknown_level, miscast, "7"] {
     tab.store(:local, "previous", text)
     tab.reload()
     expect offer_in(tab) == [] and sheets_of(tab) == before
