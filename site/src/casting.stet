@@ -4,7 +4,7 @@ import ./cast { Delay, Role, Troupe, cast_size }
 import ./dancer { Dancer }
 import ./position { Position }
 import ./rulebook
-import ./spot { Coordinate, Spot, all_spots }
+import ./spot { Coordinate, Spot, all_spots, stage_size }
 
 // What each troupe's delays add up to.
 pub const total_delay = 8
@@ -90,6 +90,39 @@ pub fn Casting.random_entrance(self, seed: Int) -> Entrance? {
 
   var rng = random.new(seed)
   Entrance { role: try @next(), delay: try rng.choice(@delays()), spot: try rng.choice(@spots()) }
+}
+
+// The casting of a return match, in which each dancer takes her opposite's delay and turned mark.
+pub fn Casting.exchanged(self) -> Casting {
+  require @next() is none
+
+  opposites = List.filled_by(cast_size, i => @entrances[if i % 2 == 0 { i + 1 } else { i - 1 }])
+  turned = opposites.map(it => it.spot.turned())
+  var casting = Casting()
+  for i, role in running_order {
+    spot = if casting.allows_spot(turned[i]) {
+      turned[i]
+    } else {
+      casting.nearest(turned[i], turned)
+    }
+
+    if not casting.enter(Entrance { role, delay: opposites[i].delay, spot }) {
+      panic("her opposite's delay was allowed, and so is her own mark")
+    }
+  }
+
+  casting
+}
+
+// Moon's row 5 turns into row 2, where Sun may not enter. This is the next dancer's mark instead,
+// and a tie goes to the one nearer the middle.
+fn Casting.nearest(self, wanted: Spot, reserved: [Spot]) -> Spot {
+  @spots()
+      .filter(spot => not reserved.has(spot))
+      .min_by(
+        spot => ((spot.column - wanted.column).abs(), (2 * spot.column - stage_size + 1).abs())
+      )
+    else panic("three partners can't fill a row")
 }
 
 // The stage, with those who have entered.

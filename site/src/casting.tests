@@ -1,4 +1,4 @@
-import ./helpers { casting_b }
+import ./helpers { casting_b, casting_c, returned_c }
 import ./spot { mark, pause }
 
 // Casting B's first few entrances.
@@ -75,3 +75,42 @@ test "random castings give every dancer every delay and every square of her rows
 
 // These are cut short, too early, too late, off the stage and one too many.
 expect Casting.read(each("3", "3a", "0a1", "4a1", "3g1", "{casting_b}1b1")) is none
+
+fn exchange(notation: Str) -> Text {
+  (Casting.read(notation) else panic("that isn't a casting")).exchanged().notation()
+}
+
+expect exchange(casting_c) == returned_c and exchange(returned_c) == casting_c
+
+test "a dancer whose opposite was on row 5 takes the nearest square of row 1 that's spare" {
+  // Aurora steps back from d2 to d1, and changing places again leaves Odile on c6.
+  expect exchange(casting_b) == "3d13f61a13c62e11d62b11a6"
+  expect exchange(exchange(casting_b)) == "3a13c63d11f61c12b61f12e6"
+
+  // Kitri's d1 carries over, though she enters later. So Aurora takes c1, and not e1.
+  expect exchange("3a12c53d11f61c13c61f12a6") == "2c13f61a13c63d11d62f11a6"
+
+  // Here c1 and e1 carry over too, and b1 is nearer the middle than f1.
+  expect exchange("3a12c53d11d61c13c61f12b6") == "2b13f61c13c63d11d62e11a6"
+
+  // Aurora enters first, so she takes e1, and Giselle has to go on to d1.
+  expect exchange("3a12a53d11a61c13f51f12b5") == "2e13f61f13c63a11d62d11a6"
+}
+
+test "wherever Moon stood, each delay carries over, and so does each square that the rules allow" {
+  set_time_limit(5m)
+  squares = "a5 b5 c5 d5 e5 f5 a6 b6 c6 d6 e6 f6".words().list()
+  turned = "f2 e2 d2 c2 b2 a2 f1 e1 d1 c1 b1 a1".words().list()
+  for number in 0..12 * 12 * 12 * 12 {
+    picks = [number % 12, number / 12 % 12, number / 144 % 12, number / 1728]
+    if Set.of(picks).size < 4 { continue }
+    before =
+      "3a12{squares[picks[0]]}3d11{squares[picks[1]]}1c13{squares[picks[2]]}1f12{squares[picks[3]]}"
+    after = Casting.read(exchange(before))?.entrances else panic("that isn't a casting")
+    expect after.map(it => it.delay) == [2, 3, 1, 3, 3, 1, 2, 1]
+    for i, pick in picks {
+      expect after[2 * i + 1].spot.name() == ["f6", "c6", "d6", "a6"][i]
+      if pick >= 6 { expect after[2 * i].spot.name() == turned[pick] }
+    }
+  }
+}

@@ -89,6 +89,13 @@ pub const casting_b = "3a13c53d11f61c12b61f12e6"
 // Aurora's last move catches Odile on d4, and it's then Moon's cue.
 pub const match_b = "{casting_b}a1a3c5d4a3c5f6f4c5e5"
 
+// Aurora 3 on a1, Odile 2 on b6, Clara 3 on d1, Myrtha 1 on f6, Kitri 1 on c1, Sylvia 3 on c6,
+// Giselle 1 on f1 and Nikiya 2 on e6.
+pub const casting_c = "3a12b63d11f61c13c61f12e6"
+
+// Casting C, once the troupes have changed places.
+pub const returned_c = "2e13f61a13c63d11d62b11a6"
+
 // Makes each entrance of a list such as "3a13c5".
 pub fn make_entrances(tab: BrowserTab, entrances: Str) {
   for entrance in entrances.bytes.chunks(3) {

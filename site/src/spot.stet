@@ -50,6 +50,11 @@ pub fn Spot.landings(self) -> List<Spot> {
   all_spots.filter(to => @step_to(to).is_danceable())
 }
 
+// Where this mark would be with the stage turned half round.
+pub fn Spot.turned(self) -> Spot {
+  Spot { column: stage_size - 1 - @column, row: stage_size - 1 - @row }
+}
+
 pub fn Spot.is_in_spotlight(self) -> Bool { 2 <= @column <= 3 and 2 <= @row <= 3 }
 
 // A diagonal step to the next mark has length 1, like any other.
