@@ -1,6 +1,6 @@
 .house {
-  /* The stage is as large as it can be while its controls stay in the window. */
-  --stage-width: clamp(26rem, (100dvh - 13rem) * 1000 / 860, 64rem);
+  /* The stage is as large as it can be while two rows of controls stay in the window. */
+  --stage-width: clamp(26rem, (100dvh - 13.8rem) * 1000 / 860, 64rem);
   max-width: calc(var(--stage-width) + 38rem);
   margin-inline: auto;
   padding: 0.6rem 1rem;

@@ -72,7 +72,12 @@ test "random clicking breaks nothing" {
 test "How to play explains casting" {
   tab = open_page()
   tab.click("How to play")
-  for words in ["Sun uses row 1, and Moon row 5 or 6", "add up to exactly 8", "Surprise me"] {
+  for words in [
+    "Sun uses row 1, and Moon row 5 or 6",
+    "add up to exactly 8",
+    "Surprise me",
+    "Change places",
+  ] {
     expect tab.has_text(css(".help"), words)
   }
 }

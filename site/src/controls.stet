@@ -57,8 +57,6 @@ view CastingButtons(troupe: Troupe) {
 }
 
 view MatchButtons() {
-  live opening = game.performance.opening()
-
   <button
     class.primary={game.is_over}
     disabled={game.performance.moves.is_empty()}
@@ -66,13 +64,25 @@ view MatchButtons() {
   >
     <Icon name={icons.sparkles}/>"Watch the ballet"
   </button>
-  if next_challenge() is some(rival) {
-    <button on.click={game.start(rival, @opening)}>"Face the {rival.level.title}"</button>
-  } else if game.is_over {
-    <button on.click={game.start(game.opponent, @opening)}>"Dance again"</button>
+  if game.is_over {
+    <RematchButtons/>
   } else if game.performance.moves.is_empty() and saved.passed_lessons.is_empty() {
     <button class="primary" on.click={game.rehearse(:leap)}>"Teach me"</button>
   }
+}
+
+// These wrap as one, so that they stay side by side.
+view RematchButtons() {
+  live opening = game.performance.opening()
+
+  <div class="controls">
+    if next_challenge() is some(rival) {
+      <button on.click={game.start(rival, @opening)}>"Face the {rival.level.title}"</button>
+    } else {
+      <button on.click={game.start(game.opponent, @opening)}>"Dance again"</button>
+    }
+    <button on.click={game.change_places()}>"Change places"</button>
+  </div>
 }
 
 // Whoever has beaten the page is offered its next level.

@@ -1,4 +1,5 @@
 // The game that's being played, and the dancer that has been chosen in it.
+import widgets/toasts
 import ./cast { Delay, Role }
 import ./casting { Casting, Entrance }
 import ./lessons { Lesson }
@@ -66,8 +67,19 @@ live before_players_move = @on_stage.before_players_move()
 pub live can_undo = @before_players_move is not none
 
 pub fn start(against: Opponent?, opening: Opening) {
-  saved.start_match(against, opening)
+  saved.start_match(Match(against, opening))
   return_to_match()
+}
+
+pub fn change_places() {
+  finished = copy @on_stage
+  saved.start_match(finished.return_match())
+  return_to_match()
+
+  // A remark wouldn't do, since the opponent's first move would clear it at once.
+  if narration.explain_moved_entrances(finished.performance, @performance) is some(reason) {
+    toasts.show(reason, duration: 10s)
+  }
 }
 
 pub fn go_back_to_previous() {

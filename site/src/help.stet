@@ -44,6 +44,10 @@ pub view Help(on.close, children: view()) {
       <b>"Cast your own troupe"</b>
       " from New match. The stage starts empty, and the troupes take turns to bring on a dancer. Choose her delay, 1, 2 or 3, and then an empty square: Sun uses row 1, and Moon row 5 or 6. A troupe's four delays add up to exactly {total_delay}, since short ones are stronger. Entrances cost no cues and earn no roses, and after the eighth Sun has the first cue. “Surprise me” makes the rest of them at random."
     </p>
+    <p>
+      <b>"Change places"</b>
+      " after a match, for a return match from the other side. Each of you keeps her delays, and her starting squares turn with the stage. Sun still uses only row 1, so a dancer from row 5 takes the nearest spare square there."
+    </p>
     <details>
       <summary>"Keys"</summary>
       <p>"Tab to the stage, pick a square with the arrow keys, and press Enter."</p>

@@ -1,5 +1,5 @@
 // Steps and questions that the page tests share.
-import test_tabs { BrowserTab, TestColor, css, open_blank_tab, wait }
+import test_tabs { BoundingBox, BrowserTab, TestColor, css, open_blank_tab, wait }
 import ./paint/layout { picture_width, place_of }
 import ./spot { mark }
 
@@ -37,6 +37,17 @@ pub fn is_amber(color: TestColor) -> Bool { color.r > 230 and color.r - color.b 
 pub fn is_blue(color: TestColor) -> Bool { color.b > 230 and color.b > color.r }
 pub fn brightness(color: TestColor) -> Int { color.r + color.g + color.b }
 
+pub fn is_within(inner: BoundingBox, outer: BoundingBox) -> Bool {
+  outer.x <= inner.x and inner.x + inner.width <= outer.x + outer.width
+    and outer.y <= inner.y and inner.y + inner.height <= outer.y + outer.height
+}
+
+// Resizes the window, and returns its bounds.
+pub fn use_window(tab: BrowserTab, width: Int, height: Int) -> BoundingBox {
+  tab.resize(width, height)
+  BoundingBox { x: 0.0, y: 0.0, width: F64(width), height: F64(height) }
+}
+
 // `against` is a level's name, or "friend".
 pub fn start_match(tab: BrowserTab, against: Str, side: Str? = none, opening: Str? = none) {
   tab.click("New match")
@@ -45,6 +56,23 @@ pub fn start_match(tab: BrowserTab, against: Str, side: Str? = none, opening: St
   if opening is some(kind) { tab.click(css("input[value={kind}]")) }
   tab.click("Raise the curtain")
 }
+
+// What New match says of the previous match, which is nothing if it offers none.
+pub fn offer_in(tab: BrowserTab) -> List<Text> {
+  tab.click("New match")
+  offer = tab.texts(css(".previous small"))
+  expect tab.is_visible("Back to the previous match") == not offer.is_empty()
+  tab.click("Cancel")
+  offer
+}
+
+pub fn go_back(tab: BrowserTab) {
+  tab.click("New match")
+  tab.click("Back to the previous match")
+}
+
+// The players, the score and the queues.
+pub fn sheets_of(tab: BrowserTab) -> List<Text> { tab.texts(css(".sheet h2, .sheet dd, .line")) }
 
 pub fn rehearse(tab: BrowserTab, lesson: Str) {
   tab.click("Rehearsals")
@@ -65,9 +93,9 @@ pub const busy_match = "d1d3c6c4b1a2e6f5d3e4c4b3"
 
 // Opens the page on a saved match. `page_dances` is "sun" or "moon", or none for two people.
 // Without an opening, it's saved as it was before there was casting.
-pub fn resume(notation: Str, page_dances: Str? = none, opening: Str? = none) -> BrowserTab {
+pub fn resume(notation: Str, page_dances: Str? = none, opening: Str? = none, level: Str = "understudy") -> BrowserTab {
   more = opening.map(it => `,"opening":"` + it + `"`) else ""
-  opponent = page_dances.map(it => `{"level":"understudy","troupe":"` + it + `"}`) else "null"
+  opponent = page_dances.map(it => `{"level":"` + level + `","troupe":"` + it + `"}`) else "null"
   tab = open_blank_tab()
   tab.set_frame_rate(4)
   tab.store(
@@ -92,6 +120,9 @@ pub const match_b = "{casting_b}a1a3c5d4a3c5f6f4c5e5"
 // Aurora 3 on a1, Odile 2 on b6, Clara 3 on d1, Myrtha 1 on f6, Kitri 1 on c1, Sylvia 3 on c6,
 // Giselle 1 on f1 and Nikiya 2 on e6.
 pub const casting_c = "3a12b63d11f61c13c61f12e6"
+
+// Sun wins by three catches to none.
+pub const match_c = "{casting_c}f1d3e6c4d3b5c6c5b5d5f6e5d5f5"
 
 // Casting C, once the troupes have changed places.
 pub const returned_c = "2e13f61a13c63d11d62b11a6"

@@ -10,6 +10,19 @@ pub fn Match.new(opponent: Opponent?, opening: Opening) -> Match {
   Match { opponent, performance: Performance.open(opening) }
 }
 
+// The same players, each with the other's troupe. A casting has to be finished to carry over.
+pub fn Match.return_match(self) -> Match {
+  require @performance.next_to_enter() is none
+
+  Match {
+    opponent: @opponent.map(it => Opponent { ..it, troupe: it.troupe.rival() }),
+    performance: match @performance.casting {
+      some(casting) => Performance.cast(casting.exchanged())
+      none => Performance.open(:classic)
+    },
+  }
+}
+
 // The performance as it was before a person's last move or entrance. Undo goes back to it, and a
 // match without one isn't kept.
 pub fn Match.before_players_move(self) -> Performance? {

@@ -121,3 +121,12 @@ pub fn explain_refused_entrance(casting: Casting, role: Role, spot: Spot) -> Tex
   rows = if role.troupe == :sun { "row 1" } else { "row 5 or 6" }
   "{role.title} enters on {rows}, like all of {role.troupe.title}'s dancers."
 }
+
+// Why some of a return match's dancers aren't just where the turned stage would put them.
+pub fn explain_moved_entrances(finished: Performance, returned: Performance) -> Text? {
+  turned = (try finished.casting).entrances.map(it => it.spot.turned())
+  moved = (try returned.casting).entrances.filter(it => not turned.has(it.spot)).map(it => it.role)
+  if moved.is_empty() { return none }
+  verb = if moved.size == 1 { "starts" } else { "start" }
+  "Sun can't enter on row 2, so {names_of(moved)} {verb} on row 1."
+}

@@ -1,8 +1,8 @@
 import random
 import test_tabs { BrowserTab, becomes_true, css, wait }
 import ./helpers {
-  click_squares, detail_of, headline_of, make_entrances, match_a, match_b, open_page, rehearse,
-  resume, start_match,
+  click_squares, detail_of, go_back, headline_of, make_entrances, match_a, match_b, offer_in,
+  open_page, rehearse, resume, sheets_of, start_match,
 }
 import ./spot { all_spots }
 
@@ -25,23 +25,6 @@ test "a new match offers the players of the last one, whatever has been on the s
   tab.click("Raise the curtain")
   expect tab.texts(css(".sheet h2")) == players
 }
-
-// What the dialog says of the previous match, which is nothing if it offers none.
-fn offer_in(tab: BrowserTab) -> List<Text> {
-  tab.click("New match")
-  offer = tab.texts(css(".previous small"))
-  expect tab.is_visible("Back to the previous match") == not offer.is_empty()
-  tab.click("Cancel")
-  offer
-}
-
-fn go_back(tab: BrowserTab) {
-  tab.click("New match")
-  tab.click("Back to the previous match")
-}
-
-// The players, the score and the queues.
-fn sheets_of(tab: BrowserTab) -> List<Text> { tab.texts(css(".sheet h2, .sheet dd, .line")) }
 
 test "the previous match outlasts a reload, and matches in which no person moved" {
   set_time_limit(5m)

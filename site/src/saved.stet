@@ -69,9 +69,9 @@ fn follow_other_tab() {
   game.follow_other_tab()
 }
 
-pub fn start_match(against: Opponent?, opening: Opening) {
+pub fn start_match(next: Match) {
   if worth_keeping() is some(left) { @previous_slot.set(left) }
-  keep_match(Match(against, opening))
+  keep_match(next)
 }
 
 pub fn swap_matches() {
