@@ -17,13 +17,25 @@ const running_order: List<Role> = [
 pub data Entrance { role: Role, delay: Delay, spot: Spot }
 
 // The entrances so far. People, the opponent, links and saved matches all make theirs by `enter`.
-pub type Casting { pub readonly entrances: List<Entrance> }
+// A return match has all eight `kept_delays`, in the order of entrance, so that no entrance that's
+// made again after Undo can change one. Any other match has none.
+pub type Casting { pub readonly entrances: List<Entrance>, pub readonly kept_delays: List<Delay> }
   claim rulebook.is_legal_casting(@entrances)
+  claim rulebook.keeps_delays(@entrances, @kept_delays)
 
 pub fn Casting.new() -> Casting {
-  claim result.entrances.is_empty()
+  claim result.entrances.is_empty() and result.kept_delays.is_empty()
 
-  Casting { entrances: [] }
+  Casting { entrances: [], kept_delays: [] }
+}
+
+// This is none if no casting could be finished with those delays.
+fn Casting.keeping(delays: [Delay]) -> Casting? {
+  if delays.is_empty() { return Casting() }
+  [aurora, odile, clara, myrtha, kitri, sylvia, giselle, nikiya] = delays else return none
+  if Int(aurora) + clara + kitri + giselle != total_delay { return none }
+  if Int(odile) + myrtha + sylvia + nikiya != total_delay { return none }
+  Casting { entrances: [], kept_delays: delays }
 }
 
 // Those who haven't entered yet, in their order.
@@ -36,9 +48,10 @@ pub fn Casting.delay_left(self, troupe: Troupe) -> Int {
   total_delay - @entrances.sum(it => if it.role.troupe == troupe { it.delay } else { 0 })
 }
 
-// Whether the next dancer's partners could still share out what she'd leave them.
+// The next dancer has her kept delay, or else any that leaves her partners enough to share out.
 pub fn Casting.allows_delay(self, delay: Delay) -> Bool {
   role = @next() else return false
+  if @kept_delays.get(@entrances.size) is some(kept) { return delay == kept }
   partners = (cast_size - 1 - @entrances.size) / 2
   partners <= @delay_left(role.troupe) - delay <= 3 * partners
 }
@@ -62,7 +75,9 @@ pub fn Casting.spots(self) -> List<Spot> {
 }
 
 pub fn Casting.allows(self, entrance: Entrance) -> Bool {
-  claim result == rulebook.is_legal_casting(@entrances + [entrance])
+  claim result
+    == (rulebook.is_legal_casting(@entrances + [entrance])
+      and rulebook.keeps_delays(@entrances + [entrance], @kept_delays))
 
   @next() == entrance.role and @allows_delay(entrance.delay) and @allows_spot(entrance.spot)
 }
@@ -71,6 +86,7 @@ pub fn Casting.allows(self, entrance: Entrance) -> Bool {
 pub fn Casting.enter(edit self, entrance: Entrance) -> Bool {
   claim result == (old self).allows(entrance)
   claim if result { @entrances == old @entrances + [entrance] } else { identical(self, old self) }
+  claim @kept_delays == old @kept_delays
 
   if not @allows(entrance) { return false }
   @entrances.push(entrance)
@@ -80,6 +96,7 @@ pub fn Casting.enter(edit self, entrance: Entrance) -> Bool {
 // Keeps just the first `count` entrances.
 pub fn Casting.rewind(edit self, count: Size) {
   claim @entrances == (old @entrances)[..min(count, old @entrances.size)]
+  claim @kept_delays == old @kept_delays
 
   if count < @entrances.size { @entrances.truncate(count) }
 }
@@ -98,7 +115,7 @@ pub fn Casting.exchanged(self) -> Casting {
 
   opposites = List.filled_by(cast_size, i => @entrances[if i % 2 == 0 { i + 1 } else { i - 1 }])
   turned = opposites.map(it => it.spot.turned())
-  var casting = Casting()
+  var casting = Casting { entrances: [], kept_delays: opposites.map(it => it.delay) }
   for i, role in running_order {
     spot = if casting.allows_spot(turned[i]) {
       turned[i]
@@ -140,8 +157,8 @@ pub fn Casting.notation(self) -> Text {
 }
 
 // This is none if any of the notation is unreadable or against the rules. It may be half made.
-pub fn Casting.read(notation: [u8]) -> Casting? {
-  var casting = Casting()
+pub fn Casting.read(notation: [u8], kept_delays: [Delay] = []) -> Casting? {
+  var casting = try Casting.keeping(kept_delays)
   for written in notation.chunks(3) {
     entrance = Entrance {
       role: try casting.next(),

@@ -114,3 +114,27 @@ test "wherever Moon stood, each delay carries over, and so does each square that
     }
   }
 }
+
+test "however far a return casting is taken back, it's finished with the same delays" (seed: u32) {
+  before = cast_at_random(seed)
+  var casting = before.exchanged()
+  casting.rewind(each(0..8))
+  while casting.random_entrance(Int(seed) + casting.entrances.size) is some(entrance) {
+    expect casting.delays() == [entrance.delay] and casting.enter(entrance)
+  }
+
+  expect delays_of(casting, :sun) == delays_of(before, :moon)
+  expect delays_of(casting, :moon) == delays_of(before, :sun)
+}
+
+fn delays_of(casting: Casting, troupe: Troupe) -> List<Delay> {
+  casting.entrances.filter(it => it.role.troupe == troupe).map(it => it.delay)
+}
+
+test "a casting can't be read unless its kept delays add up, and its entrances have them" {
+  expect Casting.read("2e1", kept_delays: [2, 3, 1, 3, 3, 1, 2, 1])?.delays() == [3]
+  expect Casting.read("3e1", kept_delays: [2, 3, 1, 3, 3, 1, 2, 1]) is none
+  expect Casting.read("2e1", kept_delays: [2, 3, 1, 3, 3, 1, 3, 1]) is none
+  expect Casting.read("2e1", kept_delays: [2, 3, 1, 3, 3, 1, 2, 2]) is none
+  expect Casting.read("2e1", kept_delays: [2, 3]) is none
+}

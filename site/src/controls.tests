@@ -1,7 +1,7 @@
 import test_tabs { BrowserTab, becomes_true, css, wait }
 import ./helpers {
-  casting_c, click_squares, go_back, headline_of, is_within, match_c, offer_in, open_page, rehearse,
-  resume, sheets_of, use_window,
+  casting_c, click_squares, delay_button, go_back, headline_of, is_within, match_c, offer_in,
+  open_page, rehearse, resume, sheets_of, start_match, use_window,
 }
 
 with test_tabs
@@ -120,6 +120,40 @@ test "the page says who had to step back to row 1, and her match can be read bac
   tab.reload()
   expect lines_of(tab)[0] == "Aurora 2 cues late Shadow {aurora} wait wait"
   expect headline_of(tab) == "Sun's cue. Choose a dancer."
+}
+
+fn delays_of(tab: BrowserTab) -> List<Text> { tab.texts(css(".line h3")) }
+
+test "after Undo, neither a person, the opponent nor Surprise me changes a return match's delays" {
+  set_time_limit(5m)
+  tab = resume(match_c, page_dances: "sun")
+  tab.click("Change places")
+  delays = delays_of(tab)
+  for _ in 0..4 { tab.click("Undo") }
+
+  other = open_page()
+  expect other.count(css(".queue", text: "Yet to enter")) == 8
+  tab.close()
+  other.press("3")
+  expect other.is_disabled("1 cue late") and other.is_disabled("3 cues late")
+  click_squares(other, "c1")
+  wait(1s)
+
+  // It's put away as the previous match, and brought back.
+  start_match(other, "friend")
+  other.reload()
+  go_back(other)
+  other.click("Surprise me")
+  expect delays_of(other) == delays and lines_of(other)[0].contains("Shadow c1")
+}
+
+test "Dance again after a return match lets any delay be chosen" {
+  set_time_limit(120s)
+  tab = resume(match_c)
+  tab.click("Change places")
+  click_squares(tab, "b1 d3 d6 f4 d3 d5 c6 e4 d1 f3 f4 f2 e1 e2 f2 d2")
+  tab.click("Dance again")
+  expect [1, 2, 3].all(delay => tab.is_enabled(delay_button(delay)))
 }
 
 test "a browser with no room to keep the finished match doesn't lose it" {

@@ -38,8 +38,10 @@ pub fn is_blue(color: TestColor) -> Bool { color.b > 230 and color.b > color.r }
 pub fn brightness(color: TestColor) -> Int { color.r + color.g + color.b }
 
 pub fn is_within(inner: BoundingBox, outer: BoundingBox) -> Bool {
-  outer.x <= inner.x and inner.x + inner.width <= outer.x + outer.width
-    and outer.y <= inner.y and inner.y + inner.height <= outer.y + outer.height
+  outer.x <= inner.x
+    and inner.x + inner.width <= outer.x + outer.width
+    and outer.y <= inner.y
+    and inner.y + inner.height <= outer.y + outer.height
 }
 
 // Resizes the window, and returns its bounds.
@@ -93,7 +95,12 @@ pub const busy_match = "d1d3c6c4b1a2e6f5d3e4c4b3"
 
 // Opens the page on a saved match. `page_dances` is "sun" or "moon", or none for two people.
 // Without an opening, it's saved as it was before there was casting.
-pub fn resume(notation: Str, page_dances: Str? = none, opening: Str? = none, level: Str = "understudy") -> BrowserTab {
+pub fn resume(
+  notation: Str,
+  page_dances: Str? = none,
+  opening: Str? = none,
+  level: Str = "understudy",
+) -> BrowserTab {
   more = opening.map(it => `,"opening":"` + it + `"`) else ""
   opponent = page_dances.map(it => `{"level":"` + level + `","troupe":"` + it + `"}`) else "null"
   tab = open_blank_tab()

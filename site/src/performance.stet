@@ -1,6 +1,6 @@
 // A whole match: its casting, every position so far, and the moves that led from each to the next.
 import json { Json }
-import ./cast { Role, Troupe }
+import ./cast { Delay, Role, Troupe }
 import ./casting { Casting, Entrance }
 import ./dancer { Dancer }
 import ./position { Move, Position }
@@ -64,7 +64,9 @@ pub fn Performance.enter(edit self, entrance: Entrance) -> Bool {
   claim result == (old @casting is some(before) and before.allows(entrance))
   claim if not result { identical(self, old self) }
   claim if result and old @casting is some(before) {
-    @casting is some(after) and after.entrances == before.entrances + [entrance]
+    @casting is some(after)
+      and after.entrances == before.entrances + [entrance]
+      and after.kept_delays == before.kept_delays
   }
 
   var casting = copy @casting else return false
@@ -123,17 +125,21 @@ pub fn Performance.notation(self) -> Text {
 
 // Plays the notation out from the opening. It's none if any of it is unreadable or against the
 // rules. `opening` is for a notation without entrances, which may be a casting that has just begun.
-pub fn Performance.read(notation: Str, opening: Opening = :classic) -> Performance? {
+pub fn Performance.read(
+  notation: Str,
+  opening: Opening = :classic,
+  kept_delays: [Delay] = [],
+) -> Performance? {
   // An entrance begins with a digit, and a move with a letter.
   first_move = notation.bytes.chunks(3).list().find_where(it => not it[0].is_digit())
   cut = first_move.map(it => 3 * it) else notation.size
   (entrances, moves) = (notation.bytes[..cut], notation.bytes[cut..])
   if moves.size % 4 != 0 { return none }
 
-  var performance = if entrances.is_empty() {
-    Performance.open(opening)
+  var performance = if entrances.is_empty() and opening == :classic {
+    Performance.open(:classic)
   } else {
-    Performance.cast(try Casting.read(entrances))
+    Performance.cast(try Casting.read(entrances, kept_delays: kept_delays))
   }
 
   for pair in moves.chunks(4) {

@@ -2,7 +2,7 @@
 //
 // It repeats the code's numbers and tests on purpose, so that one slip can't change both. It does
 // call `is_between`, `rival` and `Score.of`, which have claims of their own.
-import ./cast { Role, Troupe }
+import ./cast { Delay, Role, Troupe }
 import ./casting { Entrance }
 import ./dancer { Dancer }
 import ./position { Move, Position }
@@ -178,6 +178,16 @@ spec fn can_add_up(entrances: [Entrance], first: Int) -> Bool {
 
 spec fn may_be(entrances: [Entrance], index: Int, delay: Int) -> Bool {
   if 0 <= index < entrances.size { entrances[index].delay == delay } else { true }
+}
+
+// A return match has eight delays that keep rule 3, and each entrance has its own. Any other match
+// has none.
+pub spec fn keeps_delays(entrances: [Entrance], kept: [Delay]) -> Bool {
+  kept.is_empty()
+    or (kept.size == 8
+      and kept[0] + kept[2] + kept[4] + kept[6] == 8
+      and kept[1] + kept[3] + kept[5] + kept[7] == 8
+      and every i in 0..8 { may_be(entrances, i, kept[i]) })
 }
 
 // Casting's rule 4: just these dancers are on the stage, each with her shadow at her feet and as

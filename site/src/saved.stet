@@ -1,6 +1,7 @@
 // What the browser keeps from one visit to the next.
 import json { Json }
 import storage
+import ./cast { Delay }
 import ./game
 import ./lessons { Lesson }
 import ./matches { Match }
@@ -9,18 +10,25 @@ import ./search { Opponent }
 
 // Only the entrances and moves are kept. They're played out again on loading, so the rules check
 // every one.
-data SavedMatch is Json { opponent: Opponent?, notation: Text, opening: Opening = :classic }
+data SavedMatch is Json {
+  opponent: Opponent?,
+  notation: Text,
+  opening: Opening = :classic,
+  kept_delays: List<Delay> = [],
+}
 
 fn SavedMatch.of(played: Match) -> SavedMatch {
   SavedMatch {
     opponent: played.opponent,
     notation: played.performance.notation(),
     opening: played.performance.opening(),
+    kept_delays: played.performance.casting?.kept_delays else [],
   }
 }
 
 fn SavedMatch.read(self) -> Match? {
-  Match { opponent: @opponent, performance: try Performance.read(@notation, opening: @opening) }
+  performance = try Performance.read(@notation, opening: @opening, kept_delays: @kept_delays)
+  Match { opponent: @opponent, performance }
 }
 
 const first_match = SavedMatch {
