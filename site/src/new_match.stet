@@ -26,69 +26,71 @@ pub view NewMatch(on.close) {
     on.close()
   }
 
-  <dialog.Dialog aria-label="Set up a match" on.close={on.close()}>
+  <dialog.Dialog class="setup" aria-label="Set up a match" on.close={on.close()}>
     <form on.submit={begin()}>
       <h2>"Tonight's performance"</h2>
-      <fieldset>
-        <legend>"Dance against"</legend>
-        for choice in Level.all {
+      <div class="choices">
+        <fieldset>
+          <legend>"Dance against"</legend>
+          for choice in Level.all {
+            <label>
+              <input
+                type="radio"
+                name="level"
+                value={choice.name}
+                checked={@level == choice}
+                on.change={@level = choice}
+              />
+              <span>"The {choice.title} " <small>{choice.reputation}</small></span>
+            </label>
+          }
           <label>
             <input
               type="radio"
               name="level"
-              value={choice.name}
-              checked={@level == choice}
-              on.change={@level = choice}
+              value="friend"
+              checked={@level is none}
+              on.change={@level = none}
             />
-            <span>"The {choice.title} " <small>{choice.reputation}</small></span>
+            <span>"A friend " <small>"takes turns with you at this screen."</small></span>
           </label>
-        }
-        <label>
-          <input
-            type="radio"
-            name="level"
-            value="friend"
-            checked={@level is none}
-            on.change={@level = none}
-          />
-          <span>"A friend " <small>"takes turns with you at this screen."</small></span>
-        </label>
-      </fieldset>
-      <fieldset disabled={@level is none}>
-        <legend>"Your troupe"</legend>
-        for troupe in Troupe.all {
-          <label>
-            <input
-              type="radio"
-              name="side"
-              value={troupe.name}
-              checked={@side == troupe}
-              on.change={@side = troupe}
-            />
-            <span>
-              "{troupe.title} "
-              <small>
-                if troupe == :sun { "moves first." } else { "moves second." }
-              </small>
-            </span>
-          </label>
-        }
-      </fieldset>
-      <fieldset>
-        <legend>"Opening"</legend>
-        for choice in Opening.all {
-          <label>
-            <input
-              type="radio"
-              name="opening"
-              value={choice.name}
-              checked={@opening == choice}
-              on.change={@opening = choice}
-            />
-            <span>"{choice.title} " <small>{choice.summary}</small></span>
-          </label>
-        }
-      </fieldset>
+        </fieldset>
+        <fieldset disabled={@level is none}>
+          <legend>"Your troupe"</legend>
+          for troupe in Troupe.all {
+            <label>
+              <input
+                type="radio"
+                name="side"
+                value={troupe.name}
+                checked={@side == troupe}
+                on.change={@side = troupe}
+              />
+              <span>
+                "{troupe.title} "
+                <small>
+                  if troupe == :sun { "moves first." } else { "moves second." }
+                </small>
+              </span>
+            </label>
+          }
+        </fieldset>
+        <fieldset>
+          <legend>"Opening"</legend>
+          for choice in Opening.all {
+            <label>
+              <input
+                type="radio"
+                name="opening"
+                value={choice.name}
+                checked={@opening == choice}
+                on.change={@opening = choice}
+              />
+              <span>"{choice.title} " <small>{choice.summary}</small></span>
+            </label>
+          }
+        </fieldset>
+      </div>
       <footer>
         <button type="button" on.click={on.close()}>"Cancel"</button>
         <button class="primary">"Raise the curtain"</button>

@@ -1,8 +1,8 @@
 import random
 import test_tabs { BrowserTab, becomes_true, css, wait }
 import ./helpers {
-  click_squares, detail_of, go_back, headline_of, make_entrances, match_a, match_b, offer_in,
-  open_page, rehearse, resume, sheets_of, start_match,
+  click_squares, detail_of, go_back, headline_of, is_within, make_entrances, match_a, match_b,
+  match_c, offer_in, open_page, rehearse, resume, sheets_of, start_match, use_window,
 }
 import ./spot { all_spots }
 
@@ -240,4 +240,28 @@ test "Dance again and Face the… keep a cast match's opening, and cast afresh" 
   expect headline_of(tab) == "Aurora is next, with 8 of Sun's 8 left."
   expect offer_in(tab)
     == ["You as {side} against the Understudy, in a cast match, with 7 turns played."]
+}
+
+test "both ways to leave for a match are in view as the dialog opens, and every choice can be made" {
+  set_time_limit(5m)
+  (width, height) = each((1366, 650), (360, 640), (320, 480))
+
+  // This has the longest description of a previous match.
+  tab = resume(match_c, page_dances: "sun")
+  screen = use_window(tab, width, height)
+  tab.click("Dance again")
+  tab.click("New match")
+  wait(1s)
+  frame = tab.bounding_box(css("dialog"))
+  expect is_within(frame, screen)
+  for button in ["Raise the curtain", "Back to the previous match"] {
+    expect is_within(tab.bounding_box(button), frame)
+  }
+
+  for name in "cast classic moon sun understudy soloist principal prima friend".words() {
+    choice = css("input[value={name}]")
+    tab.click(choice)
+    expect tab.is_checked(choice)
+    expect is_within(tab.bounding_box(choice), tab.bounding_box(css(".choices")))
+  }
 }
