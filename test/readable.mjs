@@ -7,6 +7,7 @@ import { checkMatchAround, expectStage } from "./support/stage.mjs";
 
 const matchA = "b1d3c6c4e1c3b6b5c1d2e6e5d2f4e5c5f4e3c5a5";
 const castingB = "3a13c53d11f61c12b61f12e6";
+const castingC = "3a12b63d11f61c13c61f12e6";
 
 async function checkMatchA(tab) {
   await tab.resume(matchA);
@@ -54,6 +55,11 @@ async function checkCrowd(tab) {
   });
 }
 
+async function checkCoordinates(tab) {
+  await tab.resume(castingC);
+  assert.equal(await readCoordinates(tab), "abcdef123456");
+}
+
 async function checkPausedBallet(tab) {
   await tab.visit(`/?ballet=${matchA}`);
   await tab.run(async () => {
@@ -85,6 +91,7 @@ await withTab(async tab => {
     await checkCrowd(tab);
     await checkMatchA(tab);
     await checkMatchB(tab);
+    await checkCoordinates(tab);
     await checkPausedBallet(tab);
   }
 

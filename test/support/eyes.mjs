@@ -95,6 +95,11 @@ function findSquares() {
 const distance = (one, other) => Math.hypot(one.x - other.x, one.y - other.y);
 const least = (items, key) => items.reduce((best, it) => (key(it) < key(best) ? it : best));
 
+// The floor's letters and numbers are round its edge.
+const isOnFloor = word => squares.some(it => distance(it, word) < 60);
+
+const leastPixelsIn = async tab => ((await tab.run(() => innerWidth)) >= 360 ? 9 : 0);
+
 // Returns lists such as ["e3 Aurora 1"], ["f4 A"], ["c3"] and ["f4 to e3 in 1"]. A word goes with
 // the square or the arrow that it's nearest to, as it would for a player. `hidden` has the words
 // that can't be read whole, or that are under 9 pixels in a window of 360 or more.
@@ -103,9 +108,6 @@ export async function readStage(tab) {
   const squareAt = point => least(squares, it => distance(it, point)).name;
   const arrowAt = point => least(dotted, dots => Math.min(...dots.map(it => distance(it, point))));
   const matching = pattern => words.filter(word => pattern.test(word.text));
-
-  // The rows' numbers are to the left of the floor.
-  const isOnFloor = word => squares.some(it => distance(it, word) < 60);
   const digits = matching(/^\d+$/).filter(isOnFloor);
 
   // A name is just before a delay, and any other capital is a shadow's initial.
@@ -128,7 +130,7 @@ export async function readStage(tab) {
     return [squareAt(dots[0]), "to", squareAt(dots.at(-1)), ...labels].join(" ");
   });
 
-  const leastPixels = (await tab.run(() => innerWidth)) >= 360 ? 9 : 0;
+  const leastPixels = await leastPixelsIn(tab);
   const hidden = [...matching(/^([A-Z]|!|in )/), ...digits]
     .filter(word => word.contrast < 3 || word.pixels < leastPixels)
     .map(word => `${word.text} near ${squareAt(word)}`);
@@ -137,11 +139,15 @@ export async function readStage(tab) {
   return { tags, initials, warnings, arrows, hidden };
 }
 
-// The letters and numbers round the floor of a ballet that can be read, as one string.
+// The letters and numbers round the floor that can be read, as one string.
 export async function readCoordinates(tab) {
   const { words } = await tab.run(lookAtStage);
-  const isCoordinate = word => /^[a-z\d]$/.test(word.text);
-  return words.filter(it => isCoordinate(it) && it.contrast >= 3).map(it => it.text).join("");
+  const leastPixels = await leastPixelsIn(tab);
+  return words
+    .filter(word => /^[a-z\d]$/.test(word.text) && !isOnFloor(word))
+    .filter(word => word.contrast >= 3 && word.pixels >= leastPixels)
+    .map(word => word.text)
+    .join("");
 }
 
 // Every word and icon on the cue sheets, with the number of its pixels that stand out clearly from

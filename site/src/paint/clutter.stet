@@ -5,7 +5,7 @@ import ../spot { all_spots }
 import ./guides { tag_at, warning_at }
 import ./layout { Area, Point, picture_height, picture_width, place_of, point }
 import ./lettering { Lettering }
-import ./theater { coordinates }
+import ./theater { coordinate_areas }
 
 // Each of the first three outweighs any amount of what's below it.
 const unreadable = 1_000_000.0
@@ -36,7 +36,7 @@ pub fn Crowd.new(position: Position, lettering: Lettering) -> Crowd {
   everyone = dancers.map(dancer => place_of(dancer.spot()))
   var crowd = Crowd {
     lettering,
-    words: coordinates.map(((_, at)) => Area { center: at, reach: point(7.0, 10.0) }),
+    words: coordinate_areas(lettering),
     marks: all_spots.map(spot => dot_area(place_of(spot).point())),
   }
 

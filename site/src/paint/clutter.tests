@@ -62,7 +62,7 @@ fn faults_in(position: Position, lettering: Lettering) -> List<Text> {
   var faults = List<Text>()
   for i, initial in initials {
     if words.count(it => it.overlaps(worn[i])) > 1 { faults.push("an initial touches a word") }
-    if coordinates.any(((_, at)) => covers(worn[i], at)) {
+    if coordinate_areas(lettering).any(it => it.overlaps(worn[i])) {
       faults.push("an initial hides a coordinate")
     }
 
@@ -85,7 +85,7 @@ fn faults_in(position: Position, lettering: Lettering) -> List<Text> {
     if not arrow.arc.has(arrow.label) { faults.push("a label is off its arrow") }
     if not is_in_picture(labels[i]) { faults.push("a label is out of the picture") }
     if words.count(it => it.overlaps(labels[i])) > 1 { faults.push("a label touches a word") }
-    if coordinates.any(((_, at)) => covers(labels[i], at)) {
+    if coordinate_areas(lettering).any(it => it.overlaps(labels[i])) {
       faults.push("a label hides a coordinate")
     }
 
@@ -165,6 +165,13 @@ test "wherever two dancers stand, their tags and warnings are apart, and off eve
       expect worn_on(other, is_other_behind, lettering)
         .all(theirs => not worn.any(it => it.overlaps(theirs)))
     }
+  }
+}
+
+test "wherever a dancer stands, her tag and warning are off the floor's letters and numbers" {
+  (is_behind_someone, lettering) = (each(true, false), any_lettering())
+  for worn in all_spots.flat_map(spot => worn_on(spot, is_behind_someone, lettering)) {
+    expect not coordinate_areas(lettering).any(it => it.overlaps(worn))
   }
 }
 

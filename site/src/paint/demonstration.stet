@@ -4,11 +4,13 @@ import ../performance { Performance }
 import ../staging { move_of, stage }
 import ./brush { Pen }
 import ./company
+import ./lettering { Lettering }
 import ./pose { resting }
 import ./scene { scene_at }
 import ./theater
 
 const demonstration = go_round()
+const zoom_percent = 115
 
 fn go_round() -> Performance {
   var performance = Performance(stage("giselle b1, myrtha c1, nikiya f6"))
@@ -25,10 +27,11 @@ pub fn paint_demonstration(pen: Pen, seconds: F64) {
   playhead = if time < 2.0 { time } else { min(2.0 + (time - 2.0) / 3.0, 3.0) }
   scene = scene_at(demonstration, playhead, _ => resting)
 
-  pen.transform(1.15, 0, 0, 1.15, 0, -555)
+  zoom = F64(zoom_percent) / 100.0
+  pen.transform(zoom, 0, 0, zoom, 0, -555)
   theater.paint_set(pen)
   theater.paint_marks(pen)
-  theater.paint_coordinates(pen)
+  theater.paint_coordinates(pen, Lettering.for_canvas(pen.canvas.client_width * zoom_percent / 100))
   company.paint_shadows(pen, scene)
   company.paint_dancers(pen, scene)
 }

@@ -35,7 +35,7 @@ pub fn paint_game(
 
   theater.paint_set(pen)
   theater.paint_marks(pen)
-  theater.paint_coordinates(pen)
+  theater.paint_coordinates(pen, lettering)
   paint_targets(pen, position, guides)
   paint_entrances(pen, guides)
   company.paint_shadows(pen, scene)
@@ -77,7 +77,7 @@ pub fn paint_ballet(
   if playhead < 0.0 { theater.paint_front_curtain(pen, ease(playhead + 1.0)) }
   theater.paint_proscenium(pen)
   if labels is some(shown) {
-    theater.paint_coordinates(pen)
+    theater.paint_coordinates(pen, lettering)
     paint_labels(pen, shown, lettering)
   }
 }

@@ -4,7 +4,10 @@ import ../spot { all_spots, stage_size }
 import ./brush {
   Pen, fade, fill_oval, fill_shape, glow, lamplight, rgb, stroke_lines, trace_lines, write,
 }
-import ./layout { Point, center_stage, floor_point, picture_height, picture_width, place_of, point }
+import ./layout {
+  Area, Point, center_stage, floor_point, picture_height, picture_width, place_of, point,
+}
+import ./lettering { Lettering }
 
 const back_wall = 172.0
 const apron = 826.0
@@ -60,13 +63,22 @@ pub fn paint_marks(pen: Pen) {
 }
 
 // The columns' letters and the rows' numbers, and where each is written.
-pub const coordinates: List<(Text, Point)> = List.filled_by(
+const coordinates: List<(Text, Point)> = List.filled_by(
   stage_size,
   i => ("{Char("abcdef"[i])}", floor_point(F64(i), -0.62)),
 ) + List.filled_by(stage_size, i => ("{i + 1}", floor_point(-0.62, F64(i))))
 
-pub fn paint_coordinates(pen: Pen) {
-  for (text, at) in coordinates { write(pen, text, at, 19.0, "#f3d8b0aa") }
+fn coordinate_size(lettering: Lettering) -> F64 { max(19.0, lettering.least_size) }
+
+pub fn coordinate_areas(lettering: Lettering) -> List<Area> {
+  reach = point(7.0, 10.0) * (coordinate_size(lettering) / 19.0)
+  coordinates.map(((_, at)) => Area { center: at, reach })
+}
+
+pub fn paint_coordinates(pen: Pen, lettering: Lettering) {
+  for (text, at) in coordinates {
+    write(pen, text, at, coordinate_size(lettering), "#f3d8b0aa")
+  }
 }
 
 fn square(column: F64, row: F64, reach: F64) -> List<Point> {
