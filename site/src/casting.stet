@@ -113,18 +113,38 @@ pub fn Casting.random_entrance(self, seed: Int) -> Entrance? {
 pub fn Casting.exchanged(self) -> Casting {
   require @next() is none
 
+  claim rulebook.is_return_casting(@entrances, result.entrances)
+  claim result.kept_delays == result.entrances.map(it => it.delay)
+  claim never panics
+
   opposites = List.filled_by(cast_size, i => @entrances[if i % 2 == 0 { i + 1 } else { i - 1 }])
   turned = opposites.map(it => it.spot.turned())
   var casting = Casting { entrances: [], kept_delays: opposites.map(it => it.delay) }
   for i, role in running_order {
-    spot = if casting.allows_spot(turned[i]) {
-      turned[i]
-    } else {
-      casting.nearest(turned[i], turned)
+    invariant casting.entrances.size == i and casting.kept_delays == opposites.map(it => it.delay)
+    invariant every j, it in casting.entrances {
+      it.delay == opposites[j].delay
+        and (if turned[j].row == 1 {
+          it.spot.row == 0 and not turned.has(it.spot)
+        } else {
+          it.spot == turned[j]
+        })
     }
 
+    prove casting.allows_spot(turned[i]) == (turned[i].row != 1)
+
+    // Each of her three partners holds or reserves at most one mark of row 1.
+    prove if turned[i].row == 1 {
+      casting.is_spare(Spot { column: 0, row: 0 }, turned)
+        or casting.is_spare(Spot { column: 1, row: 0 }, turned)
+        or casting.is_spare(Spot { column: 2, row: 0 }, turned)
+        or casting.is_spare(Spot { column: 3, row: 0 }, turned)
+    }
+
+    wanted = turned[i]
+    spot = if casting.allows_spot(wanted) { wanted } else { casting.nearest_spare(wanted, turned) }
     if not casting.enter(Entrance { role, delay: opposites[i].delay, spot }) {
-      panic("her opposite's delay was allowed, and so is her own mark")
+      panic("her delay is the kept one, and her mark is allowed")
     }
   }
 
@@ -133,13 +153,22 @@ pub fn Casting.exchanged(self) -> Casting {
 
 // Moon's row 5 turns into row 2, where Sun may not enter. This is the next dancer's mark instead,
 // and a tie goes to the one nearer the middle.
-fn Casting.nearest(self, wanted: Spot, reserved: [Spot]) -> Spot {
-  @spots()
-      .filter(spot => not reserved.has(spot))
+fn Casting.nearest_spare(self, wanted: Spot, reserved: [Spot]) -> Spot {
+  proved require any spot: Spot { @is_spare(spot, reserved) }
+
+  claim @is_spare(result, reserved)
+  claim never panics
+
+  all_spots
+      .filter(spot => @is_spare(spot, reserved))
       .min_by(
         spot => ((spot.column - wanted.column).abs(), (2 * spot.column - stage_size + 1).abs())
       )
-    else panic("three partners can't fill a row")
+    else panic("there is a spare mark")
+}
+
+fn Casting.is_spare(self, spot: Spot, reserved: [Spot]) -> Bool {
+  @allows_spot(spot) and not reserved.has(spot)
 }
 
 // The stage, with those who have entered.
@@ -198,4 +227,16 @@ pub proof fn is_even_when_finished(casting: Casting, troupe: Troupe) {
 
   claim casting.entrances.count(it => it.role.troupe == troupe) == 4
   claim casting.entrances.sum(it => if it.role.troupe == troupe { it.delay } else { 0 }) == 8
+}
+
+// However a return match's entrances are taken back and made again, which leaves its kept delays
+// alone, each player's first, second, third and fourth dancers are as late as they were before.
+pub proof fn players_keep_their_delays(finished: Casting, returned: Casting) {
+  require finished.next() is none and returned.next() is none
+  require returned.kept_delays == finished.exchanged().kept_delays
+
+  claim every nth in 0..4 {
+    returned.entrances[2 * nth].delay == finished.entrances[2 * nth + 1].delay
+      and returned.entrances[2 * nth + 1].delay == finished.entrances[2 * nth].delay
+  }
 }

@@ -14,6 +14,11 @@ pub fn Match.new(opponent: Opponent?, opening: Opening) -> Match {
 pub fn Match.return_match(self) -> Match {
   require @performance.next_to_enter() is none
 
+  claim result.opponent?.level == @opponent?.level
+  claim if @opponent is some(rival) { result.opponent?.troupe != rival.troupe }
+  claim result.performance.moves.is_empty()
+  claim result.performance.casting == @performance.casting?.exchanged()
+
   Match {
     opponent: @opponent.map(it => Opponent { ..it, troupe: it.troupe.rival() }),
     performance: match @performance.casting {

@@ -190,6 +190,28 @@ pub spec fn keeps_delays(entrances: [Entrance], kept: [Delay]) -> Bool {
       and every i in 0..8 { may_be(entrances, i, kept[i]) })
 }
 
+// Change places: each dancer takes her opposite's delay, and her square with the stage turned half
+// round. Row 5 is left out, since Sun may not enter on row 2.
+pub spec fn is_return_casting(before: [Entrance], after: [Entrance]) -> Bool {
+  after.size == 8 and every one in before {
+    every other in after {
+      if are_opposites(one.role, other.role) {
+        other.delay == one.delay
+          and (one.spot.row + 1 == 5
+            or (one.spot.column + other.spot.column == 5 and one.spot.row + other.spot.row == 5))
+      }
+    }
+  }
+}
+
+spec fn are_opposites(one: Role, other: Role) -> Bool {
+  is_paired(one, other) or is_paired(other, one)
+}
+
+spec fn is_paired(sun: Role, moon: Role) -> Bool {
+  (sun, moon) is (:aurora, :odile) | (:clara, :myrtha) | (:kitri, :sylvia) | (:giselle, :nikiya)
+}
+
 // Casting's rule 4: just these dancers are on the stage, each with her shadow at her feet and as
 // many waits as her delay. No cue has been spent, and nothing has been earned.
 pub spec fn has_entered(entrances: [Entrance], position: Position) -> Bool {
