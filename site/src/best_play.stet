@@ -64,7 +64,6 @@ pub proof fn best_move_never_misses_a_win(
   is_worth_its_best_move(position, depth)
   spec won = position.after(winning)
   spec next = position.after(best)
-  prove won.turn == next.turn and won.to_move().rival() == position.to_move()
   only_a_loss_is_worst(won, depth - 1)
   only_a_loss_is_worst(next, depth - 1)
 }

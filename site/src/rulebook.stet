@@ -120,11 +120,6 @@ pub proof fn only_one_is_next(before: Position, move: Move, one: Position, other
 
   claim one == other
 
-  prove every i, dancer in one.dancers {
-    dancer.role == other.dancers[i].role and dancer.trail == other.dancers[i].trail
-  }
-
-  prove every i, dancer in one.dancers { dancer.is_on_stage == other.dancers[i].is_on_stage }
   prove one.dancers == other.dancers
 }
 
