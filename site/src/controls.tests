@@ -92,6 +92,15 @@ test "whoever lost match C as Moon to the Prima has the first cue, with her own 
   expect headline_of(tab) == "Your cue, Sun. Choose a dancer."
 }
 
+test "a match that runs to its last cue and is drawn has a return match too" {
+  set_time_limit(120s)
+  tab = resume(casting_c + "a1a2b6b5a2a1b5b6".repeat(12))
+  expect headline_of(tab) == "It's a draw, on catches and on roses."
+  tab.click("Change places")
+  expect lines_of(tab) == returned_lines
+  expect offer_in(tab) == ["Two friends, in a cast match, with 48 turns played."]
+}
+
 test "Change places isn't offered when a rehearsal ends, or at a curtain call" {
   set_time_limit(120s)
   tab = resume(match_c)
