@@ -159,11 +159,8 @@ fn Casting.nearest_spare(self, wanted: Spot, reserved: [Spot]) -> Spot {
   claim @is_spare(result, reserved)
   claim never panics
 
-  all_spots
-      .filter(spot => @is_spare(spot, reserved))
-      .min_by(
-        spot => ((spot.column - wanted.column).abs(), (2 * spot.column - stage_size + 1).abs())
-      )
+  spares = all_spots.filter(spot => @is_spare(spot, reserved))
+  spares.min_by(it => ((it.column - wanted.column).abs(), (2 * it.column - stage_size + 1).abs()))
     else panic("there is a spare mark")
 }
 
