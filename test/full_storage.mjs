@@ -1,10 +1,13 @@
 #!/usr/bin/env node
-// Storage that's really full still takes a shorter text, which a page test's doesn't. So a new
-// match could be saved over the old one, with no room to keep that as the previous match.
+// Storage that's really full still takes a shorter text, which a page test's doesn't. So one match
+// could be saved over another, with no room to keep that one elsewhere.
 import assert from "node:assert/strict";
 import { withTab } from "./support/chromium.mjs";
 
 const matchA = "b1d3c6c4e1c3b6b5c1d2e6e5d2f4e5c5f4e3c5a5";
+const matchC = "3a12b63d11f61c13c61f12e6f1d3e6c4d3b5c6c5b5d5f6e5d5f5";
+const newMatch = ["New match", "Raise the curtain"];
+const goBack = ["New match", "Back to the previous match"];
 
 function fillStorage() {
   let filler = "";
@@ -18,20 +21,60 @@ function fillStorage() {
   }
 }
 
-async function click(label) {
-  [...document.querySelectorAll("button")].find(it => it.textContent === label).click();
-  await new Promise(requestAnimationFrame);
+const freeStorage = () => localStorage.removeItem("filler");
+const scores = async tab => (await tab.texts(".sheet dd")).join(" ");
+
+// The moves of the current match, and of the previous one.
+const savedMoves = () =>
+  ["match", "previous"].map(key => JSON.parse(localStorage.getItem(key))?.notation);
+
+// Opens the page with just these in its storage.
+async function openWith(tab, texts) {
+  await tab.run(texts => {
+    localStorage.clear();
+    for (const [key, text] of Object.entries(texts)) localStorage.setItem(key, text);
+  }, texts);
+  await tab.visit("/");
 }
 
-const scores = () =>
-  [...document.querySelectorAll(".sheet dd")].map(it => it.textContent).join(" ");
+// This is how a match was saved before there was Change places, and it's shorter than today's.
+const oldText = notation => JSON.stringify({ notation, opening: "classic" });
 
-await withTab(async tab => {
+async function checkNewMatch(tab) {
   await tab.resume(matchA);
   await tab.run(fillStorage);
-  for (const label of ["New match", "Raise the curtain"]) await tab.run(click, label);
-
-  assert.equal(await tab.run(scores), "0 0 24 0 0 24");
+  await tab.use(...newMatch);
+  assert.equal(await scores(tab), "0 0 24 0 0 24");
   await tab.visit("/");
-  assert.equal(await tab.run(scores), "0 9 19 0 5 19");
+  assert.equal(await scores(tab), "0 9 19 0 5 19");
+}
+
+async function checkGoingBackFromUnsavedMove(tab, long, isFreed) {
+  await openWith(tab, { match: oldText(long) });
+  const longScores = await scores(tab);
+  await tab.use("New match");
+  await tab.run(() => document.querySelector("[value=classic]").click());
+  await tab.use("Raise the curtain", "c1", "c2");
+  await tab.run(fillStorage);
+  await tab.use("d6", "d5", ...goBack);
+  assert.equal(await scores(tab), longScores);
+  if (isFreed) await tab.run(freeStorage);
+  await tab.visit("/");
+  assert.deepEqual(await tab.run(savedMoves), ["c1c2", long]);
+}
+
+async function checkGoingBackFromOldTexts(tab, isFull) {
+  await openWith(tab, { match: oldText("c1c2"), previous: oldText(matchA) });
+  if (isFull) await tab.run(fillStorage);
+  await tab.use(...goBack);
+  await tab.visit("/");
+  assert.deepEqual(await tab.run(savedMoves), isFull ? ["c1c2", matchA] : [matchA, "c1c2"]);
+}
+
+await withTab(async tab => {
+  await checkNewMatch(tab);
+  for (const flag of [false, true]) {
+    for (const long of [matchA, matchC]) await checkGoingBackFromUnsavedMove(tab, long, flag);
+    await checkGoingBackFromOldTexts(tab, flag);
+  }
 });

@@ -75,6 +75,21 @@ class Tab {
     await this.run(text => localStorage.setItem("match", text), saved);
     await this.visit("/");
   }
+
+  // Sets off each button in turn, with no pointer. It's named by its words, or by its square.
+  async use(...names) {
+    for (const name of names) {
+      await this.run(async name => {
+        const buttons = [...document.querySelectorAll("button")];
+        buttons.find(it => [it.textContent, it.ariaLabel, it.dataset.mark].includes(name)).click();
+        await new Promise(requestAnimationFrame);
+      }, name);
+    }
+  }
+
+  texts(selector) {
+    return this.run(it => [...document.querySelectorAll(it)].map(it => it.textContent), selector);
+  }
 }
 
 export async function withTab(use) {
