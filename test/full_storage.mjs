@@ -9,7 +9,8 @@ const matchC = "3a12b63d11f61c13c61f12e6f1d3e6c4d3b5c6c5b5d5f6e5d5f5";
 const newMatch = ["New match", "Raise the curtain"];
 const goBack = ["New match", "Back to the previous match"];
 
-function fillStorage() {
+// Leaves room for so many characters.
+function fillStorage(room = 0) {
   let filler = "";
   for (let size = 2 ** 23; size >= 1; size /= 2) {
     try {
@@ -19,6 +20,8 @@ function fillStorage() {
       // That much doesn't fit, and half as much may.
     }
   }
+
+  localStorage.setItem("filler", filler.slice(room));
 }
 
 const freeStorage = () => localStorage.removeItem("filler");
@@ -71,10 +74,59 @@ async function checkGoingBackFromOldTexts(tab, isFull) {
   assert.deepEqual(await tab.run(savedMoves), isFull ? ["c1c2", matchA] : [matchA, "c1c2"]);
 }
 
+const newText = notation => JSON.stringify({ notation, opening: "classic", kept_delays: [] });
+
+// Each match here has its own first move, by which it's known, and Sun has the cue in it.
+const [short, middling] = ["c1c2d6d5", "d1d3c6c4b1a2e6f5d3e4c4b3"];
+const firstMoves = notations => notations.filter(it => it).map(it => it.slice(0, 4));
+
+// Whatever was saved, whatever has been done since the storage filled, and however little room is
+// left, each match is still saved after going back. What showed is saved too once there's room.
+async function checkGoingBack(tab, { match, previous, deeds, room }) {
+  const about = JSON.stringify({ match, previous, deeds, room });
+  await openWith(tab, { match, previous });
+  await tab.run(fillStorage, room);
+  await tab.use(...deeds);
+  const before = firstMoves(await tab.run(savedMoves));
+  await tab.use(...goBack);
+  const after = firstMoves(await tab.run(savedMoves));
+  assert.deepEqual([about, before.filter(it => !after.includes(it))], [about, []]);
+
+  await tab.run(freeStorage);
+  await tab.use("Undo");
+  const readBoth = async () => {
+    await tab.use("New match");
+    return tab.texts(".line, .sheet dd, .previous small");
+  };
+  const shown = await readBoth();
+  await tab.visit("/");
+  assert.deepEqual([about, await readBoth()], [about, shown]);
+}
+
+function* drawCases(count) {
+  let seed = 1;
+  const pick = items => items[(seed = (seed * 48271) % 2147483647) % items.length];
+  const notations = [short, middling, matchA];
+  const move = ["d1", "e2"];
+  for (let i = 0; i < count; i++) {
+    const current = pick([short, matchA]);
+    const previous = pick(notations.filter(it => it !== current));
+    const isDamaged = i % 10 === 0;
+    yield {
+      match: isDamaged ? `"${"?".repeat(i)}"` : pick([oldText, newText])(current),
+      previous: pick([oldText, newText])(previous),
+      deeds: isDamaged ? [] : pick([[], goBack, newMatch, [...newMatch, ...move], move, ["Undo"]]),
+      room: pick([0, i % 10, i % 50, 3 * i]),
+    };
+  }
+}
+
 await withTab(async tab => {
   await checkNewMatch(tab);
   for (const flag of [false, true]) {
     for (const long of [matchA, matchC]) await checkGoingBackFromUnsavedMove(tab, long, flag);
     await checkGoingBackFromOldTexts(tab, flag);
   }
+
+  for (const drawn of drawCases(100)) await checkGoingBack(tab, drawn);
 });

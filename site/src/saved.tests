@@ -1,7 +1,8 @@
 import random
 import test_tabs { BrowserTab, css, wait }
 import ./helpers {
-  busy_match, click_squares, detail_of, headline_of, open_duet, open_page, rehearse, resume,
+  busy_match, click_squares, detail_of, go_back, headline_of, open_duet, open_page, rehearse,
+  resume,
 }
 
 with test_tabs
@@ -121,4 +122,19 @@ test "a match that the browser has no room to save stays on the stage" {
   tab.show()
   wait(1s)
   expect detail_of(tab) == "Clara twirls to a1."
+}
+
+test "going back in a tab that couldn't save a move keeps what another tab has saved since" {
+  set_time_limit(120s)
+  tab = resume(busy_match)
+  helpers.start_match(tab, "friend")
+  click_squares(tab, "c1 c2")
+  other = open_page()
+  tab.set_storage_full(true)
+  click_squares(tab, "d6 d5")
+  tab.set_storage_full(false)
+  go_back(other)
+  go_back(tab)
+  expect (tab.stored(:local, "previous") else "").contains(busy_match)
+  expect (tab.stored(:local, "match") else "").contains("c1c2")
 }
