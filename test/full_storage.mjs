@@ -10,31 +10,32 @@ const newMatch = ["New match", "Raise the curtain"];
 const goBack = ["New match", "Back to the previous match"];
 
 // Leaves room for so many characters.
-function fillStorage(room = 0) {
+function fillStorage(room = 0, key = "filler", mostAtOnce = 2 ** 13) {
   let filler = "";
-  for (let size = 2 ** 23; size >= 1; size /= 2) {
+  for (let size = mostAtOnce; size >= 1; size /= 2) {
     try {
-      localStorage.setItem("filler", filler + "x".repeat(size));
+      localStorage.setItem(key, filler + "x".repeat(size));
       filler += "x".repeat(size);
     } catch {
       // That much doesn't fit, and half as much may.
     }
   }
 
-  localStorage.setItem("filler", filler.slice(room));
+  localStorage.setItem(key, filler.slice(room));
 }
 
 const freeStorage = () => localStorage.removeItem("filler");
 const scores = async tab => (await tab.texts(".sheet dd")).join(" ");
+const hasNotice = tab => tab.run(() => document.body.innerText.includes("couldn't be saved"));
 
 // The moves of the current match, and of the previous one.
 const savedMoves = () =>
   ["match", "previous"].map(key => JSON.parse(localStorage.getItem(key))?.notation);
 
-// Opens the page with just these in its storage.
+// Opens the page with just these, and the ballast, in its storage.
 async function openWith(tab, texts) {
   await tab.run(texts => {
-    localStorage.clear();
+    for (const key of Object.keys(localStorage)) if (key !== "ballast") localStorage.removeItem(key);
     for (const [key, text] of Object.entries(texts)) localStorage.setItem(key, text);
   }, texts);
   await tab.visit("/");
@@ -70,6 +71,7 @@ async function checkGoingBackFromOldTexts(tab, isFull) {
   await openWith(tab, { match: oldText("c1c2"), previous: oldText(matchA) });
   if (isFull) await tab.run(fillStorage);
   await tab.use(...goBack);
+  assert.deepEqual([await scores(tab), await hasNotice(tab)], ["0 9 19 0 5 19", isFull]);
   await tab.visit("/");
   assert.deepEqual(await tab.run(savedMoves), isFull ? ["c1c2", matchA] : [matchA, "c1c2"]);
 }
@@ -94,6 +96,7 @@ async function checkGoingBack(tab, { match, previous, deeds, room }) {
 
   await tab.run(freeStorage);
   await tab.use("Undo");
+  assert.deepEqual([about, await hasNotice(tab)], [about, false]);
   const readBoth = async () => {
     await tab.use("New match");
     return tab.texts(".line, .sheet dd, .previous small");
@@ -111,22 +114,30 @@ function* drawCases(count) {
   for (let i = 0; i < count; i++) {
     const current = pick([short, matchA]);
     const previous = pick(notations.filter(it => it !== current));
-    const isDamaged = i % 10 === 0;
+    const isDamaged = i % 5 === 0;
     yield {
-      match: isDamaged ? `"${"?".repeat(i)}"` : pick([oldText, newText])(current),
+      match: isDamaged ? `"${"?".repeat(4 * i)}"` : pick([oldText, newText])(current),
       previous: pick([oldText, newText])(previous),
       deeds: isDamaged ? [] : pick([[], goBack, newMatch, [...newMatch, ...move], move, ["Undo"]]),
-      room: pick([0, i % 10, i % 50, 3 * i]),
+      room: pick([0, i % 10, i % 50, 6 * i]),
     };
   }
 }
 
 await withTab(async tab => {
+  // A small window paints quickly, and the ballast leaves little to fill each time.
+  await tab.resize(200, 200);
+  await tab.visit("/");
+  await tab.run(fillStorage, 5000, "ballast", 2 ** 23);
+
   await checkNewMatch(tab);
   for (const flag of [false, true]) {
     for (const long of [matchA, matchC]) await checkGoingBackFromUnsavedMove(tab, long, flag);
     await checkGoingBackFromOldTexts(tab, flag);
   }
 
-  for (const drawn of drawCases(100)) await checkGoingBack(tab, drawn);
+  // Here, the room that dropping the previous match frees would go to a record of the slots' own.
+  const damaged = `"${"?".repeat(60)}"`;
+  await checkGoingBack(tab, { match: damaged, previous: newText(short), deeds: [], room: 90 });
+  for (const drawn of drawCases(50)) await checkGoingBack(tab, drawn);
 });
