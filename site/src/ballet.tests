@@ -1,7 +1,7 @@
 import test_tabs { css, wait }
 import ./helpers {
-  brightness, click_squares, color_near, detail_of, headline_of, match_a, open_duet, open_page,
-  quick_win, start_match,
+  brightness, click_squares, color_near, detail_of, headline_of, match_a, match_c, open_duet,
+  open_page, quick_win, start_match,
 }
 
 with test_tabs
@@ -72,4 +72,18 @@ test "a caption begins with Next just while the ballet is stopped before its ste
   expect headline_of(tab) == "Next: Clara leaps to d3."
   tab.type("Turn", "10")
   expect headline_of(tab) == "Intermission"
+}
+
+test "paused during a catch, Giselle's sheet goes by her shadow, which has landed on d3" {
+  set_time_limit(120s)
+  tab = open_page("/?ballet={match_c}")
+  tab.type("Turn", "2")
+  tab.click("Play")
+  wait(2s)
+  tab.click("Pause")
+  expect detail_of(tab) == "Turn 3 of 7"
+  expect tab.texts(css("[data-dancer=giselle] .queue")) == ["Shadow d3 2 up and left to b5"]
+  tab.click("Play")
+  wait(15s)
+  expect detail_of(tab) == "Curtain call"
 }

@@ -1,9 +1,11 @@
 import test_tabs { BrowserTab, TestColor, css, wait }
-import ../helpers { brightness, busy_match, color_near, detail_of, match_a, open_page, resume }
+import ../helpers {
+  brightness, busy_match, color_near, detail_of, match_a, match_c, open_page, resume,
+}
 import ../performance { Performance, entrances_of, improvise }
 import ../spot { all_spots }
 import ../staging { stage }
-import ./labels { labels_in }
+import ./labels { labels_at, labels_in }
 import ./layout { picture_height, picture_width }
 
 fn nearest_mark(to: Point) -> Text {
@@ -16,6 +18,13 @@ test "both troupes' pending steps have arrows, and the pauses count toward their
     it => "{it.troupe.name} {nearest_mark(it.arc[0])}-{nearest_mark(it.arc[24])} in {it.cues}"
   )
   expect shown == ["sun d1-d3 in 1", "sun d3-e4 in 3", "moon e6-c4 in 2"]
+}
+
+test "during match C's first catch, the only arrow is Giselle's, from d3 to b5" {
+  performance = Performance.read(match_c) else panic("that isn't a match")
+  shown = labels_at(performance, each(2.4, 2.7, 2.99), :small).arrows
+    .map(it => "{nearest_mark(it.arc[0])}-{nearest_mark(it.arc[24])} in {it.cues}")
+  expect shown == ["d3-b5 in 1"]
 }
 
 test "a step that's pending twice has two labels that can both be read" {
