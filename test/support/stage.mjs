@@ -77,3 +77,16 @@ export async function checkMatchAround(tab, center, casting = "") {
   await checkAgainstSheets(tab);
   assert.deepEqual((await readSheets(tab)).faint, []);
 }
+
+// A ballet has no tags or warnings. A dancer who has been caught has nothing pending, though her
+// shadow keeps her initial while they leave.
+export async function checkStoppedBallet(tab) {
+  const [about] = await tab.texts(".detail");
+  const gone = (await tab.texts(".gone h3")).map(name => name[0]);
+  const sheets = await tab.run(stageFromSheets);
+  const { initials, arrows, hidden } = await readStage(tab);
+  assert.deepEqual(
+    { about, initials: initials.filter(it => !gone.includes(it.at(-1))), arrows, hidden },
+    { about, initials: sheets.initials, arrows: sheets.arrows, hidden: [] },
+  );
+}
