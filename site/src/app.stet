@@ -12,6 +12,7 @@ import ./help { Help }
 import ./new_match { NewMatch }
 import ./opponent
 import ./orchestra { SoundButton }
+import ./paint/scene { position_at }
 import ./prompter { Prompter, Surtitles }
 import ./rehearsals { Rehearsals }
 import ./speakers { Speakers, WebAudio }
@@ -35,7 +36,7 @@ view Page() {
       </div>
       for troupe in Troupe.all {
         if ballet.show is some(show) {
-          position = show.positions[ballet.turn]
+          position = position_at(show, ballet.shown_playhead)
           <CueSheet
             position={position}
             waiting={[]}

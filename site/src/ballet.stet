@@ -22,6 +22,13 @@ pub live turn = @show.map(it => scene.turn_at(it, @playhead)) else 0
 pub live is_curtain_down = not @is_playing and @playhead == overture
 pub live is_dancing = @is_playing and @playhead >= 0.0 and @turn < @length
 
+// A step in the air is neither pending nor taken, so a paused ballet shows it landed. The playhead
+// stays where it was, so that Play skips no note.
+pub live shown_playhead = match @show {
+  some(show) if not @is_playing => scene.landed(show, @playhead)
+  else => @playhead
+}
+
 // The slider stops the ballet here, where the turn's step hasn't begun.
 pub live is_before_step = not @is_playing and @playhead == F64(@turn)
 

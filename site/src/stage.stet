@@ -27,7 +27,7 @@ var lettering = Lettering.small
 live game_labels = labels_at(game.performance, F64(game.performance.moves.size), @lettering)
 
 live ballet_labels: Labels? = match ballet.show {
-  some(show) if ballet.is_studied => labels_at(show, ballet.playhead, @lettering)
+  some(show) if ballet.is_studied => labels_at(show, ballet.shown_playhead, @lettering)
   else => none
 }
 
@@ -51,7 +51,7 @@ fn paint(pen: Pen, seconds: F64) {
   if @lettering != fitting { @lettering = fitting }
   match ballet.show {
     some(show) =>
-      picture.paint_ballet(pen, show, ballet.playhead, @ballet_labels, @lettering, seconds)
+      picture.paint_ballet(pen, show, ballet.shown_playhead, @ballet_labels, @lettering, seconds)
     none => picture.paint_game(
       pen, game.performance, game.playhead, @guides, @game_labels, @lettering, seconds,
     )

@@ -9,7 +9,7 @@ import ./clutter { Crowd, untidy }
 import ./layout { Area, Point, point }
 import ./lettering { Lettering }
 import ./pose { resting }
-import ./scene { scene_at, turn_at }
+import ./scene { position_at, scene_at }
 
 pub data Initial { role: Role, center: Point }
 pub data Labels { initials: List<Initial> = [], arrows: List<Arrow> = [] }
@@ -20,11 +20,8 @@ const max_tries = 12
 
 // Each initial and arrow takes the clearest place that's left. If one finds no room, they start
 // over with that one first. This is too slow to do at every frame.
-//
-// In the middle of a turn the initials go with the shadows, while the arrows keep to the cue
-// sheets.
 pub fn labels_at(performance: Performance, playhead: F64, lettering: Lettering) -> Labels {
-  position = performance.positions[turn_at(performance, playhead)]
+  position = position_at(performance, playhead)
   apart = scene_at(performance, playhead, _ => resting).figures.filter(it => it.separation() > 0.0)
   var needs = apart.map(it => Need.initial(it.role, it.shadow.place.point()))
     + steps_in(position).map(step => Need.arrow(step))

@@ -4,6 +4,7 @@ import math { pi, tau }
 import ../cast { Delay, Role }
 import ../dancer { Dancer }
 import ../performance { Performance }
+import ../position { Position }
 import ../spot { Spot }
 import ../waltz { bars_in_turn }
 import ./layout { Place, center_stage, place_of }
@@ -41,6 +42,23 @@ pub fn turn_at(performance: Performance, playhead: F64) -> Int {
 pub fn bars_into_turn(performance: Performance, playhead: F64) -> F64 {
   turn = turn_at(performance, playhead)
   (playhead - F64(turn)) * F64(bars_in_turn(performance, turn))
+}
+
+// A turn's step lands at the end of its first bar, and any catch comes after that.
+fn landing_in(performance: Performance, turn: Size) -> F64 {
+  F64(turn) + 1.0 / F64(bars_in_turn(performance, turn))
+}
+
+// The position whose queues go with the shadows, as they last landed.
+pub fn position_at(performance: Performance, playhead: F64) -> read Position {
+  turn = turn_at(performance, playhead)
+  performance.positions[if playhead < landing_in(performance, turn) { turn } else { turn + 1 }]
+}
+
+// Brings a step that has begun to its landing.
+pub fn landed(performance: Performance, playhead: F64) -> F64 {
+  turn = turn_at(performance, playhead)
+  if playhead > F64(turn) { max(playhead, landing_in(performance, turn)) } else { playhead }
 }
 
 // Moves a playhead on. It stops where the next turn starts, so even a long frame skips none.

@@ -1,3 +1,4 @@
+import ../performance { improvise }
 import ../spot { mark }
 import ./acting { corps_pose }
 
@@ -27,4 +28,24 @@ test "a dancer who is caught stays until the step has landed, and then goes" {
   expect figure_at(notation, 2.95, :odile).opacity < 0.2
   expect not scene_at(performed(notation), 3.0, corps_pose).figures
     .any(figure => figure.role == :odile)
+}
+
+test "wherever any match is stopped, everyone stands where the position that's shown has her" (
+  choices: List<u8>,
+  cast_seed: u32,
+  share: u8,
+) {
+  performance = improvise(choices, cast_seed: each(none, some(cast_seed)))
+  for turn in 0..performance.moves.size {
+    playhead = landed(performance, F64(turn) + F64(share) / 256.0)
+    position = position_at(performance, playhead)
+    expect position.turn == if share == 0 { turn } else { turn + 1 }
+    figures = scene_at(performance, playhead, corps_pose).figures
+    for dancer in position.dancers.filter(it => it.is_on_stage) {
+      expect figures.any(it => {
+        (it.role, it.body.place, it.shadow.place)
+          == (dancer.role, place_of(dancer.spot()), place_of(dancer.shadow()))
+      })
+    }
+  }
 }
