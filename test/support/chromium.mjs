@@ -68,10 +68,10 @@ class Tab {
     });
   }
 
-  // Opens the page on a saved match between friends.
-  async resume(notation) {
+  // Opens the page on a saved match, which is between friends unless there's an opponent.
+  async resume(notation, opponent = null) {
     await this.visit("/");
-    const saved = JSON.stringify({ opponent: null, notation });
+    const saved = JSON.stringify({ opponent, notation });
     await this.run(text => localStorage.setItem("match", text), saved);
     await this.visit("/");
   }
@@ -85,6 +85,25 @@ class Tab {
         await new Promise(requestAnimationFrame);
       }, name);
     }
+  }
+
+  // Clicks or taps a point of the window, so many milliseconds after the last time. The events carry
+  // their own times, so a slow machine can't stretch the gap.
+  async press({ x, y }, { isTouch = false, after = 1000 } = {}) {
+    this.pressedAt = (this.pressedAt ?? Date.now()) + after;
+    const [down, up] = [0, 40].map(it => ({ timestamp: (this.pressedAt + it) / 1000 }));
+    if (isTouch) {
+      const touch = event => this.send("Input.dispatchTouchEvent", event);
+      await touch({ ...down, type: "touchStart", touchPoints: [{ x, y, radiusX: 12, radiusY: 12 }] });
+      await touch({ ...up, type: "touchEnd", touchPoints: [] });
+    } else {
+      const mouse = event => this.send("Input.dispatchMouseEvent", { x, y, ...event });
+      await mouse({ ...down, type: "mouseMoved" });
+      await mouse({ ...down, type: "mousePressed", button: "left", clickCount: 1 });
+      await mouse({ ...up, type: "mouseReleased", button: "left", clickCount: 1 });
+    }
+
+    await this.run(() => new Promise(requestAnimationFrame));
   }
 
   texts(selector) {
