@@ -3,6 +3,8 @@
 import assert from "node:assert/strict";
 import { withTab } from "./support/chromium.mjs";
 
+const matchA = "b1d3c6c4e1c3b6b5c1d2e6e5d2f4e5c5f4e3c5a5";
+
 // This runs in the page. It's a point of the window, so many pixels below a square's mark. `up` is
 // in the picture's own units.
 function pointNear(name, { below = 0, up = 0 }) {
@@ -43,7 +45,80 @@ async function checkPreview(tab) {
   assert.equal(await prompterOf(tab), "Where should Aurora go? Aurora to c2.");
 }
 
+// This runs in the page, before the page does. It notes each frame's rings, which are the only ovals
+// that are stroked.
+function watchRings() {
+  const pen = CanvasRenderingContext2D.prototype;
+  const after = (name, note) => {
+    const paint = pen[name];
+    pen[name] = function (...args) {
+      paint.apply(this, args);
+      note(this, ...args);
+    };
+  };
+
+  let oval;
+  after("setTransform", () => (window.rings = []));
+  after("beginPath", () => (oval = null));
+  after("ellipse", (_, x, y, across, down) => (oval = { x, y, across, down }));
+  after("stroke", it => oval && rings.push({ ...oval, rim: it.lineWidth / 2 }));
+}
+
+// This runs in the page. It chooses each dancer in turn, and tries every pixel in and around each of
+// her rings. One in a ring has to go to its square, and one clear of it where it went before.
+async function findStrayPixels() {
+  const squareAt = (x, y) => document.elementFromPoint(x, y).closest("[data-mark]")?.dataset.mark;
+  const click = async button => {
+    button.click();
+    for (const _ of [1, 2]) await new Promise(requestAnimationFrame);
+  };
+
+  const stage = document.querySelector(".stage canvas").getBoundingClientRect();
+  const zoom = stage.width / 1000;
+  const [strays, outside] = [[], []];
+  let inside = 0;
+  for (const dancer of document.querySelectorAll(".own")) {
+    await click(dancer);
+    for (const ring of rings) {
+      const [left, top] = [stage.x + ring.x * zoom, stage.y + ring.y * zoom];
+      const [across, down] = [ring.across, ring.down].map(it => (it + ring.rim) * zoom);
+      const square = squareAt(left, top - down - 2);
+      for (let x = Math.floor(left - across - 3); x < left + across + 3; x++) {
+        for (let y = Math.floor(top - down - 3); y < top + down + 3; y++) {
+          const isWithin = margin =>
+            Math.hypot((x - left) / (across + margin), (y - top) / (down + margin)) <= 1;
+          if (isWithin(0)) inside++;
+          if (isWithin(0) && squareAt(x, y) !== square) strays.push(`${x},${y} misses ${square}`);
+          if (!isWithin(2.5)) outside.push([x, y, squareAt(x, y)]);
+        }
+      }
+    }
+
+    await click(dancer);
+  }
+
+  const changed = outside.filter(([x, y, square]) => squareAt(x, y) !== square);
+  return { hasRings: inside > 0, strays: strays.slice(0, 3), changed: changed.slice(0, 3) };
+}
+
+async function checkEveryPixel(tab, width) {
+  await tab.resize(width, 800);
+
+  // The opening has heads in front of row 2, and the others have both troupes' all over the floor.
+  for (const notation of ["", matchA, "d1d3c6c4b1a2e6f5d3e4"]) {
+    await tab.resume(notation);
+    assert.deepEqual(
+      { width, notation, ...(await tab.run(findStrayPixels)) },
+      { width, notation, hasRings: true, strays: [], changed: [] },
+    );
+  }
+}
+
 await withTab(async tab => {
+  await tab.send("Page.enable");
+  await tab.send("Page.addScriptToEvaluateOnNewDocument", { source: `(${watchRings})()` });
+  for (const width of [320, 360, 1366]) await checkEveryPixel(tab, width);
+
   await tab.resize(360, 740);
   await checkOpening(tab, true, [3, 5]);
   await tab.resize(1366, 768);
