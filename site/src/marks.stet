@@ -1,7 +1,9 @@
 // A clear button over each mark, so that a pointer, a keyboard and a screen reader can all play.
 import ./game
 import ./narration { describe_spot }
-import ./paint/layout { floor_point, picture_height, picture_width, place_of }
+import ./paint/layout {
+  floor_point, picture_height, picture_width, place_of, ring_at, ring_line_width,
+}
 import ./spot { Spot, Step, all_spots, mark }
 
 // The mark that the pointer or the focus is on.
@@ -47,7 +49,20 @@ view Mark(spot: Spot) {
     }
     on.blur={if @aim == spot { @aim = none }}
     on.keydown={move_focus(spot, event)}
-  ></button>
+  >
+    if @is_target {
+      ring = ring_at(@place)
+      middle = ring.center.y / picture_height * 100.0
+      width = (2.0 * ring.reach.x + ring_line_width) / picture_width * 100.0
+      height = (2.0 * ring.reach.y + ring_line_width) / picture_height * 100.0
+      <span
+        class="ring"
+        style.top="{(middle - @top) / (@bottom - @top) * 100.0}%"
+        style.width="{width / (@right - @left) * 100.0}%"
+        style.height="{height / (@bottom - @top) * 100.0}%"
+      ></span>
+    }
+  </button>
 }
 
 fn point_at(spot: Spot) {

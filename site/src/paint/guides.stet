@@ -11,7 +11,7 @@ import ./ballerina { paint_dancer, paint_shadow }
 import ./brush {
   Pen, color_of, fill_badge, fill_oval, fill_shape, glow, lamplight, rgb, stroke_lines, stroke_oval,
 }
-import ./layout { Area, Place, Point, place_of, point }
+import ./layout { Area, Place, Point, place_of, point, ring_at, ring_line_width }
 import ./lettering { Lettering }
 import ./pose { crown }
 import ./scene { Figure, Scene, Stance }
@@ -91,13 +91,13 @@ pub fn paint_entrances(pen: Pen, guides: Guides) {
 
 // A star marks a catch and a broken red ring marks a risk, so neither depends on color alone.
 fn paint_target(pen: Pen, prospect: Prospect) {
-  center = point_of(prospect.move.to)
+  Area { center, reach } = ring_at(place_of(prospect.move.to))
   size = place_of(prospect.move.to).scale()
   is_risky = not prospect.risks.is_empty()
   color = if is_risky { alarm } else { color_of(prospect.move.role.troupe) }
-  fill_oval(pen, center, 32.0 * size, 20.0 * size, color.css(0.25))
+  fill_oval(pen, center, reach.x, reach.y, color.css(0.25))
   if is_risky { pen.set_line_dash([6.0, 9.0]) }
-  stroke_oval(pen, center, 32.0 * size, 20.0 * size, color.css(), 3.0)
+  stroke_oval(pen, center, reach.x, reach.y, color.css(), ring_line_width)
   pen.set_line_dash(List<F64>())
   if not prospect.catches.is_empty() { fill_shape(pen, star(center, 24.0 * size), "#fff") }
 }

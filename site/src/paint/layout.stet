@@ -4,6 +4,8 @@ import ../spot { Spot, stage_size }
 pub const picture_width = 1000.0
 pub const picture_height = 860.0
 
+pub const ring_line_width = 3.0
+
 const front_edge = 790.0
 const front_cell_width = 146.0
 const foreshortening = 0.055
@@ -46,3 +48,8 @@ pub fn Place.point(self) -> Point {
 }
 
 pub fn floor_point(column: F64, row: F64) -> Point { Place { column, row }.point() }
+
+// The oval that rings a mark, as far as the middle of its line.
+pub fn ring_at(place: Place) -> Area {
+  Area { center: place.point(), reach: point(32.0, 20.0) * place.scale() }
+}
