@@ -89,7 +89,7 @@ class Tab {
 
   // Clicks or taps a point of the window, so many milliseconds after the last time. The events carry
   // their own times, so a slow machine can't stretch the gap.
-  async press({ x, y }, { isTouch = false, after = 1000 } = {}) {
+  async press({ x, y }, { isTouch = false, after = 1000, clickCount = 1 } = {}) {
     this.pressedAt = (this.pressedAt ?? Date.now()) + after;
     const [down, up] = [0, 40].map(it => ({ timestamp: (this.pressedAt + it) / 1000 }));
     if (isTouch) {
@@ -99,8 +99,8 @@ class Tab {
     } else {
       const mouse = event => this.send("Input.dispatchMouseEvent", { x, y, ...event });
       await mouse({ ...down, type: "mouseMoved" });
-      await mouse({ ...down, type: "mousePressed", button: "left", clickCount: 1 });
-      await mouse({ ...up, type: "mouseReleased", button: "left", clickCount: 1 });
+      await mouse({ ...down, type: "mousePressed", button: "left", clickCount });
+      await mouse({ ...up, type: "mouseReleased", button: "left", clickCount });
     }
 
     await this.run(() => new Promise(requestAnimationFrame));

@@ -1,0 +1,52 @@
+#!/usr/bin/env node
+// The second press of a double click or tap never sets off a different control from the first.
+import assert from "node:assert/strict";
+import { withTab } from "./support/chromium.mjs";
+
+const matchA = "b1d3c6c4e1c3b6b5c1d2e6e5d2f4e5c5f4e3c5a5";
+const matchC = "3a12b63d11f61c13c61f12e6f1d3e6c4d3b5c6c5b5d5f6e5d5f5";
+const classicWin = "c1c3b6d4c3e5c6d5e5c5e6c4c5c3";
+const soloist = { level: "soloist", troupe: "moon" };
+
+// This runs in the page. `across` is from 0 at the button's left edge to 1 at its right.
+function pointOn(words, across) {
+  const button = [...document.querySelectorAll("button")].find(it => it.textContent === words);
+  const { x, y, width, height } = button.getBoundingClientRect();
+  return { x: x + width * across, y: y + height / 2 };
+}
+
+const savedMatch = () => JSON.parse(localStorage.getItem("match"));
+const hasWarnings = () => document.querySelector("[role=switch]").checked;
+
+async function checkTicket(tab, way, across) {
+  const pressTwice = async words => {
+    const point = await tab.run(pointOn, words, across);
+    await tab.press(point, way);
+    await tab.press(point, { ...way, after: 150, clickCount: way.secondCount });
+    return tab.run(savedMatch);
+  };
+
+  await tab.resume(matchC);
+  assert.equal((await pressTwice("Change places")).notation, "2e13f61a13c63d11d62b11a6");
+  assert.equal(await tab.run(hasWarnings), true);
+
+  await tab.resume(classicWin, soloist);
+  assert.equal((await pressTwice("Face the Principal")).opponent.level, "principal");
+  assert.deepEqual(await tab.texts(".headline"), ["Your cue, Sun. Choose a dancer."]);
+
+  // Undo stays where it is in match A, and moves aside once match C is no longer over.
+  for (const notation of [matchA, matchC]) {
+    await tab.resume(notation);
+    assert.equal((await pressTwice("Undo")).notation, notation.slice(0, -8));
+  }
+}
+
+await withTab(async tab => {
+  // A browser may or may not count the two clicks as a double one.
+  await tab.resize(1366, 768);
+  await checkTicket(tab, { secondCount: 2 }, 0.5);
+  await checkTicket(tab, { secondCount: 1 }, 0.2);
+  await tab.resize(360, 740);
+  await checkTicket(tab, { secondCount: 1 }, 0.5);
+  await checkTicket(tab, { isTouch: true }, 0.5);
+});
