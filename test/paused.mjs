@@ -3,34 +3,22 @@
 // are the steps on the sheets.
 import assert from "node:assert/strict";
 import { withTab } from "./support/chromium.mjs";
+import { holdClock, letPass } from "./support/clock.mjs";
 import { openEyes } from "./support/eyes.mjs";
 import { checkStoppedBallet } from "./support/stage.mjs";
 
 const matchA = "b1d3c6c4e1c3b6b5c1d2e6e5d2f4e5c5f4e3c5a5";
 const matchC = "3a12b63d11f61c13c61f12e6f1d3e6c4d3b5c6c5b5d5f6e5d5f5";
 
-// This runs in the page, before the page does. Time passes only when the test lets it.
-function holdClock() {
-  const request = requestAnimationFrame;
-  window.now = 0;
-  window.requestAnimationFrame = callback => request(() => callback(now));
-}
-
-async function letPass(milliseconds) {
-  await new Promise(requestAnimationFrame);
-  now += milliseconds;
-  await new Promise(requestAnimationFrame);
-}
-
 async function checkBallet(tab, notation, end) {
   await tab.visit(`/?ballet=${notation}`);
-  await tab.run(letPass, 0);
+  await letPass(tab, 0);
   await tab.use("Play");
-  await tab.run(letPass, 1250);
+  await letPass(tab, 1250);
 
   // A bar lasts 1,250 milliseconds, and these stops fall all over it.
   for (let stop = 0; ; stop++) {
-    await tab.run(letPass, 50 + ((stop * 377) % 900));
+    await letPass(tab, 50 + ((stop * 377) % 900));
     const [detail] = await tab.texts(".detail");
     if (!detail.startsWith("Turn")) return assert.equal(detail, end);
     await tab.use("Pause");
@@ -41,7 +29,7 @@ async function checkBallet(tab, notation, end) {
 
 await withTab(async tab => {
   await openEyes(tab);
-  await tab.send("Page.addScriptToEvaluateOnNewDocument", { source: `(${holdClock})()` });
+  await holdClock(tab);
   await tab.resize(360, 640, 2);
   await checkBallet(tab, matchC, "Curtain call");
   await checkBallet(tab, matchA, "The rest hasn't been danced yet.");

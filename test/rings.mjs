@@ -115,8 +115,7 @@ async function checkEveryPixel(tab, width) {
 }
 
 await withTab(async tab => {
-  await tab.send("Page.enable");
-  await tab.send("Page.addScriptToEvaluateOnNewDocument", { source: `(${watchRings})()` });
+  await tab.runInEveryPage(watchRings);
   for (const width of [320, 360, 1366]) await checkEveryPixel(tab, width);
 
   await tab.resize(360, 740);

@@ -56,6 +56,12 @@ class Tab {
     return result.value;
   }
 
+  // Runs a function in each page that's visited from now on, before the page's own script.
+  async runInEveryPage(code) {
+    await this.send("Page.enable");
+    await this.send("Page.addScriptToEvaluateOnNewDocument", { source: `(${code})()` });
+  }
+
   resize(width, height, deviceScaleFactor = 1) {
     const metrics = { width, height, deviceScaleFactor, mobile: false };
     return this.send("Emulation.setDeviceMetricsOverride", metrics);

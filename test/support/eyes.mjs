@@ -38,8 +38,7 @@ function watchCanvas() {
 let squares;
 
 export async function openEyes(tab) {
-  await tab.send("Page.enable");
-  await tab.send("Page.addScriptToEvaluateOnNewDocument", { source: `(${watchCanvas})()` });
+  await tab.runInEveryPage(watchCanvas);
   const features = [{ name: "prefers-reduced-motion", value: "reduce" }];
   await tab.send("Emulation.setEmulatedMedia", { features });
   await tab.visit("/");

@@ -1,0 +1,67 @@
+#!/usr/bin/env node
+// Each control of each screen is pressed twice. If the first press leaves something else at that
+// spot, the second has to change nothing. Undo is the exception, which double_press.mjs tries.
+import assert from "node:assert/strict";
+import { withTab } from "./support/chromium.mjs";
+import { holdClock } from "./support/clock.mjs";
+
+const castingC = "3a12b63d11f61c13c61f12e6";
+const matchC = `${castingC}f1d3e6c4d3b5c6c5b5d5f6e5d5f5`;
+const underStage = ".center .controls button:enabled";
+
+// The saved match, the buttons that lead from it to the screen, and the controls to press there.
+const screens = [
+  ["", [], `header button, ${underStage}`],
+  [matchC, [], underStage],
+  [matchC, ["Watch the ballet"], underStage],
+  [castingC.slice(0, -3), [], underStage],
+  ["", ["Teach me", "c2", "e4"], underStage],
+  [matchC, ["Dance again", "New match"], "dialog button"],
+  [matchC, ["Rehearsals"], "dialog li:nth-child(3n) button, dialog footer button"],
+];
+
+// This runs in the page. It draws a point of that control, or gives null after the last one.
+function drawPoint(selector, index, seed) {
+  const control = document.querySelectorAll(selector)[index];
+  if (!control) return null;
+  control.scrollIntoView({ block: "nearest" });
+  const { x, y, width, height } = control.getBoundingClientRect();
+  const [across, down] = [0.618, 0.755].map(step => 0.15 + 0.7 * ((seed * step) % 1));
+  window.pressed = control;
+  return { x: x + width * across, y: y + height * down, name: control.textContent };
+}
+
+const isStillThere = ({ x, y }) => pressed.contains(document.elementFromPoint(x, y));
+
+const readPage = () => ({
+  words: document.body.innerText,
+  saved: { ...localStorage },
+  fields: [...document.querySelectorAll("input, select")].map(it => [it.value, it.checked]),
+  open: document.querySelectorAll(":open").length,
+});
+
+let seed = 0;
+
+async function checkScreen(tab, isTouch, [notation, buttons, selector]) {
+  for (let index = 0; ; index++) {
+    await tab.resume(notation);
+    await tab.use(...buttons);
+    const point = await tab.run(drawPoint, selector, index, ++seed);
+    if (!point) return assert.ok(index > 0);
+    await tab.press(point, { isTouch });
+    if (point.name === "Undo" || (await tab.run(isStillThere, point))) continue;
+
+    // A hand isn't quite steady.
+    const before = await tab.run(readPage);
+    await tab.press({ x: point.x + 2, y: point.y - 1 }, { isTouch, after: 50 + (seed % 6) * 50 });
+    assert.deepEqual([point, await tab.run(readPage)], [point, before]);
+  }
+}
+
+await withTab(async tab => {
+  await holdClock(tab);
+  for (const [width, height, isTouch] of [[1000, 560, false], [360, 740, true]]) {
+    await tab.resize(width, height);
+    for (const screen of screens) await checkScreen(tab, isTouch, screen);
+  }
+});
