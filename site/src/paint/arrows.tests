@@ -163,9 +163,9 @@ test "a ballet shows the squares and the steps just while it's stopped with its 
   tab.click("Play")
   expect study(tab, positions[7]) == (false, 0)
 
-  // Halfway through a move, the cue sheets still have the steps from before it.
+  // Paused halfway, the move is shown landed, and leaves one step of Aurora's and two of Myrtha's.
   tab.click("Pause")
-  expect detail_of(tab) == "Turn 8 of 10" and study(tab, positions[7]) == (true, 4)
+  expect detail_of(tab) == "Turn 8 of 10" and study(tab, positions[8]) == (true, 3)
   tab.click("Play")
   wait(5s)
   expect tab.is_visible("Intermission") and study(tab, positions[10]) == (true, 3)
