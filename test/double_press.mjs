@@ -10,7 +10,7 @@ const soloist = { level: "soloist", troupe: "moon" };
 
 // This runs in the page. `across` is from 0 at the button's left edge to 1 at its right.
 function pointOn(words, across) {
-  const button = [...document.querySelectorAll("button")].find(it => it.textContent === words);
+  const button = [...document.querySelectorAll("button, label")].find(it => it.textContent === words);
   const { x, y, width, height } = button.getBoundingClientRect();
   return { x: x + width * across, y: y + height / 2 };
 }
@@ -18,8 +18,8 @@ function pointOn(words, across) {
 const savedMatch = () => JSON.parse(localStorage.getItem("match"));
 const hasWarnings = () => document.querySelector("[role=switch]").checked;
 
-async function checkTicket(tab, way, across) {
-  const pressTwice = async words => {
+async function checkTicket(tab, way, usuallyAcross) {
+  const pressTwice = async (words, across = usuallyAcross) => {
     const point = await tab.run(pointOn, words, across);
     await tab.press(point, way);
     await tab.press(point, { ...way, after: 150, clickCount: way.secondCount });
@@ -34,11 +34,22 @@ async function checkTicket(tab, way, across) {
   assert.equal((await pressTwice("Face the Principal")).opponent.level, "principal");
   assert.deepEqual(await tab.texts(".headline"), ["Your cue, Sun. Choose a dancer."]);
 
+  // The left end of this button gives way to the ballet's slider.
+  await tab.resume(matchC);
+  await pressTwice("Watch the ballet", 0.1);
+  assert.equal(await tab.run(() => document.querySelectorAll("[aria-label=Pause]").length), 1);
+  await tab.use("Back to the game");
+
+  await pressTwice("Warnings");
+  assert.equal(await tab.run(() => localStorage.getItem("warnings")), "true");
+
   // Undo stays where it is in match A, and moves aside once match C is no longer over.
   for (const notation of [matchA, matchC]) {
     await tab.resume(notation);
     assert.equal((await pressTwice("Undo")).notation, notation.slice(0, -8));
   }
+
+  await tab.run(() => localStorage.clear());
 }
 
 await withTab(async tab => {

@@ -44,7 +44,7 @@ let seed = 0;
 
 async function checkScreen(tab, isTouch, [notation, buttons, selector]) {
   for (let index = 0; ; index++) {
-    await tab.resume(notation);
+    await tab.openWith({ match: JSON.stringify({ notation }) });
     await tab.use(...buttons);
     const point = await tab.run(drawPoint, selector, index, ++seed);
     if (!point) return assert.ok(index > 0);
@@ -60,6 +60,7 @@ async function checkScreen(tab, isTouch, [notation, buttons, selector]) {
 
 await withTab(async tab => {
   await holdClock(tab);
+  await tab.visit("/");
   for (const [width, height, isTouch] of [[1000, 560, false], [360, 740, true]]) {
     await tab.resize(width, height);
     for (const screen of screens) await checkScreen(tab, isTouch, screen);

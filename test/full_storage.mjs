@@ -32,15 +32,6 @@ const hasNotice = tab => tab.run(() => document.body.innerText.includes("couldn'
 const savedMoves = () =>
   ["match", "previous"].map(key => JSON.parse(localStorage.getItem(key))?.notation);
 
-// Opens the page with just these, and the ballast, in its storage.
-async function openWith(tab, texts) {
-  await tab.run(texts => {
-    for (const key of Object.keys(localStorage)) if (key !== "ballast") localStorage.removeItem(key);
-    for (const [key, text] of Object.entries(texts)) localStorage.setItem(key, text);
-  }, texts);
-  await tab.visit("/");
-}
-
 // This is how a match was saved before there was Change places, and it's shorter than today's.
 const oldText = notation => JSON.stringify({ notation, opening: "classic" });
 
@@ -54,7 +45,7 @@ async function checkNewMatch(tab) {
 }
 
 async function checkGoingBackFromUnsavedMove(tab, long, isFreed) {
-  await openWith(tab, { match: oldText(long) });
+  await tab.openWith({ match: oldText(long) });
   const longScores = await scores(tab);
   await tab.use("New match");
   await tab.run(() => document.querySelector("[value=classic]").click());
@@ -68,7 +59,7 @@ async function checkGoingBackFromUnsavedMove(tab, long, isFreed) {
 }
 
 async function checkGoingBackFromOldTexts(tab, isFull) {
-  await openWith(tab, { match: oldText("c1c2"), previous: oldText(matchA) });
+  await tab.openWith({ match: oldText("c1c2"), previous: oldText(matchA) });
   if (isFull) await tab.run(fillStorage);
   await tab.use(...goBack);
   assert.deepEqual([await scores(tab), await hasNotice(tab)], ["0 9 19 0 5 19", isFull]);
@@ -86,7 +77,7 @@ const firstMoves = notations => notations.filter(it => it).map(it => it.slice(0,
 // left, each match is still saved after going back. What showed is saved too once there's room.
 async function checkGoingBack(tab, { match, previous, deeds, room }) {
   const about = JSON.stringify({ match, previous, deeds, room });
-  await openWith(tab, { match, previous });
+  await tab.openWith({ match, previous });
   await tab.run(fillStorage, room);
   await tab.use(...deeds);
   const before = firstMoves(await tab.run(savedMoves));

@@ -37,6 +37,17 @@ async function checkOpening(tab, isTouch, pixelsBelow) {
   assert.match(await pressNear("b1", { up: 49 }), /Where should Clara go/);
 }
 
+// The first click puts c2's ring under the pointer, and the second isn't meant for that.
+async function checkDoubleClickOnHead(tab) {
+  await tab.resume("");
+  const point = await tab.run(pointNear, "c2", { below: 9 });
+  await tab.press(point);
+  await tab.press(point, { after: 150 });
+  assert.match(await prompterOf(tab), /Where should Aurora go/);
+  await tab.press(point, { after: 400 });
+  assert.match(await prompterOf(tab), /Aurora twirls to c2/);
+}
+
 async function checkPreview(tab) {
   await tab.resume("");
   await tab.use("c1");
@@ -123,4 +134,5 @@ await withTab(async tab => {
   await tab.resize(1366, 768);
   await checkOpening(tab, false, [6]);
   await checkPreview(tab);
+  await checkDoubleClickOnHead(tab);
 });

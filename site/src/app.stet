@@ -13,6 +13,7 @@ import ./new_match { NewMatch }
 import ./opponent
 import ./orchestra { SoundButton }
 import ./paint/scene { position_at }
+import ./presses
 import ./prompter { Prompter, Surtitles }
 import ./rehearsals { Rehearsals }
 import ./speakers { Speakers, WebAudio }
@@ -21,7 +22,7 @@ import ./stage { Stage }
 with Speakers = WebAudio {}
 
 view Page() {
-  <div class="house dark" on.keydown={commands.press(event)}>
+  <div class="house dark" on.keydown={commands.press(event)} on.mount={presses.guard()}>
     <Masthead/>
     <main>
       <div class="center">

@@ -1,4 +1,5 @@
 // The buttons under the stage.
+import browser
 import icons { Icon }
 import ./ballet
 import ./cast { Troupe }
@@ -6,13 +7,14 @@ import ./casting { all_delays }
 import ./coach
 import ./game
 import ./lessons { Lesson }
+import ./presses
 import ./saved
 import ./search { Opponent }
 import ./sharing
 
 pub view GameControls() {
   <div class="controls">
-    <button disabled={not game.can_undo} on.click={game.undo()}>
+    <button id="undo" disabled={not game.can_undo} on.click={game.undo()}>
       <Icon name={icons.undo_2}/>"Undo"
     </button>
     <button disabled={not game.is_players_turn} on.click={coach.give_hint()}>
@@ -118,6 +120,7 @@ pub view BalletControls() {
       max={ballet.length}
       value={ballet.turn}
       on.input={ballet.seek(value)}
+      on.mount={presses.guard_slider(element)}
     />
     <select aria-label="Tempo" value={ballet.tempo} on.change={ballet.set_tempo(value)}>
       for tempo in ballet.Tempo.all { <option value={tempo.name}>{tempo.title}</option> }

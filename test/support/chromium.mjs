@@ -82,6 +82,15 @@ class Tab {
     await this.visit("/");
   }
 
+  // Opens the page again with just these in its storage, beside any ballast that a test keeps there.
+  async openWith(texts) {
+    await this.run(texts => {
+      for (const key of Object.keys(localStorage)) if (key !== "ballast") delete localStorage[key];
+      Object.assign(localStorage, texts);
+    }, texts);
+    await this.visit("/");
+  }
+
   // Sets off each button in turn, with no pointer. It's named by its words, or by its square.
   async use(...names) {
     for (const name of names) {
