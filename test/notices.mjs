@@ -1,0 +1,75 @@
+#!/usr/bin/env node
+// A notice can be read whole and closed, and a link that couldn't be copied can be selected.
+import assert from "node:assert/strict";
+import { withTab } from "./support/chromium.mjs";
+
+const castingC = "3a12b63d11f61c13c61f12e6";
+const matchC = `${castingC}f1d3e6c4d3b5c6c5b5d5f6e5d5f5`;
+const longestMatch = castingC + "a1a2b6b5a2a1b5b6".repeat(12);
+
+// This runs in the page. It finds those words, and the button that goes with them. It gives the
+// characters that are out of sight, and a point on each of the two if there's nothing in the way.
+async function lookFor(words) {
+  const find = () => {
+    const texts = document.createTreeWalker(document.body, NodeFilter.SHOW_TEXT);
+    while (texts.nextNode()) {
+      const node = texts.currentNode;
+      if (node.data.includes(words) && !node.parentElement.closest(".sr-only")) return node;
+    }
+  };
+
+  while (!find()) await new Promise(requestAnimationFrame);
+  await Promise.allSettled(document.getAnimations().map(it => it.finished));
+
+  const node = find();
+  const pointOn = (element, { left, top, right, bottom }) => {
+    const point = { x: (left + right) / 2, y: (top + bottom) / 2 };
+    const isInWindow = left >= 0 && top >= 0 && right <= innerWidth && bottom <= innerHeight;
+    return isInWindow && element.contains(document.elementFromPoint(point.x, point.y)) && point;
+  };
+
+  const points = [...node.data].map((character, i) => {
+    const range = new Range();
+    range.setStart(node, i);
+    range.setEnd(node, i + 1);
+    return character === " " || pointOn(node.parentElement, range.getBoundingClientRect());
+  });
+
+  const button = node.parentElement.closest(":has(button)").querySelector("button");
+  return {
+    unseen: [...node.data].filter((_, i) => !points[i]).join(""),
+    onWords: points[node.data.indexOf(words)],
+    onButton: pointOn(button, button.getBoundingClientRect()),
+  };
+}
+
+// `meanwhile` is given a point on the words.
+async function checkNotice(tab, words, meanwhile = async () => {}) {
+  const { unseen, onWords, onButton } = await tab.run(lookFor, words);
+  const size = await tab.run(() => [innerWidth, innerHeight]);
+  assert.deepEqual([words, size, unseen, !!onButton], [words, size, "", true]);
+  await meanwhile(onWords);
+  await tab.press(onButton);
+  await tab.run(async words => {
+    while (document.body.innerText.includes(words)) await new Promise(requestAnimationFrame);
+  }, words);
+}
+
+async function checkLink(tab, notation) {
+  const link = `${tab.origin}/?ballet=${notation}`;
+  await tab.resume(notation);
+  await tab.use("Watch the ballet", "Pause", "Copy link");
+  await checkNotice(tab, link, async point => {
+    await tab.run(() => getSelection().removeAllRanges());
+    await tab.press(point, { clickCount: 3 });
+    assert.equal(await tab.run(() => getSelection().toString().trim()), link);
+  });
+}
+
+await withTab(async tab => {
+  await tab.send("Browser.setPermission", { permission: { name: "clipboard-write" }, setting: "denied" });
+  for (const size of [[1366, 768], [360, 640]]) {
+    await tab.resize(...size);
+    for (const notation of [matchC, longestMatch]) await checkLink(tab, notation);
+  }
+});
