@@ -66,10 +66,28 @@ async function checkLink(tab, notation) {
   });
 }
 
+async function checkOtherNotices(tab) {
+  await tab.visit("/?ballet=c1");
+  await checkNotice(tab, "This link's ballet can't be read");
+  await tab.resume("3a12e53d11f61c13c51f12e6f1d3e6c4d3b5e5e4b5d5f6e5d5f5");
+  await tab.use("Change places");
+  await checkNotice(tab, "Sun can't enter on row 2");
+}
+
 await withTab(async tab => {
-  await tab.send("Browser.setPermission", { permission: { name: "clipboard-write" }, setting: "denied" });
+  const permission = { name: "clipboard-write" };
+  await tab.send("Browser.setPermission", { permission, setting: "denied" });
   for (const size of [[1366, 768], [360, 640]]) {
     await tab.resize(...size);
     for (const notation of [matchC, longestMatch]) await checkLink(tab, notation);
+  }
+
+  // The notices that stay longest are tried in odd windows too, with links of many lengths.
+  for (const [i, size] of [[280, 480], [568, 320], [320, 480], [700, 900]].entries()) {
+    await tab.resize(...size);
+    await checkOtherNotices(tab);
+    for (const turns of [48 - 7 * i, 1 + 5 * i]) {
+      await checkLink(tab, longestMatch.slice(0, castingC.length + 4 * turns));
+    }
   }
 });
