@@ -61,8 +61,10 @@ async function checkLink(tab, notation) {
   await tab.use("Watch the ballet", "Pause", "Copy link");
   await checkNotice(tab, link, async point => {
     await tab.run(() => getSelection().removeAllRanges());
-    await tab.press(point, { clickCount: 3 });
-    assert.equal(await tab.run(() => getSelection().toString().trim()), link);
+    for (const clickCount of [1, 2, 3]) {
+      await tab.press(point, { clickCount, after: clickCount === 1 ? 1000 : 150 });
+      assert.equal(await tab.run(() => getSelection().toString().trim()), link);
+    }
   });
 }
 

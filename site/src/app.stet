@@ -16,6 +16,7 @@ import ./paint/scene { position_at }
 import ./presses
 import ./prompter { Prompter, Surtitles }
 import ./rehearsals { Rehearsals }
+import ./sharing { UncopiedLink }
 import ./speakers { Speakers, WebAudio }
 import ./stage { Stage }
 
@@ -61,6 +62,7 @@ view OpenDialog(overlay: commands.Overlay) {
     :new_match => <NewMatch on.close={commands.close()}/>
     :rehearsals => <Rehearsals on.close={commands.close()}/>
     :help => <Help on.close={commands.close()}><shortcuts.Sheet commands={commands.all}/></Help>
+    :uncopied_link(link) => <UncopiedLink link={link} on.close={commands.close()}/>
   }
 }
 

@@ -6,7 +6,7 @@ import ./coach
 import ./game
 import ./saved
 
-pub type Overlay = new_match | rehearsals | help
+pub type Overlay = new_match | rehearsals | help | uncopied_link(Text)
 pub type Action = undo | hint | delay(Delay) | mute | cancel | open(Overlay)
 
 pub const all: List<Command<Action>> = [

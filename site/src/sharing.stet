@@ -1,8 +1,10 @@
 // A link that carries a whole ballet.
 import browser
 import router
+import widgets/dialog
 import widgets/toasts
 import ./ballet
+import ./commands
 import ./performance { Performance }
 
 pub action copy_link() {
@@ -13,8 +15,17 @@ pub action copy_link() {
   if await Clipboard.write(link) {
     toasts.show("Copied a link to this ballet.", kind: :success)
   } else {
-    toasts.show("This browser wouldn't copy the link. It is {link}", duration: 0s)
+    commands.open(:uncopied_link(link))
   }
+}
+
+// A toast has only plain text, in which the link couldn't be selected by itself.
+pub view UncopiedLink(link: Str, on.close) {
+  <dialog.Dialog aria-label="This ballet's link" on.close={on.close()}>
+    <p>"This browser wouldn't copy the link, so here it is to copy by hand."</p>
+    <p class="address" on.mount={document.get_selection()?.select_all_children(element)}>{link}</p>
+    <footer><button class="primary" on.click={on.close()}>"Close"</button></footer>
+  </dialog.Dialog>
 }
 
 // The visitor's own match is left as it was, and is there when the ballet is closed.
