@@ -126,10 +126,10 @@ class Tab {
   }
 }
 
-export async function withTab(use) {
+export async function withTab(use, moreFlags = []) {
   const server = await serve(process.env.SITE);
   const profile = await mkdtemp(join(tmpdir(), "shadow-"));
-  const flags = ["--headless", "--disable-gpu", "--remote-debugging-pipe"];
+  const flags = ["--headless", "--disable-gpu", "--remote-debugging-pipe", ...moreFlags];
   if (process.env.STET_NO_BROWSER_SANDBOX === "1") flags.push("--no-sandbox");
   const chromium = spawn(
     process.env.CHROME_PATH ?? process.env.CHROME ?? "chromium",
