@@ -13,7 +13,6 @@ function listen() {
   const { start } = OscillatorNode.prototype;
   window.notes = [];
   OscillatorNode.prototype.start = function (...args) {
-    if (this.context.state !== "running") window.wasHeldBack = true;
     notes.push(Math.round(12 * Math.log2(this.frequency.value / 261.63)));
     start.apply(this, args);
   };
@@ -22,10 +21,6 @@ function listen() {
     constructor() {
       super();
       window.audio = this;
-    }
-
-    resume() {
-      return window.isInterrupted ? new Promise(() => {}) : super.resume();
     }
   };
 }
@@ -76,7 +71,6 @@ async function checkFirstClick(tab) {
 
 // This runs in the page. A call, say, takes the speakers away until it's over.
 async function interrupt(isInterrupted) {
-  window.isInterrupted = isInterrupted;
   await (isInterrupted ? audio.suspend() : audio.resume());
 }
 
@@ -85,32 +79,29 @@ const sparkles = [16, 19, 21, 24, 26, 28, 31, 33].map((pitch, i) => [pitch, 3 + 
 const written = [[16, 0], [16, 1], ...sparkles];
 
 // The speakers come and go, and frames are held up, as in a tab that's hidden for a moment. A note
-// may only start while they're there, and within half a bar of its beat.
+// starts just if they're there when the dance passes it, and it's within half a bar of its beat.
 async function checkOutages(tab) {
   let seed = 1;
   const below = limit => (seed = (seed * 48271) % 2147483647) % limit;
-  let heard = 0;
   await tab.resume("3a12b63d11f61c13c61f12e6f1d3e6c4");
   for (let round = 0; round < 12; round++) {
     for (const name of ["d3", "b5"]) await clickSquare(tab, name);
-    if (round === 0) await untilAwake(tab);
+    await untilAwake(tab);
     for (let beat = 0; beat < 6; ) {
-      await tab.run(interrupt, below(3) === 0);
-      const beats = below(4) === 0 ? 3.1 : 0.7;
+      const [isInterrupted, beats] = [below(3) === 0, below(4) === 0 ? 3.1 : 0.71];
+      await tab.run(interrupt, isInterrupted);
       await letPass(tab, 250 * beats);
       beat += beats;
-      const notes = await takeNotes(tab);
-      const due = written.filter(([, at]) => beat - 1.51 < at && at < beat).map(([pitch]) => pitch);
-      const late = notes.filter(pitch => !due.includes(pitch));
-      const wasHeldBack = await tab.run(() => window.wasHeldBack ?? false);
-      assert.deepEqual({ round, late, wasHeldBack }, { round, late: [], wasHeldBack: false });
-      heard += notes.length;
+      const isDue = ([, at]) => !isInterrupted && at < beat && beat - at <= Math.min(beats, 1.5);
+      assert.deepEqual(
+        { round, beat, notes: await takeNotes(tab) },
+        { round, beat, notes: written.filter(isDue).map(([pitch]) => pitch) },
+      );
     }
 
+    await tab.run(interrupt, false);
     await tab.use("Undo");
   }
-
-  assert.ok(heard > 30, `only ${heard} notes were heard`);
 }
 
 await withTab(async tab => {

@@ -7,6 +7,9 @@ import ./saved
 import ./speakers { Speakers }
 import ./waltz { Tone }
 
+// The speakers take a moment to wake, and a frame may be slow. A note that's later is left out.
+const most_beats_late = 1.5
+
 pub view SoundButton() {
   live label = if saved.has_sound { "Mute" } else { "Unmute" }
 
@@ -39,8 +42,9 @@ task follow_ballet {
 // Each note sounds as the dance passes it, so a turn that was paused goes on from where it was.
 fn play(tones: [Tone]) {
   to_come = tones.filter(tone => tone.beat >= @beat).sorted_by(tone => tone.beat)
+  if await Speakers.wake() != :awake { return }
   for tone in to_come {
     await until @beat > tone.beat
-    Speakers.sound(tone)
+    if @beat - tone.beat <= most_beats_late { Speakers.sound(tone) }
   }
 }

@@ -6,6 +6,7 @@ import ./performance { Performance }
 data Silence {}
 
 Silence is Speakers {
+  fn wake(self) -> Speakers.wake { :awake }
   fn sound(self, _tone: Tone) {}
 }
 

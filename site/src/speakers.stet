@@ -2,18 +2,22 @@
 import browser
 import ./waltz { Tone, Voice }
 
-// A note can only begin now, since one that was scheduled would outlast Mute or Pause.
 pub port Speakers {
+  // Waits until a note can sound. Before the first click or key press, that may be never.
+  wake() within forever -> awake | unavailable
+
+  // A note begins now or not at all, since one that waited would outlast its step, Mute or Pause.
   sound(tone: Tone)
 }
 
 pub data WebAudio {}
 
 pub WebAudio is Speakers {
+  fn wake(self) -> Speakers.wake { await start_audio() }
   fn sound(self, tone: Tone) { pluck(tone) }
 }
 
-// A browser allows sound only after a click or a key press, so this is made for the first note.
+// This is made for the first note.
 var audio: AudioContext? = none
 
 // How loud a note is, and for how many seconds it rings.
@@ -24,9 +28,21 @@ table touch_of(voice: Voice) -> (F64, F64) {
   :accompaniment => (0.04, 0.9)
 }
 
-fn pluck(tone: Tone) {
+fn start_audio() -> Speakers.wake {
   if @audio is none and window.supports("AudioContext") { @audio = AudioContext() }
+  context = @audio else return :unavailable
+  if context.state != :running {
+    await context.resume() catch _ { return :unavailable }
+  }
+
+  :awake
+}
+
+fn pluck(tone: Tone) {
   context = @audio else return
+
+  // Its clock is stopped, so it would keep the note until it started again.
+  if context.state != :running { return }
   start = context.current_time
   (loudness, seconds) = touch_of(tone.voice)
   frequency = 261.63 * (F64(tone.pitch) / 12.0).exp2()
