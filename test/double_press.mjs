@@ -8,10 +8,11 @@ const matchC = "3a12b63d11f61c13c61f12e6f1d3e6c4d3b5c6c5b5d5f6e5d5f5";
 const classicWin = "c1c3b6d4c3e5c6d5e5c5e6c4c5c3";
 const soloist = { level: "soloist", troupe: "moon" };
 
-// This runs in the page. `across` is from 0 at the button's left edge to 1 at its right.
+// This runs in the page. `across` is from 0 at the control's left edge to 1 at its right.
 function pointOn(words, across) {
-  const button = [...document.querySelectorAll("button, label")].find(it => it.textContent === words);
-  const { x, y, width, height } = button.getBoundingClientRect();
+  const controls = [...document.querySelectorAll("button, label")];
+  const control = controls.find(it => it.textContent === words);
+  const { x, y, width, height } = control.getBoundingClientRect();
   return { x: x + width * across, y: y + height / 2 };
 }
 

@@ -56,8 +56,8 @@ async function checkPreview(tab) {
   assert.equal(await prompterOf(tab), "Where should Aurora go? Aurora to c2.");
 }
 
-// This runs in the page, before the page does. It notes each frame's rings, which are the only ovals
-// that are stroked.
+// This runs in the page, before the page does. It notes each frame's rings, which are the only
+// ovals that are stroked.
 function watchRings() {
   const pen = CanvasRenderingContext2D.prototype;
   const after = (name, note) => {
@@ -75,8 +75,8 @@ function watchRings() {
   after("stroke", it => oval && rings.push({ ...oval, rim: it.lineWidth / 2 }));
 }
 
-// This runs in the page. It chooses each dancer in turn, and tries every pixel in and around each of
-// her rings. One in a ring has to go to its square, and one clear of it where it went before.
+// This runs in the page. It chooses each dancer in turn, and tries every pixel in and around each
+// of her rings. One in a ring has to go to its square, and one clear of it where it did.
 async function findStrayPixels() {
   const squareAt = (x, y) => document.elementFromPoint(x, y).closest("[data-mark]")?.dataset.mark;
   const click = async button => {

@@ -82,7 +82,7 @@ class Tab {
     await this.visit("/");
   }
 
-  // Opens the page again with just these in its storage, beside any ballast that a test keeps there.
+  // Opens the page again with just these in its storage, beside any ballast that a test keeps.
   async openWith(texts) {
     await this.run(texts => {
       for (const key of Object.keys(localStorage)) if (key !== "ballast") delete localStorage[key];
@@ -102,14 +102,15 @@ class Tab {
     }
   }
 
-  // Clicks or taps a point of the window, so many milliseconds after the last time. The events carry
-  // their own times, so a slow machine can't stretch the gap.
+  // Clicks or taps a point of the window, so many milliseconds after the last time. The events
+  // carry their own times, so a slow machine can't stretch the gap.
   async press({ x, y }, { isTouch = false, after = 1000, clickCount = 1 } = {}) {
     this.pressedAt = (this.pressedAt ?? Date.now()) + after;
     const [down, up] = [0, 40].map(it => ({ timestamp: (this.pressedAt + it) / 1000 }));
     if (isTouch) {
       const touch = event => this.send("Input.dispatchTouchEvent", event);
-      await touch({ ...down, type: "touchStart", touchPoints: [{ x, y, radiusX: 12, radiusY: 12 }] });
+      const finger = { x, y, radiusX: 12, radiusY: 12 };
+      await touch({ ...down, type: "touchStart", touchPoints: [finger] });
       await touch({ ...up, type: "touchEnd", touchPoints: [] });
     } else {
       const mouse = event => this.send("Input.dispatchMouseEvent", { x, y, ...event });
