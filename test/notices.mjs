@@ -68,6 +68,22 @@ async function checkLink(tab, notation) {
   });
 }
 
+// The first Escape closes just the link's dialog, and the second leaves the ballet.
+async function checkEscape(tab) {
+  const readPage = async () => [...(await tab.texts(".detail")), (await tab.texts("dialog")).length];
+  await tab.resume(matchC);
+  const inGame = await readPage();
+  await tab.use("Watch the ballet");
+  await tab.seek(2);
+  await tab.use("Copy link");
+  await tab.run(lookFor, "This browser wouldn't copy the link");
+  assert.deepEqual(await readPage(), ["Turn 3 of 7", 1]);
+  await tab.pressEscape();
+  assert.deepEqual(await readPage(), ["Turn 3 of 7", 0]);
+  await tab.pressEscape();
+  assert.deepEqual(await readPage(), inGame);
+}
+
 async function checkOtherNotices(tab) {
   await tab.visit("/?ballet=c1");
   await checkNotice(tab, "This link's ballet can't be read");
@@ -82,6 +98,7 @@ await withTab(async tab => {
   for (const size of [[1366, 768], [360, 640]]) {
     await tab.resize(...size);
     for (const notation of [matchC, longestMatch]) await checkLink(tab, notation);
+    await checkEscape(tab);
   }
 
   // The notices that stay longest are tried in odd windows too, with links of many lengths.

@@ -62,13 +62,7 @@ async function checkCoordinates(tab) {
 
 async function checkPausedBallet(tab) {
   await tab.visit(`/?ballet=${matchA}`);
-  await tab.run(async () => {
-    while (!document.querySelector("[type=range]")) await new Promise(requestAnimationFrame);
-
-    const slider = document.querySelector("[type=range]");
-    slider.value = 7;
-    slider.dispatchEvent(new Event("input", { bubbles: true }));
-  });
+  await tab.seek(7);
 
   const { initials, arrows, hidden } = await readStage(tab);
   assert.equal(await tab.run(() => document.querySelector(".detail").textContent), "Turn 8 of 10");

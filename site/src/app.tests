@@ -1,5 +1,7 @@
 import test_tabs { css, wait }
-import ./helpers { click_squares, detail_of, headline_of, open_duet, open_page, square }
+import ./helpers {
+  casting_c, click_squares, detail_of, headline_of, open_duet, open_page, resume, square,
+}
 
 with test_tabs
 
@@ -62,6 +64,17 @@ test "losing to the page brings an offer of the same match again" {
   expect headline_of(tab) == "Sun wins by 3 catches to 0."
   tab.click("Dance again")
   expect headline_of(tab) == "The Soloist is thinking…"
+}
+
+test "beating the Prima brings no offer of a next level, and Dance again casts afresh against her" {
+  set_time_limit(120s)
+  tab = resume("{casting_c}f1d3e6c4d3b5c6c5b5d5f6e5", page_dances: "moon", level: "prima")
+  click_squares(tab, "d5 f5")
+  expect headline_of(tab) == "Sun wins by 3 catches to 0."
+  expect tab.is_visible("Change places") and not tab.screen().contains("Face the")
+  tab.click("Dance again")
+  expect headline_of(tab) == "Aurora is next, with 8 of Sun's 8 left."
+  expect tab.texts(css(".sheet h2")) == ["Sun You", "Moon The Prima"]
 }
 
 test "random clicking breaks nothing" {

@@ -23,6 +23,18 @@ test "a dancer in danger is pointed out, unless warnings are off" {
   expect color_near(tab, "c3", right: 32.0, up: 54.0) != alarm
 }
 
+test "with warnings off, a preview names no risk but still names a catch" {
+  set_time_limit(120s)
+  tab = open_duet()
+  tab.click("Warnings")
+  click_squares(tab, "c1 c3 d6")
+  tab.hover(square("d4"))
+  expect detail_of(tab) == "Odile to d4."
+  click_squares(tab, "d4 c3")
+  tab.hover(square("e5"))
+  expect detail_of(tab) == "Aurora to e5 catches Odile."
+}
+
 test "only a square that makes a catch has a star" {
   tab = open_duet()
   click_squares(tab, "c1 c3 d6 d4 c3")

@@ -1,7 +1,7 @@
 import test_tabs { css, wait }
 import ./helpers {
   brightness, click_squares, color_near, detail_of, headline_of, is_amber, is_blue, open_duet,
-  square, tutu_on,
+  resume, square, tutu_on,
 }
 
 with test_tabs
@@ -33,6 +33,15 @@ test "a rival who is caught leaves the stage" {
   expect detail_of(tab) == "Aurora leaps to e5. Aurora and her shadow catch Odile!"
   wait(3s)
   expect not is_blue(tutu_on(tab, "d4"))
+}
+
+test "two ribbons can each catch a rival at one cue, and both dancers are credited" {
+  set_time_limit(120s)
+  tab = resume("b1d3b6b4c1c3b4d2d3b5")
+  click_squares(tab, "c6 a4")
+  expect detail_of(tab)
+    == "Nikiya leaps to a4. Sylvia and Nikiya and their shadows catch Aurora and Clara!"
+  expect tab.texts(css(".sheet dd")) == ["0", "4", "21", "2", "0", "21"]
 }
 
 test "Undo brings back a dancer who was caught, with the queues and the score as they were" {

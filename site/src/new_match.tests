@@ -90,6 +90,19 @@ test "a previous match that can't be read isn't offered, and the current one is 
   expect sheets_of(tab) == before
 }
 
+test "a current match that can't be read keeps its opponent, and leaves the previous one alone" {
+  set_time_limit(120s)
+  tab = resume("c1c6", page_dances: "moon", level: "principal")
+  tab.store(:local, "previous", `{"notation":"` + match_a + `"}`)
+  tab.reload()
+  expect tab.texts(css(".sheet h2")) == ["Sun You", "Moon The Principal"]
+  expect headline_of(tab) == "Your cue, Sun. Choose a dancer." and tab.is_disabled("Undo")
+  expect offer_in(tab) == ["Two friends, with 10 turns played."]
+  go_back(tab)
+  expect tab.texts(css(".sheet h2")) == ["Sun", "Moon"]
+  expect tab.texts(css(".sheet dd")) == ["0", "9", "19", "0", "5", "19"] and offer_in(tab) == []
+}
+
 // This model knows a match only by what its sheets show, and counts a person's moves.
 data Remembered { sheets: List<Text>, own_moves: Int }
 

@@ -1,6 +1,7 @@
 import test_tabs { BrowserTab, css, wait }
 import ./helpers {
-  click_squares, detail_of, headline_of, match_b, open_duet, open_page, rehearse, resume, square,
+  click_squares, detail_of, headline_of, match_a, match_b, open_duet, open_page, rehearse, resume,
+  sheets_of, square,
 }
 
 with test_tabs
@@ -128,4 +129,33 @@ test "a rehearsal keeps its own delays, and leaves a cast match as it was, even 
   expect headline_of(tab) == "Brava!"
   tab.click("Back to the match")
   expect tab.screen() == before
+}
+
+test "Undo in a rehearsal takes back Moon's answer too, and never reaches the match" {
+  set_time_limit(120s)
+  tab = resume(match_a)
+  match_sheets = sheets_of(tab)
+  rehearse(tab, "fork")
+  start = sheets_of(tab)
+  click_squares(tab, "e6 c4")
+  wait(2s)
+  expect tab.texts(css("dl div:last-child dd")) == ["1", "0"]
+  tab.click("Undo")
+  expect sheets_of(tab) == start and tab.is_disabled("Undo")
+  tab.click("Back to the match")
+  expect sheets_of(tab) == match_sheets
+  tab.click("Watch the ballet")
+  expect detail_of(tab) == "Turn 1 of 10"
+}
+
+test "no rehearsal follows Coda, and Teach me goes once it has been passed" {
+  set_time_limit(120s)
+  tab = open_page()
+  expect tab.is_visible("Teach me")
+  rehearse(tab, "coda")
+  for _ in 0..3 { take_hint(tab) }
+
+  expect headline_of(tab) == "Brava!" and not tab.is_visible("Next rehearsal")
+  tab.click("Back to the match")
+  expect not tab.is_visible("Teach me")
 }

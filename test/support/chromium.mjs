@@ -122,6 +122,25 @@ class Tab {
     await this.run(() => new Promise(requestAnimationFrame));
   }
 
+  async pressEscape() {
+    const key = { key: "Escape", code: "Escape", windowsVirtualKeyCode: 27 };
+    for (const type of ["keyDown", "keyUp"]) {
+      await this.send("Input.dispatchKeyEvent", { type, ...key });
+      await this.run(() => new Promise(requestAnimationFrame));
+    }
+  }
+
+  // Moves the ballet's slider, which stops it after so many turns.
+  seek(turns) {
+    return this.run(async turns => {
+      while (!document.querySelector("[type=range]")) await new Promise(requestAnimationFrame);
+
+      const slider = document.querySelector("[type=range]");
+      slider.value = turns;
+      slider.dispatchEvent(new Event("input", { bubbles: true }));
+    }, turns);
+  }
+
   texts(selector) {
     return this.run(it => [...document.querySelectorAll(it)].map(it => it.textContent), selector);
   }
