@@ -4,7 +4,7 @@ import ./game
 import ./marks
 import ./opponent
 import ./position { Move, Position }
-import ./saved
+import ./settings
 
 const hint_depth = 4
 
@@ -12,7 +12,7 @@ var last_hint: (Position, Move)? = none
 
 pub live prospects: List<Prospect> = if not game.is_players_turn {
   []
-} else if saved.has_warnings {
+} else if settings.has_warnings {
   game.lesson?.prospects_in(game.position) else foresight.prospects_in(game.position)
 } else {
   foresight.prospects_in(game.position).map(it => Prospect { ..it, risks: [] })

@@ -4,7 +4,7 @@ import ./ballet
 import ./cast { Delay }
 import ./coach
 import ./game
-import ./saved
+import ./settings
 
 pub type Overlay = new_match | rehearsals | help | uncopied_link(Text)
 pub type Action = undo | hint | delay(Delay) | mute | cancel | open(Overlay)
@@ -36,7 +36,7 @@ pub fn press(event: KeyEvent) {
     :undo => if is_in_game { game.undo() }
     :hint => if is_in_game { coach.give_hint() }
     :delay(delay) => if is_in_game { game.choose_delay(delay) }
-    :mute => saved.toggle_sound()
+    :mute => settings.toggle_sound()
     :cancel => if is_in_game { game.deselect() } else { ballet.close() }
     :open(chosen) => open(chosen)
   }

@@ -8,8 +8,8 @@ import ./coach
 import ./game
 import ./lessons { Lesson }
 import ./presses
-import ./saved
 import ./search { Opponent }
+import ./settings
 import ./sharing
 
 pub view GameControls() {
@@ -31,8 +31,8 @@ pub view GameControls() {
       <input
         type="checkbox"
         role="switch"
-        checked={saved.has_warnings}
-        on.change={saved.toggle_warnings()}
+        checked={settings.has_warnings}
+        on.change={settings.toggle_warnings()}
       />
       "Warnings"
     </label>
@@ -68,7 +68,7 @@ view MatchButtons() {
   </button>
   if game.is_over {
     <RematchButtons/>
-  } else if game.performance.moves.is_empty() and saved.passed_lessons.is_empty() {
+  } else if game.performance.moves.is_empty() and settings.passed_lessons.is_empty() {
     <button class="primary" on.click={game.rehearse(:leap)}>"Teach me"</button>
   }
 }

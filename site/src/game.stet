@@ -11,6 +11,7 @@ import ./position { Move, Position }
 import ./saved
 import ./score { Outcome }
 import ./search { Opponent }
+import ./settings
 import ./spot { Spot }
 
 const seconds_per_bar = 0.75
@@ -196,7 +197,7 @@ pub fn play(move: Move) {
 fn save() {
   match @lesson {
     none => saved.keep_match(@on_stage)
-    some(rehearsed) => if @verdict == :passed { saved.keep_pass(rehearsed) }
+    some(rehearsed) => if @verdict == :passed { settings.keep_pass(rehearsed) }
   }
 }
 

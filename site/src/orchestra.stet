@@ -3,7 +3,7 @@ import icons { Icon }
 import ./ballet
 import ./game
 import ./paint/scene { bars_into_turn }
-import ./saved
+import ./settings
 import ./speakers { Speakers }
 import ./waltz { Tone }
 
@@ -11,10 +11,15 @@ import ./waltz { Tone }
 const most_beats_late = 1.5
 
 pub view SoundButton() {
-  live label = if saved.has_sound { "Mute" } else { "Unmute" }
+  live label = if settings.has_sound { "Mute" } else { "Unmute" }
 
-  <button class="ghost icon" aria-label={@label} data-tip={@label} on.click={saved.toggle_sound()}>
-    <Icon name={if saved.has_sound { icons.volume_2 } else { icons.volume_x }}/>
+  <button
+    class="ghost icon"
+    aria-label={@label}
+    data-tip={@label}
+    on.click={settings.toggle_sound()}
+  >
+    <Icon name={if settings.has_sound { icons.volume_2 } else { icons.volume_x }}/>
   </button>
 }
 
@@ -25,14 +30,14 @@ live beat = 3.0 * match ballet.show {
 }
 
 task follow_game {
-  run while saved.has_sound and not game.is_settled and ballet.show is none
+  run while settings.has_sound and not game.is_settled and ballet.show is none
   restart on game.shown_turn
 
   await play(waltz.melody(game.performance, game.shown_turn))
 }
 
 task follow_ballet {
-  run while saved.has_sound and ballet.is_dancing
+  run while settings.has_sound and ballet.is_dancing
   restart on ballet.turn
 
   show = ballet.show else return

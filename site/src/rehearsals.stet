@@ -4,7 +4,7 @@ import widgets/dialog
 import ./ballet
 import ./game
 import ./lessons { Lesson }
-import ./saved
+import ./settings
 
 pub view Rehearsals(on.close) {
   fn begin(lesson: Lesson) {
@@ -23,7 +23,7 @@ pub view Rehearsals(on.close) {
         <li>
           <button class="plain" data-lesson={lesson.name} on.click={begin(lesson)}>
             <span>"{Int(lesson) + 1}. {lesson.title} " <small>{lesson.goal()}</small></span>
-            if saved.passed_lessons.has(lesson) {
+            if settings.passed_lessons.has(lesson) {
               <span class="passed">
                 <Icon name={icons.check}/><span class="sr-only">"Passed"</span>
               </span>

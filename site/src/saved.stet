@@ -1,35 +1,10 @@
-// What the browser keeps from one visit to the next.
-import json { Json }
+// The current match and the previous one, which the browser keeps from one visit to the next.
+import json
 import storage
-import ./cast { Delay }
 import ./game
-import ./lessons { Lesson }
 import ./matches { Match }
-import ./performance { Opening, Performance }
+import ./saved_match { SavedMatch }
 import ./search { Opponent }
-
-// Only the entrances and moves are kept. They're played out again on loading, so the rules check
-// every one.
-data SavedMatch is Json {
-  opponent: Opponent?,
-  notation: Text,
-  opening: Opening = :classic,
-  kept_delays: List<Delay> = [],
-}
-
-fn SavedMatch.of(played: Match) -> SavedMatch {
-  SavedMatch {
-    opponent: played.opponent,
-    notation: played.performance.notation(),
-    opening: played.performance.opening(),
-    kept_delays: played.performance.casting?.kept_delays else [],
-  }
-}
-
-fn SavedMatch.read(self) -> Match? {
-  performance = try Performance.read(@notation, opening: @opening, kept_delays: @kept_delays)
-  Match { opponent: @opponent, performance }
-}
 
 const first_match = SavedMatch {
   opponent: Opponent { level: :understudy, troupe: :moon },
@@ -38,9 +13,6 @@ const first_match = SavedMatch {
 
 live match_slot = storage.slot("match", first_match, on.outside_change: follow_other_tab())
 live previous_slot = storage.slot<SavedMatch?>("previous", none)
-live passed_slot = storage.slot("passed", List<Lesson>())
-live sound_slot = storage.slot("sound", true)
-live warnings_slot = storage.slot("warnings", true)
 
 // This is written only to see whether it fits. If it doesn't, its slot tells the person.
 live room_slot = storage.slot("room", "")
@@ -54,16 +26,6 @@ live matches = @waiting else Matches { current: @match_slot.value, previous: @pr
 live current = @matches.current
 
 pub live previous_match: Match? = @matches.previous?.read()
-pub live passed_lessons = @passed_slot.value
-pub live has_sound = @sound_slot.value
-pub live has_warnings = @warnings_slot.value
-
-pub fn toggle_sound() { @sound_slot.set(not @has_sound) }
-pub fn toggle_warnings() { @warnings_slot.set(not @has_warnings) }
-
-pub fn keep_pass(lesson: Lesson) {
-  @passed_slot.change(it => if not it.has(lesson) { it.push(lesson) })
-}
 
 pub fn last_match() -> Match { @current.read() else Match(last_opponent(), :classic) }
 pub fn last_opponent() -> Opponent? { @current.opponent }

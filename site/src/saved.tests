@@ -4,6 +4,7 @@ import ./helpers {
   busy_match, click_squares, detail_of, go_back, headline_of, open_duet, open_page, rehearse,
   resume,
 }
+import ./performance { Performance }
 
 with test_tabs
 
