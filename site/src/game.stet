@@ -17,8 +17,8 @@ import ./spot { Spot }
 const seconds_per_bar = 0.75
 
 // This is none when two people are playing.
-pub var opponent: Opponent? = saved.last_opponent()
-pub var performance = saved.last_match().performance
+pub var opponent: Opponent? = saved.current_match.opponent
+pub var performance = saved.current_match.performance
 
 // During a rehearsal, the match waits where it's saved.
 pub var lesson: Lesson? = none
@@ -94,7 +94,7 @@ pub fn rehearse(chosen: Lesson) {
 }
 
 pub fn return_to_match() {
-  take_up(saved.last_opponent(), saved.last_match().performance)
+  take_up(saved.current_match.opponent, saved.current_match.performance)
 }
 
 // Every tab plays the one saved match. A tab with an old copy would save it over newer moves.

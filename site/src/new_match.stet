@@ -9,9 +9,9 @@ import ./saved
 import ./search { Level, Opponent }
 
 pub view NewMatch(on.close) {
-  var level = saved.last_opponent()?.level
-  var side = saved.last_opponent()?.troupe.rival() else Troupe.sun
-  var opening = saved.last_match().performance.opening()
+  var level = saved.current_match.opponent?.level
+  var side = saved.current_match.opponent?.troupe.rival() else Troupe.sun
+  var opening = saved.current_match.performance.opening()
 
   fn begin() {
     troupe = @side.rival()
