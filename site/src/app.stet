@@ -92,7 +92,7 @@ view PlayersSheet(troupe: Troupe) {
 
   <CueSheet
     position={game.position}
-    waiting={game.casting?.waiting() else []}
+    waiting={game.performance.casting?.waiting() else []}
     troupe={troupe}
     turns_left={game.turns_left}
     player={@player}

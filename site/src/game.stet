@@ -16,19 +16,18 @@ import ./spot { Spot }
 
 const seconds_per_bar = 0.75
 
-// This is none when two people are playing.
-pub var opponent: Opponent? = saved.current_match.opponent
-pub var performance = saved.current_match.performance
-
-// During a rehearsal, the match waits where it's saved.
+// During a rehearsal, this is the rehearsal, and the current match waits where it's saved.
+var on_stage = saved.current_match
 pub var lesson: Lesson? = none
 
 // A move counts at once, and the picture catches up with it.
-pub var playhead = F64(@performance.moves.size)
+pub var playhead = F64(@on_stage.performance.moves.size)
 pub var selected: Role? = none
 var picked_delay: Delay? = none
 pub var remark: Text? = none
 
+pub live opponent = @on_stage.opponent
+pub live performance = @on_stage.performance
 pub live position = @performance.now()
 pub live shown_turn = scene.turn_at(@performance, @playhead)
 pub live is_settled = @shown_turn == @performance.moves.size
@@ -36,7 +35,6 @@ pub live verdict = @lesson?.verdict(@position)
 pub live turns_left = @lesson?.turns_left(@position) else @position.turns_left()
 
 // This is none unless dancers are still entering.
-pub live casting: Casting? = if @entering is none { none } else { @performance.casting }
 pub live entering = @performance.next_to_enter()
 
 pub live outcome: Outcome? = match @verdict {
@@ -55,16 +53,14 @@ pub live is_opponents_turn = not @is_over and @opponent?.troupe == @due_troupe
 pub live is_players_turn = not @is_over and not @is_opponents_turn and @entering is none
 pub live is_players_entrance = not @is_opponents_turn and @entering is not none
 
-live players_casting: Casting? = if @is_players_entrance { @casting } else { none }
+live players_casting: Casting? = if @is_players_entrance { @performance.casting } else { none }
 pub live delays_on_offer: List<Delay> = @players_casting?.delays() else []
 pub live spots_on_offer: List<Spot> = @players_casting?.spots() else []
 
 // A delay that's the only one left needn't be picked.
 pub live chosen_delay: Delay? = if @delays_on_offer is [only] { only } else { @picked_delay }
 
-live on_stage = Match { opponent: @opponent, performance: @performance }
 live before_players_move = @on_stage.before_players_move()
-
 pub live can_undo = @before_players_move is not none
 
 pub fn start(against: Opponent?, opening: Opening) {
@@ -89,29 +85,26 @@ pub fn go_back_to_previous() {
 }
 
 pub fn rehearse(chosen: Lesson) {
-  take_up(Opponent { level: :prima, troupe: :moon }, Performance(chosen.start()))
-  @lesson = chosen
+  prima = Opponent { level: :prima, troupe: :moon }
+  take_up(Match { opponent: prima, performance: Performance(chosen.start()) }, chosen)
 }
 
-pub fn return_to_match() {
-  take_up(saved.current_match.opponent, saved.current_match.performance)
-}
+pub fn return_to_match() { take_up(saved.current_match, none) }
 
 // Every tab plays the one saved match. A tab with an old copy would save it over newer moves.
 pub fn follow_other_tab() {
   if @lesson is none { return_to_match() }
 }
 
-fn take_up(against: Opponent?, take so_far: Performance) {
-  @opponent = against
-  @performance = so_far
-  @lesson = none
+fn take_up(take played: Match, lesson: Lesson?) {
+  @on_stage = played
+  @lesson = lesson
   settle()
 }
 
 // Takes back a person's last move or entrance, along with the page's answer to it.
 pub fn undo() {
-  @performance = @before_players_move else return
+  @on_stage.performance = @before_players_move else return
   settle()
   save()
 }
@@ -131,7 +124,7 @@ fn bring_on(role: Role, spot: Spot) {
   if @chosen_delay is some(delay) and @spots_on_offer.has(spot) {
     enter(Entrance { role, delay, spot })
   } else {
-    @remark = narration.explain_refused_entrance(@casting else return, role, spot)
+    @remark = narration.explain_refused_entrance(@performance.casting else return, role, spot)
   }
 }
 
@@ -142,11 +135,15 @@ pub fn surprise() {
 }
 
 pub fn enter_at_random() {
-  enter(@casting?.random_entrance(Random.below(1_000_000)) else panic("someone is due to enter"))
+  entrance = @performance.casting?.random_entrance(Random.below(1_000_000))
+  enter(entrance else panic("someone is due to enter"))
 }
 
 fn enter(entrance: Entrance) {
-  if not @performance.enter(entrance) { panic("only an allowed entrance is offered or answered") }
+  if not @on_stage.performance.enter(entrance) {
+    panic("only an allowed entrance is offered or answered")
+  }
+
   deselect()
   save()
 }
@@ -189,7 +186,7 @@ pub fn deselect() {
 }
 
 pub fn play(move: Move) {
-  if not @performance.play(move) { panic("only an allowed move is offered or answered") }
+  if not @on_stage.performance.play(move) { panic("only an allowed move is offered or answered") }
   deselect()
   save()
 }

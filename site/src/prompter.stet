@@ -40,7 +40,7 @@ pub view Surtitles(show: Performance) {
 }
 
 fn headline() -> Text {
-  if game.casting is some(casting) and game.entering is some(role) {
+  if game.performance.casting is some(casting) and game.entering is some(role) {
     return announce_entrance(casting, role)
   }
 
@@ -88,6 +88,6 @@ fn prompt_entrance(role: Role) -> Text {
     "Choose {role.title}'s delay, and then a ringed square."
   }
 
-  last = game.casting?.entrances.last() else return prompt
+  last = game.performance.casting?.entrances.last() else return prompt
   "{describe_entrance(last)} {prompt}"
 }
