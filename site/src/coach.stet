@@ -4,6 +4,7 @@ import ./game
 import ./marks
 import ./opponent
 import ./position { Move, Position }
+import ./selection
 import ./settings
 
 const hint_depth = 4
@@ -21,11 +22,11 @@ pub live prospects: List<Prospect> = if not game.is_players_turn {
 pub live endangered = foresight.endangered(@prospects)
 
 pub live aimed_at =
-  @prospects.first_where(it => game.selected == it.move.role and marks.aim == it.move.to)
+  @prospects.first_where(it => selection.dancer == it.move.role and marks.aim == it.move.to)
 
 // A hint holds only in the position that it was for, and while its dancer is the chosen one.
 pub live hint: Move? = match @last_hint {
-  some((position, move)) if position == game.position and game.selected == move.role => move
+  some((position, move)) if position == game.position and selection.dancer == move.role => move
   else => none
 }
 
@@ -36,6 +37,6 @@ pub action give_hint() {
   position = copy game.position
   choice = await opponent.think(hint_depth)
   if position != game.position or not game.is_players_turn { return }
-  game.select(choice.move.role)
+  selection.select(choice.move.role)
   @last_hint = (position, choice.move)
 }

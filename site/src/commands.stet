@@ -3,6 +3,7 @@ import widgets/shortcuts { Command }
 import ./ballet
 import ./cast { Delay }
 import ./coach
+import ./entrances
 import ./game
 import ./settings
 
@@ -35,9 +36,9 @@ pub fn press(event: KeyEvent) {
   match command {
     :undo => if is_in_game { game.undo() }
     :hint => if is_in_game { coach.give_hint() }
-    :delay(delay) => if is_in_game { game.choose_delay(delay) }
+    :delay(delay) => if is_in_game { entrances.choose_delay(delay) }
     :mute => settings.toggle_sound()
-    :cancel => if is_in_game { game.deselect() } else { ballet.close() }
+    :cancel => if is_in_game { game.forget_choices() } else { ballet.close() }
     :open(chosen) => open(chosen)
   }
 }

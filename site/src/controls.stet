@@ -5,6 +5,7 @@ import ./ballet
 import ./cast { Troupe }
 import ./casting { all_delays }
 import ./coach
+import ./entrances
 import ./game
 import ./lessons { Lesson }
 import ./presses
@@ -45,15 +46,15 @@ view CastingButtons(troupe: Troupe) {
     for delay in all_delays {
       <button
         aria-label="{delay.with_noun("cue", "cues")} late"
-        aria-pressed={game.chosen_delay == delay}
-        disabled={not game.delays_on_offer.has(delay)}
-        on.click={game.choose_delay(delay)}
+        aria-pressed={entrances.chosen_delay == delay}
+        disabled={not entrances.delays_on_offer.has(delay)}
+        on.click={entrances.choose_delay(delay)}
       >
         "{delay}"
       </button>
     }
   </div>
-  <button disabled={not game.is_players_entrance} on.click={game.surprise()}>
+  <button disabled={not game.is_players_entrance} on.click={entrances.surprise()}>
     <Icon name={icons.dices}/>"Surprise me"
   </button>
 }

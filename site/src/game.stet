@@ -1,18 +1,20 @@
-// The game that's being played, and the dancer that has been chosen in it.
+// The match or rehearsal that's on the stage: whose turn it is, how far the picture has got, and
+// every change to it, which is saved at once. A cast match begins with entrances, and moves follow.
+// What a person has chosen so far toward either is in entrances.stet and selection.stet.
 import widgets/toasts
-import ./cast { Delay, Role }
-import ./casting { Casting, Entrance }
+import ./casting { Entrance }
+import ./entrances
 import ./lessons { Lesson }
 import ./matches { Match }
 import ./narration
 import ./paint/scene
 import ./performance { Opening, Performance }
-import ./position { Move, Position }
+import ./position { Move }
 import ./saved
 import ./score { Outcome }
 import ./search { Opponent }
+import ./selection
 import ./settings
-import ./spot { Spot }
 
 const seconds_per_bar = 0.75
 
@@ -22,9 +24,6 @@ pub var lesson: Lesson? = none
 
 // A move counts at once, and the picture catches up with it.
 pub var playhead = F64(@on_stage.performance.moves.size)
-pub var selected: Role? = none
-var picked_delay: Delay? = none
-pub var remark: Text? = none
 
 pub live opponent = @on_stage.opponent
 pub live performance = @on_stage.performance
@@ -53,13 +52,6 @@ pub live is_opponents_turn = not @is_over and @opponent?.troupe == @due_troupe
 pub live is_players_turn = not @is_over and not @is_opponents_turn and @entering is none
 pub live is_players_entrance = not @is_opponents_turn and @entering is not none
 
-live players_casting: Casting? = if @is_players_entrance { @performance.casting } else { none }
-pub live delays_on_offer: List<Delay> = @players_casting?.delays() else []
-pub live spots_on_offer: List<Spot> = @players_casting?.spots() else []
-
-// A delay that's the only one left needn't be picked.
-pub live chosen_delay: Delay? = if @delays_on_offer is [only] { only } else { @picked_delay }
-
 live before_players_move = @on_stage.before_players_move()
 pub live can_undo = @before_players_move is not none
 
@@ -73,7 +65,7 @@ pub fn change_places() {
   saved.start_match(finished.return_match())
   return_to_match()
 
-  // A remark wouldn't do, since the opponent's first move would clear it at once.
+  // The prompter wouldn't do, since the opponent's first move would replace its words at once.
   if narration.explain_moved_entrances(finished.performance, @performance) is some(reason) {
     toasts.show(reason, duration: 10s)
   }
@@ -102,6 +94,21 @@ fn take_up(take played: Match, lesson: Lesson?) {
   settle()
 }
 
+pub fn enter(entrance: Entrance) {
+  if not @on_stage.performance.enter(entrance) {
+    panic("only an allowed entrance is offered or answered")
+  }
+
+  forget_choices()
+  save()
+}
+
+pub fn play(move: Move) {
+  if not @on_stage.performance.play(move) { panic("only an allowed move is offered or answered") }
+  forget_choices()
+  save()
+}
+
 // Takes back a person's last move or entrance, along with the page's answer to it.
 pub fn undo() {
   @on_stage.performance = @before_players_move else return
@@ -111,84 +118,12 @@ pub fn undo() {
 
 fn settle() {
   skip_to_end()
-  deselect()
+  forget_choices()
 }
 
-pub fn choose_delay(delay: Delay) {
-  if not @delays_on_offer.has(delay) { return }
-  @picked_delay = delay
-  @remark = none
-}
-
-fn bring_on(role: Role, spot: Spot) {
-  if @chosen_delay is some(delay) and @spots_on_offer.has(spot) {
-    enter(Entrance { role, delay, spot })
-  } else {
-    @remark = narration.explain_refused_entrance(@performance.casting else return, role, spot)
-  }
-}
-
-// All the entrances that are left, of both troupes.
-pub fn surprise() {
-  if not @is_players_entrance { return }
-  while @entering is not none { enter_at_random() }
-}
-
-pub fn enter_at_random() {
-  entrance = @performance.casting?.random_entrance(Random.below(1_000_000))
-  enter(entrance else panic("someone is due to enter"))
-}
-
-fn enter(entrance: Entrance) {
-  if not @on_stage.performance.enter(entrance) {
-    panic("only an allowed entrance is offered or answered")
-  }
-
-  deselect()
-  save()
-}
-
-// Brings the next dancer on at that mark, selects the one who's there, or sends the selected one.
-pub fn choose(spot: Spot) {
-  if @entering is some(role) and @is_players_entrance { return bring_on(role, spot) }
-  if not @is_players_turn { return }
-  skip_to_end()
-  @remark = none
-  if own_dancer_on(spot) is some(role) {
-    @selected = if @selected == role { none } else { role }
-  } else if move_to(spot) is some(move) {
-    play(move)
-  } else {
-    @remark = narration.explain_refusal(@position, @selected, spot)
-  }
-}
-
-pub fn own_dancer_on(spot: Spot) -> Role? {
-  role = (try @position.dancer_on(spot)).role
-  if @is_players_turn and role.troupe == @position.to_move() { role } else { none }
-}
-
-// The selected dancer's move to that mark, if it's allowed.
-pub fn move_to(spot: Spot) -> Move? {
-  move = Move { role: try @selected, to: spot }
-  if @position.allows(move) { move } else { none }
-}
-
-pub fn select(role: Role) {
-  settle()
-  @selected = role
-}
-
-pub fn deselect() {
-  @selected = none
-  @picked_delay = none
-  @remark = none
-}
-
-pub fn play(move: Move) {
-  if not @on_stage.performance.play(move) { panic("only an allowed move is offered or answered") }
-  deselect()
-  save()
+pub fn forget_choices() {
+  entrances.forget()
+  selection.forget()
 }
 
 fn save() {
@@ -198,7 +133,7 @@ fn save() {
   }
 }
 
-fn skip_to_end() { @playhead = F64(@performance.moves.size) }
+pub fn skip_to_end() { @playhead = F64(@performance.moves.size) }
 
 task animate {
   run while not @is_settled

@@ -1,9 +1,11 @@
 // A clear button over each mark, so that a pointer, a keyboard and a screen reader can all play.
+import ./entrances
 import ./game
 import ./narration { describe_spot }
 import ./paint/layout {
   floor_point, picture_height, picture_width, place_of, ring_at, ring_line_width,
 }
+import ./selection
 import ./spot { Spot, Step, all_spots, mark }
 
 // The mark that the pointer or the focus is on.
@@ -24,14 +26,14 @@ view Mark(spot: Spot) {
   live right = floor_point(@place.column + 0.5, @place.row).x / picture_width * 100.0
   live top = floor_point(@place.column, @place.row + 0.5).y / picture_height * 100.0
   live bottom = floor_point(@place.column, @place.row - 0.5).y / picture_height * 100.0
-  live is_target = game.move_to(spot) is not none or game.spots_on_offer.has(spot)
+  live is_target = selection.move_to(spot) is not none or entrances.spots_on_offer.has(spot)
   live verb = if game.entering is none { "Move to" } else { "Enter on" }
 
   <button
     id="mark-{spot.column}-{spot.row}"
     data-mark={spot.name()}
     class.occupied={game.entering is none and game.position.dancer_on(spot) is not none}
-    class.own={game.own_dancer_on(spot) is not none}
+    class.own={selection.own_dancer_on(spot) is not none}
     class.target={@is_target}
     style.left="{@left}%"
     style.top="{@top}%"
@@ -39,7 +41,7 @@ view Mark(spot: Spot) {
     style.height="{@bottom - @top}%"
     aria-label="{if @is_target { "{@verb} " } else { "" }}{describe_spot(game.position, spot)}"
     tabindex={if @tab_stop == spot { 0 } else { -1 }}
-    on.click={game.choose(spot)}
+    on.click={choose(spot)}
     on.pointerdown={if event.button == 0 { @drag_start = spot }}
     on.pointerenter={point_at(spot)}
     on.pointerup={release_on(spot)}
@@ -65,17 +67,21 @@ view Mark(spot: Spot) {
   </button>
 }
 
+fn choose(spot: Spot) {
+  if game.entering is none { selection.choose(spot) } else { entrances.choose_spot(spot) }
+}
+
 fn point_at(spot: Spot) {
   @aim = spot
   start = @drag_start else return
-  dragged = game.own_dancer_on(start) else return
-  if start != spot and game.selected != dragged { game.choose(start) }
+  dragged = selection.own_dancer_on(start) else return
+  if start != spot and selection.dancer != dragged { selection.select(dragged) }
 }
 
 fn release_on(spot: Spot) {
   start = @drag_start.take() else return
-  dragged = game.own_dancer_on(start) else return
-  if start != spot and game.selected == dragged { game.choose(spot) }
+  dragged = selection.own_dancer_on(start) else return
+  if start != spot and selection.dancer == dragged { selection.choose(spot) }
 }
 
 fn leave() {

@@ -1,6 +1,7 @@
 // The page's own turns.
 import worker
 import ./ballet
+import ./entrances
 import ./game
 import ./lessons { Lesson }
 import ./position { Position }
@@ -49,7 +50,7 @@ task answer {
 
   if game.entering is not none {
     await sleep(600ms)
-    return game.enter_at_random()
+    return entrances.enter_at_random()
   }
 
   opponent = game.opponent else return

@@ -2,12 +2,14 @@
 import ./ballet
 import ./cast { Role }
 import ./coach
+import ./entrances
 import ./game
 import ./lessons { advice_for }
 import ./narration {
   announce_entrance, describe_entrance, describe_prospect, describe_result, describe_turn, names_of,
 }
 import ./performance { Performance }
+import ./selection
 
 pub view Prompter() {
   <div class="prompter" role="status">
@@ -52,7 +54,7 @@ fn headline() -> Text {
   }
 
   if coach.hint is some(move) { return "Try {move.role.title} to {move.to.name()}." }
-  if game.selected is some(role) { return "Where should {role.title} go?" }
+  if selection.dancer is some(role) { return "Where should {role.title} go?" }
   if game.lesson is some(lesson) { return "{lesson.title}. {lesson.goal()}." }
   troupe = game.position.to_move().title
   if game.opponent is none {
@@ -64,8 +66,8 @@ fn headline() -> Text {
 
 fn detail() -> Text {
   if coach.aimed_at is some(prospect) { return describe_prospect(prospect) }
-  if game.remark is some(remark) { return remark }
-  if game.entering is some(role) { return prompt_entrance(role) }
+  if game.entering is some(role) { return entrances.refusal else prompt_entrance(role) }
+  if selection.refusal is some(refusal) { return refusal }
   if game.performance.moves.is_empty() {
     if game.lesson is some(lesson) { return advice_for(lesson) }
     return "Catch a rival on a straight line between a dancer and her late shadow."
@@ -82,7 +84,7 @@ fn detail() -> Text {
 fn prompt_entrance(role: Role) -> Text {
   prompt = if game.opponent is some(rival) and game.is_opponents_turn {
     "The {rival.level.title} is casting {role.title}…"
-  } else if game.chosen_delay is some(delay) {
+  } else if entrances.chosen_delay is some(delay) {
     "{role.title} will be {delay.with_noun("cue", "cues")} late. Choose a ringed square."
   } else {
     "Choose {role.title}'s delay, and then a ringed square."

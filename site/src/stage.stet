@@ -3,6 +3,7 @@ import browser
 import ./ballet
 import ./canvas { keep_painted }
 import ./coach
+import ./entrances
 import ./game
 import ./marks { Marks }
 import ./paint/brush { Pen }
@@ -10,17 +11,18 @@ import ./paint/guides { Guides }
 import ./paint/labels { Labels, labels_at }
 import ./paint/lettering { Lettering }
 import ./paint/picture
+import ./selection
 
 live guides = Guides {
   is_players_turn: game.is_players_turn,
   outcome: game.outcome,
-  selected: game.selected,
+  selected: selection.dancer,
   aim: marks.aim,
   prospects: coach.prospects,
   endangered: coach.endangered,
   hint: coach.hint,
   entering: game.entering,
-  entrances: game.spots_on_offer,
+  entrances: entrances.spots_on_offer,
 }
 
 var lettering = Lettering.small
