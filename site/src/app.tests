@@ -1,6 +1,7 @@
 import test_tabs { css, wait }
 import ./helpers {
-  casting_c, click_squares, detail_of, headline_of, open_duet, open_page, resume, square,
+  casting_c, click_squares, detail_of, headline_of, open_duet, open_page, players_of, resume,
+  square,
 }
 
 with test_tabs
@@ -40,26 +41,14 @@ test "a newcomer is offered the first rehearsal" {
 }
 
 test "beating the page brings an offer of the next level" {
-  tab = open_page()
-  tab.store(
-    :local,
-    "match",
-    `{"opponent":{"level":"soloist","troupe":"moon"},"notation":"c1c3d6d4c3e5e6d5e5c5c6b5"}`,
-  )
-  tab.reload()
+  tab = resume("c1c3d6d4c3e5e6d5e5c5c6b5", page_dances: "moon", level: "soloist")
   click_squares(tab, "c5 a5")
   tab.click("Face the Principal")
   expect tab.texts(css(".moon h2")) == ["Moon The Principal"] and tab.is_disabled("Undo")
 }
 
 test "losing to the page brings an offer of the same match again" {
-  tab = open_page()
-  tab.store(
-    :local,
-    "match",
-    `{"opponent":{"level":"soloist","troupe":"sun"},"notation":"c1c3d6d4c3e5e6d5e5c5c6b5"}`,
-  )
-  tab.reload()
+  tab = resume("c1c3d6d4c3e5e6d5e5c5c6b5", page_dances: "sun", level: "soloist")
   wait(1s)
   expect headline_of(tab) == "Sun wins by 3 catches to 0."
   tab.click("Dance again")
@@ -74,7 +63,7 @@ test "beating the Prima brings no offer of a next level, and Dance again casts a
   expect tab.is_visible("Change places") and not tab.screen().contains("Face the")
   tab.click("Dance again")
   expect headline_of(tab) == "Aurora is next, with 8 of Sun's 8 left."
-  expect tab.texts(css(".sheet h2")) == ["Sun You", "Moon The Prima"]
+  expect players_of(tab) == ["Sun You", "Moon The Prima"]
 }
 
 test "random clicking breaks nothing" {

@@ -1,10 +1,12 @@
 import ./helpers { casting_b, casting_c, returned_c }
 import ./spot { mark, pause }
 
-// Casting B's first few entrances.
-fn first(count: Int) -> Casting {
-  Casting.read(casting_b.bytes[..3 * count]) else panic("that isn't a casting")
+fn casting_of(notation: [u8]) -> Casting {
+  Casting.read(notation) else panic("that isn't a casting")
 }
+
+// Casting B's first few entrances.
+fn first(count: Int) -> Casting { casting_of(casting_b.bytes[..3 * count]) }
 
 pub fn cast_at_random(seed: Int) -> Casting {
   var casting = Casting()
@@ -76,9 +78,7 @@ test "random castings give every dancer every delay and every square of her rows
 // These are cut short, too early, too late, off the stage and one too many.
 expect Casting.read(each("3", "3a", "0a1", "4a1", "3g1", "{casting_b}1b1")) is none
 
-fn exchange(notation: Str) -> Text {
-  (Casting.read(notation) else panic("that isn't a casting")).exchanged().notation()
-}
+fn exchange(notation: Str) -> Text { casting_of(notation).exchanged().notation() }
 
 expect exchange(casting_c) == returned_c and exchange(returned_c) == casting_c
 
@@ -106,7 +106,7 @@ test "wherever Moon stood, each delay carries over, and so does each square that
     if Set.of(picks).size < 4 { continue }
     before =
       "3a12{squares[picks[0]]}3d11{squares[picks[1]]}1c13{squares[picks[2]]}1f12{squares[picks[3]]}"
-    after = Casting.read(exchange(before))?.entrances else panic("that isn't a casting")
+    after = casting_of(exchange(before)).entrances
     expect after.map(it => it.delay) == [2, 3, 1, 3, 3, 1, 2, 1]
     for i, pick in picks {
       expect after[2 * i + 1].spot.name() == ["f6", "c6", "d6", "a6"][i]

@@ -1,5 +1,5 @@
 import test_tabs { BrowserTab, css }
-import ./helpers { headline_of, match_a, resume, square }
+import ./helpers { cues_left_of, headline_of, match_a, resume, square }
 
 with test_tabs
 
@@ -10,15 +10,13 @@ fn hold(tab: BrowserTab, key: Str, repeats: Int) {
   tab.key_up(key)
 }
 
-fn cues_left(tab: BrowserTab) -> List<Text> { tab.texts(css("dl div:last-child dd")) }
-
 test "holding U undoes one turn, and pressing it again undoes another" {
   set_time_limit(120s)
   tab = resume(match_a)
   hold(tab, "u", 30)
-  expect cues_left(tab) == ["19", "20"] and headline_of(tab) == "Moon's cue. Choose a dancer."
+  expect cues_left_of(tab) == ["19", "20"] and headline_of(tab) == "Moon's cue. Choose a dancer."
   tab.press("u")
-  expect cues_left(tab) == ["20", "20"] and headline_of(tab) == "Sun's cue. Choose a dancer."
+  expect cues_left_of(tab) == ["20", "20"] and headline_of(tab) == "Sun's cue. Choose a dancer."
 }
 
 test "every shortcut acts once however long it's held, and so does Enter on a button" {

@@ -1,13 +1,11 @@
 import test_tabs { BrowserTab, becomes_true, css, wait }
 import ./helpers {
-  casting_c, click_squares, delay_button, go_back, headline_of, is_within, match_c, offer_in,
-  open_page, rehearse, resume, sheets_of, start_match, use_window,
+  casting_c, click_squares, cues_left_of, delay_button, go_back, headline_of, is_within, lines_of,
+  match_c, offer_in, open_page, players_of, rehearse, resume, scores_of, sheets_of, start_match,
+  use_window,
 }
 
 with test_tabs
-
-fn players_of(tab: BrowserTab) -> List<Text> { tab.texts(css(".sheet h2")) }
-fn lines_of(tab: BrowserTab) -> List<Text> { tab.texts(css(".line")) }
 
 const returned_lines: List<Text> = [
   "Aurora 2 cues late Shadow e1 wait wait",
@@ -32,7 +30,7 @@ test "Change places is offered once match C is over, and its casting carries ove
   tab.reload()
   for it in [tab, other, open_page()] {
     expect lines_of(it) == returned_lines and players_of(it) == ["Sun", "Moon"]
-    expect it.texts(css(".sheet dd")) == ["0", "0", "24", "0", "0", "24"]
+    expect scores_of(it) == ["0", "0", "24", "0", "0", "24"]
     expect headline_of(it) == "Sun's cue. Choose a dancer." and not it.is_visible("Change places")
   }
 }
@@ -79,7 +77,7 @@ test "after a classic win, the same level has Sun in a classic match, and moves 
   expect headline_of(tab) == "The Soloist is thinking…"
   expect lines_of(tab) == lines_of(open_page(browser: "newcomer"))
   expect becomes_true(5s, () => headline_of(tab) == "Your cue, Moon. Choose a dancer.")
-  expect tab.texts(css("dl div:last-child dd")) == ["23", "24"] and tab.is_disabled("Undo")
+  expect cues_left_of(tab) == ["23", "24"] and tab.is_disabled("Undo")
   expect offer_in(tab) == ["You as Sun against the Soloist, with 7 turns played."]
 }
 

@@ -1,5 +1,8 @@
 import test_tabs { BoundingBox, BrowserTab, css, wait }
-import ./helpers { busy_match, click_squares, headline_of, match_a, open_duet, open_page, resume }
+import ./helpers {
+  busy_match, click_squares, headline_of, is_within, lines_of, match_a, open_duet, open_page,
+  resume,
+}
 
 with test_tabs
 
@@ -27,8 +30,6 @@ test "each sheet has its own troupe's catches, roses and cues" {
   expect tab.texts(css(".gone")) == ["Odile 1 cue late In the wings"]
 }
 
-fn lines_of(tab: BrowserTab) -> List<Text> { tab.texts(css(".line")) }
-
 const busy_lines: List<Text> = [
   "Aurora 1 cue late Shadow c1 wait",
   "Clara 2 cues late Shadow b1 1 up and left to a2 wait",
@@ -39,11 +40,6 @@ const busy_lines: List<Text> = [
   "Sylvia 2 cues late Shadow b6 wait wait",
   "Nikiya 3 cues late Shadow c6 2 down to c4 wait 1 down and left to b3",
 ]
-
-fn is_within(inner: BoundingBox, outer: BoundingBox) -> Bool {
-  outer.x <= inner.x <= outer.x + outer.width - inner.width
-    and outer.y <= inner.y <= outer.y + outer.height - inner.height
-}
 
 // Each layout is tried at its narrowest and at its widest.
 test "at any width, every pending step is on its sheet, large enough to read and not covered" {

@@ -1,7 +1,7 @@
 import test_tabs { BrowserTab, css, wait }
 import ./helpers {
   casting_b, click_squares, color_near, delay_button, detail_of, headline_of, is_amber, is_blue,
-  make_entrances, match_b, open_page, resume, square, tutu_on,
+  lines_of, make_entrances, match_b, open_page, resume, scores_of, square, tutu_on,
 }
 import ./performance { miscast }
 
@@ -10,8 +10,6 @@ with test_tabs
 fn delays_in(tab: BrowserTab) -> List<Int> {
   [1, 2, 3].filter(delay => tab.is_enabled(delay_button(delay)))
 }
-
-fn lines_of(tab: BrowserTab) -> List<Text> { tab.texts(css(".line")) }
 
 fn expect_refusal(tab: BrowserTab, name: Str, reason: Str) {
   before = (headline_of(tab), lines_of(tab), tab.stored(:local, "match"))
@@ -54,7 +52,7 @@ test "casting B is made an entrance at a time, and each mistake is explained" {
   }
 
   expect headline_of(tab) == "Sun's cue. Choose a dancer." and tab.is_enabled("Hint")
-  expect tab.texts(css(".sheet dd")) == ["0", "0", "24", "0", "0", "24"]
+  expect scores_of(tab) == ["0", "0", "24", "0", "0", "24"]
   expect tab.is_disabled("Watch the ballet")
   expect lines_of(tab) == [
     "Aurora 3 cues late Shadow a1 wait wait wait",
@@ -103,7 +101,7 @@ test "Undo goes back from the first cue into the casting, and forgets a chosen d
   for _ in 0..5 { tab.click("Undo") }
 
   expect headline_of(tab) == "Sun's cue. Choose a dancer."
-  expect tab.texts(css(".sheet dd")) == ["0", "0", "24", "0", "0", "24"]
+  expect scores_of(tab) == ["0", "0", "24", "0", "0", "24"]
   tab.click("Undo")
   expect lines_of(tab)[7] == "Nikiya Yet to enter" and not is_blue(tutu_on(tab, "e6"))
   for _ in 0..2 { tab.click("Undo") }

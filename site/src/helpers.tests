@@ -73,6 +73,15 @@ pub fn go_back(tab: BrowserTab) {
   tab.click("Back to the previous match")
 }
 
+pub fn players_of(tab: BrowserTab) -> List<Text> { tab.texts(css(".sheet h2")) }
+
+// Sun's catches, roses and cues left, and then Moon's.
+pub fn scores_of(tab: BrowserTab) -> List<Text> { tab.texts(css(".sheet dd")) }
+pub fn cues_left_of(tab: BrowserTab) -> List<Text> { tab.texts(css("dl div:last-child dd")) }
+
+// Each dancer's delay, shadow and queue, with Sun's first.
+pub fn lines_of(tab: BrowserTab) -> List<Text> { tab.texts(css(".line")) }
+
 // The players, the score and the queues.
 pub fn sheets_of(tab: BrowserTab) -> List<Text> { tab.texts(css(".sheet h2, .sheet dd, .line")) }
 

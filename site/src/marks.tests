@@ -1,7 +1,7 @@
 import test_tabs { css, wait }
 import ./helpers {
   brightness, click_squares, color_near, detail_of, headline_of, is_amber, is_blue, open_duet,
-  resume, square, tutu_on,
+  resume, scores_of, square, tutu_on,
 }
 
 with test_tabs
@@ -41,7 +41,7 @@ test "two ribbons can each catch a rival at one cue, and both dancers are credit
   click_squares(tab, "c6 a4")
   expect detail_of(tab)
     == "Nikiya leaps to a4. Sylvia and Nikiya and their shadows catch Aurora and Clara!"
-  expect tab.texts(css(".sheet dd")) == ["0", "4", "21", "2", "0", "21"]
+  expect scores_of(tab) == ["0", "4", "21", "2", "0", "21"]
 }
 
 test "Undo brings back a dancer who was caught, with the queues and the score as they were" {

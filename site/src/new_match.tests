@@ -2,7 +2,8 @@ import random
 import test_tabs { BrowserTab, becomes_true, css, wait }
 import ./helpers {
   click_squares, detail_of, go_back, headline_of, is_within, make_entrances, match_a, match_b,
-  match_c, offer_in, open_page, rehearse, resume, sheets_of, start_match, use_window,
+  match_c, offer_in, open_page, players_of, rehearse, resume, scores_of, sheets_of, start_match,
+  use_window,
 }
 import ./spot { all_spots }
 
@@ -13,7 +14,7 @@ test "a new match offers the players of the last one, whatever has been on the s
   (against, side) = each(("friend", none), ("soloist", some("sun")), ("principal", some("moon")))
   tab = open_page()
   start_match(tab, against, side: side)
-  players = tab.texts(css(".sheet h2"))
+  players = players_of(tab)
   match each(0..4) {
     0 => {}
     1 => tab.reload()
@@ -23,7 +24,7 @@ test "a new match offers the players of the last one, whatever has been on the s
 
   tab.click("New match")
   tab.click("Raise the curtain")
-  expect tab.texts(css(".sheet h2")) == players
+  expect players_of(tab) == players
 }
 
 test "the previous match outlasts a reload, and matches in which no person moved" {
@@ -39,8 +40,8 @@ test "the previous match outlasts a reload, and matches in which no person moved
   expect offer_in(tab) == ["Two friends, with 10 turns played."]
 
   go_back(tab)
-  expect sheets_of(tab) == before and tab.texts(css(".sheet h2")) == ["Sun", "Moon"]
-  expect tab.texts(css(".sheet dd")) == ["0", "9", "19", "0", "5", "19"]
+  expect sheets_of(tab) == before and players_of(tab) == ["Sun", "Moon"]
+  expect scores_of(tab) == ["0", "9", "19", "0", "5", "19"]
   expect offer_in(tab) == []
 }
 
@@ -95,12 +96,12 @@ test "a current match that can't be read keeps its opponent, and leaves the prev
   tab = resume("c1c6", page_dances: "moon", level: "principal")
   tab.store(:local, "previous", `{"notation":"` + match_a + `"}`)
   tab.reload()
-  expect tab.texts(css(".sheet h2")) == ["Sun You", "Moon The Principal"]
+  expect players_of(tab) == ["Sun You", "Moon The Principal"]
   expect headline_of(tab) == "Your cue, Sun. Choose a dancer." and tab.is_disabled("Undo")
   expect offer_in(tab) == ["Two friends, with 10 turns played."]
   go_back(tab)
-  expect tab.texts(css(".sheet h2")) == ["Sun", "Moon"]
-  expect tab.texts(css(".sheet dd")) == ["0", "9", "19", "0", "5", "19"] and offer_in(tab) == []
+  expect players_of(tab) == ["Sun", "Moon"]
+  expect scores_of(tab) == ["0", "9", "19", "0", "5", "19"] and offer_in(tab) == []
 }
 
 // This model knows a match only by what its sheets show, and counts a person's moves.

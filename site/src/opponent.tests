@@ -1,6 +1,7 @@
 import test_tabs { BrowserTab, css, wait }
 import ./helpers {
-  click_squares, detail_of, headline_of, make_entrances, open_page, resume, square, start_match,
+  click_squares, cues_left_of, detail_of, headline_of, lines_of, make_entrances, open_page,
+  players_of, resume, square, start_match,
 }
 
 with test_tabs
@@ -43,7 +44,7 @@ test "the page opens if you dance Moon, and that move isn't yours to undo" {
   start_match(tab, "principal", side: "moon")
   wait(2s)
   expect headline_of(tab) == "Your cue, Moon. Choose a dancer."
-  expect tab.texts(css(".sheet h2")) == ["Sun The Principal", "Moon You"]
+  expect players_of(tab) == ["Sun The Principal", "Moon You"]
   expect tab.has_text(css(".sun .search"), "3 turns ahead") and tab.is_disabled("Undo")
 }
 
@@ -137,7 +138,7 @@ test "after a surprise, Undo takes back your last entrance and all that the page
   wait(1s)
   tab.click("Surprise me")
   wait(2s)
-  expect count_entered(tab) == 8 and tab.texts(css("dl div:last-child dd")).join(" ") == cues_left
+  expect count_entered(tab) == 8 and cues_left_of(tab).join(" ") == cues_left
   tab.click("Undo")
   wait(1s)
   expect count_entered(tab) == entered and tab.is_enabled("Surprise me")
@@ -152,6 +153,6 @@ test "two tabs that both owe an entrance make just one, and agree on it" {
     make_entrances(tabs[i % 2], entrance)
     wait(1s)
     expect count_entered(tabs[0]) == 2 * i + 2
-    expect tabs[0].texts(css(".line")) == tabs[1].texts(css(".line"))
+    expect lines_of(tabs[0]) == lines_of(tabs[1])
   }
 }

@@ -1,7 +1,7 @@
 import random
 import test_tabs { wait }
 import ./helpers { click_squares, headline_of, open_duet, open_page, resume }
-import ./performance { Performance }
+import ./performance { Performance, performed }
 
 data Silence {}
 
@@ -63,7 +63,7 @@ test "no note begins once the dance has been stopped, however that's done" {
 
 test "every note of a ballet is heard once, however it's paused or hurried" {
   set_time_limit(120s)
-  show = Performance.read("c1c3d6d4c3e5e6f6") else panic("that isn't a match")
+  show = performed("c1c3d6d4c3e5e6f6")
   tab = open_page("/?ballet={show.notation()}")
   tab.click("Begin the ballet")
   var rng = random.new(each(0..2))

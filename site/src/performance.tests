@@ -3,6 +3,11 @@ import ./helpers { casting_b, match_b }
 import ./spot { Step, mark, pause }
 import ./staging { move_of }
 
+// For notations that are written in a test, where a wrong one is a bug.
+pub fn performed(notation: Str) -> Performance {
+  Performance.read(notation) else panic("that isn't a match")
+}
+
 // The classic opening, or a random casting if there's a seed.
 pub fn opening_for(cast_seed: u32?) -> Performance {
   cast_seed.map(seed => Performance.cast(cast_at_random(seed))) else Performance.open(:classic)
@@ -96,20 +101,18 @@ test "rewinding brings back the queues and the score" (choices: [u8; 12], more: 
 expect Performance.read(each("c1c", "d6d4", "c1c4", "a1a2", "c1c0")) is none
 
 test "match B catches Odile, and the same moves don't if Aurora is cast as 1" {
-  late = Performance.read(match_b) else panic("that isn't a match")
+  late = performed(match_b)
   expect late.caught_in(4) == [:odile] and late.notation() == match_b
   expect (late.now().score.sun.roses, late.now().score.moon.roses) == (0, 2)
   expect late.now().dancer(:aurora)?.shadow() == mark("a1")
 
-  prompt = Performance.read(match_b.replace("3a1", "1a1").replace("1c1", "3c1"))
-    else panic("that isn't a match")
+  prompt = performed(match_b.replace("3a1", "1a1").replace("1c1", "3c1"))
   expect prompt.now().dancers.all(dancer => dancer.is_on_stage)
   expect prompt.now().dancer(:aurora)?.shadow() == mark("c5")
 }
 
 test "nobody moves until the eighth entrance, and nobody enters after it" {
-  var performance =
-    Performance.read(casting_b.strip_suffix("2e6") else "") else panic("that isn't a match")
+  var performance = performed(casting_b.strip_suffix("2e6") else "")
   nikiya = Entrance { role: :nikiya, delay: 2, spot: mark("e6") }
   expect not performance.play(move_of("aurora a3"))
   expect performance.enter(nikiya) and not performance.enter(nikiya)

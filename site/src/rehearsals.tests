@@ -1,7 +1,7 @@
 import test_tabs { BrowserTab, css, wait }
 import ./helpers {
-  click_squares, detail_of, headline_of, match_a, match_b, open_duet, open_page, rehearse, resume,
-  sheets_of, square,
+  click_squares, cues_left_of, detail_of, headline_of, match_a, match_b, open_duet, open_page,
+  rehearse, resume, sheets_of, square,
 }
 
 with test_tabs
@@ -27,13 +27,13 @@ test "a rehearsal can be missed, tried again and passed, and only a pass is tick
 test "Moon defends in a puzzle, and the sheets count the puzzle's own cues" {
   tab = open_page()
   rehearse(tab, "fork")
-  expect tab.texts(css("dl div:last-child dd")) == ["2", "1"]
+  expect cues_left_of(tab) == ["2", "1"]
   tab.click("Hint")
   wait(300ms)
   expect headline_of(tab) == "Try Giselle to c4."
   click_squares(tab, "c4")
   wait(2s)
-  expect tab.texts(css("dl div:last-child dd")) == ["1", "0"]
+  expect cues_left_of(tab) == ["1", "0"]
 }
 
 fn take_hint(tab: BrowserTab) {
@@ -139,12 +139,14 @@ test "Undo in a rehearsal takes back Moon's answer too, and never reaches the ma
   start = sheets_of(tab)
   click_squares(tab, "e6 c4")
   wait(2s)
-  expect tab.texts(css("dl div:last-child dd")) == ["1", "0"]
+  expect cues_left_of(tab) == ["1", "0"]
   tab.click("Undo")
   expect sheets_of(tab) == start and tab.is_disabled("Undo")
   tab.click("Back to the match")
   expect sheets_of(tab) == match_sheets
-  tab.click("Watch the ballet")
+
+  // This button is where "Back to the match" was, so a quick click would be a double press.
+  tab.press_in("Watch the ballet", "enter")
   expect detail_of(tab) == "Turn 1 of 10"
 }
 

@@ -1,10 +1,10 @@
 import random
 import test_tabs { BrowserTab, css, wait }
 import ./helpers {
-  busy_match, click_squares, detail_of, go_back, headline_of, open_duet, open_page, rehearse,
-  resume,
+  busy_match, click_squares, detail_of, go_back, headline_of, lines_of, open_duet, open_page,
+  rehearse, resume,
 }
-import ./performance { Performance }
+import ./performance { Performance, performed }
 
 with test_tabs
 
@@ -55,12 +55,12 @@ test "coming back to a tab that owed an answer doesn't wipe out what another tab
   wait(2s)
   click_squares(newer, "e1 f1")
   wait(3s)
-  played = newer.texts(css(".line"))
+  played = lines_of(newer)
   newer.close()
   older.show()
   wait(3s)
   older.reload()
-  expect older.texts(css(".line")) == played
+  expect lines_of(older) == played
 }
 
 // "Meanwhile" is while a move is made in the other tab.
@@ -76,7 +76,7 @@ fn play_in(tab: BrowserTab, edit model: Performance, choice: Int) {
 
 test "two tabs play one match, and no move is lost between them" {
   set_time_limit(5m)
-  var model = Performance.read(busy_match) else panic("that isn't a match")
+  var model = performed(busy_match)
   tabs = [resume(busy_match), open_page()]
   for tab in tabs { tab.resize(320, 640) }
 

@@ -2,28 +2,24 @@ import test_tabs { BrowserTab, TestColor, css, wait }
 import ../helpers {
   brightness, busy_match, color_near, detail_of, match_a, match_c, open_page, resume,
 }
-import ../performance { Performance, entrances_of, improvise }
-import ../spot { all_spots }
+import ../performance { Performance, entrances_of, improvise, performed }
 import ../staging { stage }
 import ./labels { labels_at, labels_in }
-import ./layout { picture_height, picture_width }
+import ./layout { nearest_mark, picture_height, picture_width }
 
-fn nearest_mark(to: Point) -> Text {
-  all_spots.min_by(spot => (place_of(spot).point() - to).length())?.name() else ""
+fn describe(arrow: Arrow) -> Text {
+  "{nearest_mark(arrow.arc[0]).name()}-{nearest_mark(arrow.arc[24]).name()} in {arrow.cues}"
 }
 
 test "both troupes' pending steps have arrows, and the pauses count toward their numbers" {
   arrows = labels_in(stage("giselle d1 d3 d3 e4, myrtha e6 e6 c4, odile a6")).arrows
-  shown = arrows.map(
-    it => "{it.troupe.name} {nearest_mark(it.arc[0])}-{nearest_mark(it.arc[24])} in {it.cues}"
-  )
+  shown = arrows.map(it => "{it.troupe.name} {describe(it)}")
   expect shown == ["sun d1-d3 in 1", "sun d3-e4 in 3", "moon e6-c4 in 2"]
 }
 
 test "during match C's first catch, the only arrow is Giselle's, from d3 to b5" {
-  performance = Performance.read(match_c) else panic("that isn't a match")
-  shown = labels_at(performance, each(2.4, 2.7, 2.99), :small).arrows
-    .map(it => "{nearest_mark(it.arc[0])}-{nearest_mark(it.arc[24])} in {it.cues}")
+  performance = performed(match_c)
+  shown = labels_at(performance, each(2.4, 2.7, 2.99), :small).arrows.map(describe)
   expect shown == ["d3-b5 in 1"]
 }
 
@@ -55,8 +51,8 @@ test "in any match, each step has one arrow until its shadow takes it" (
     pending += 1
     expect arrows.any(arrow => {
       (arrow.troupe, arrow.cues) == (move.role.troupe, cues)
-        and nearest_mark(arrow.arc[0]) == performance.origin(turn).name()
-        and nearest_mark(along_head(arrow, 12.0)) == move.to.name()
+        and nearest_mark(arrow.arc[0]) == performance.origin(turn)
+        and nearest_mark(along_head(arrow, 12.0)) == move.to
     })
   }
 
@@ -84,7 +80,7 @@ test "in any match, the arrows stay in the picture and no label hides another" (
 }
 
 fn arrows_after(notation: Str, lettering: Lettering = :small) -> List<Arrow> {
-  performance = Performance.read(notation) else panic("that isn't a match")
+  performance = performed(notation)
   labels_in(performance.now(), lettering: lettering).arrows
 }
 
@@ -148,7 +144,7 @@ fn study(tab: BrowserTab, position: Position) -> (Bool, Int) {
 test "a ballet shows the squares and the steps just while it's stopped with its curtain up"
     with test_tabs {
   set_time_limit(5m)
-  positions = (Performance.read(match_a) else panic("that isn't a match")).positions
+  positions = performed(match_a).positions
   tab = open_page("/?ballet={match_a}")
   expect study(tab, positions[0]) == (false, 0)
 
@@ -174,7 +170,7 @@ test "a ballet shows the squares and the steps just while it's stopped with its 
 test "a curtain call shows neither, though steps are still pending" with test_tabs {
   set_time_limit(120s)
   notation = "c1c3d6d4c3e5e6d5e5c5c6b5c5a5"
-  show = Performance.read(notation) else panic("that isn't a match")
+  show = performed(notation)
   tab = open_page("/?ballet={notation}")
   tab.type("Turn", "6")
   expect study(tab, show.positions[6]) == (true, 2)

@@ -1,12 +1,12 @@
 import random
 import ../lessons { Lesson }
-import ../performance { Performance, opening_for }
+import ../performance { Performance, opening_for, performed }
 import ../position { Move }
 import ../spot { Spot }
 import ../staging { stage }
 import ./arrows { Arrow }
 import ./labels { Labels, labels_in }
-import ./layout { Place }
+import ./layout { Place, nearest_mark }
 
 fn distance(one: Spot, other: Spot) -> F64 {
   (place_of(one).point() - place_of(other).point()).length()
@@ -30,10 +30,6 @@ fn huddle(seed: u32, is_cast: Bool) -> Performance {
   }
 
   performance
-}
-
-fn nearest_mark(to: Point) -> Spot? {
-  all_spots.min_by(spot => (place_of(spot).point() - to).length())
 }
 
 // Points along its line, 5 units apart at most.
@@ -116,7 +112,7 @@ fn any_lettering() -> Lettering { Lettering.all[each(0..Lettering.all.size)] }
 // Each of these defeated a simpler layout.
 test "the same holds in the tightest knots that have been found" {
   set_time_limit(5m)
-  performance = Performance.read(
+  performance = performed(
     each(
       "c1e3c6e4e3c5d6f6c5e5e4c6d1d3c6e4d3d5b6d6",
       "d1b3e6e5b3d5b6c5d5e6c6d5e6c6d5d4b1c2d4b6c6e6b6d4c1c3c5d5c3d3d4e4e6d6e4c6d3e4c6c5c2c4d5d4d6d5d4b6d5d6e5e6d6d5b6d4",
@@ -128,7 +124,7 @@ test "the same holds in the tightest knots that have been found" {
       "e1c3b6a6c1a3d6b6a3b4e6c4c3a5c6a4b1b3c4b5b3a3a4c6d1c2b6c5a5a4c5a5c2c3a5b6c3a5c6d6a3c5b5c6b4b5c6c4b5c6c4b4c6b5b6c6",
       "2c13e63f11c51e12b52d12e5c1c3e5d6c3b4b5b6f1d3c5b5d3b3e6d5b4c5d5c4d1d3b6a5b3b4d6b6e1c3a5a4b4a5c4b4c3b3a4c6d3c4c6a4b3a3a4b3c5c6b4c5c6a6c5c6c4b4b5c5a3a4c6c4a4b5c5b6b5c6c4c5a5b5b6a5b4b6b3b4b5a4c5c4a4b5a5a4b6a5b4b3a6b6c4b4",
     )
-  ) else panic("that isn't a match")
+  )
   expect faults_in(performance.now(), any_lettering()) == []
 }
 

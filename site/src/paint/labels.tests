@@ -1,9 +1,8 @@
 import ../helpers { match_b }
-import ../performance { improvise }
+import ../performance { improvise, performed }
 import ../position { Position }
-import ../spot { all_spots }
 import ../staging { stage }
-import ./layout { place_of }
+import ./layout { nearest_mark }
 
 pub fn labels_in(position: Position, lettering: Lettering = :small) -> Labels {
   labels_at(Performance(position), 0.0, lettering)
@@ -11,10 +10,9 @@ pub fn labels_in(position: Position, lettering: Lettering = :small) -> Labels {
 
 // Each initial, with the mark that it's nearest to.
 fn initials_of(labels: Labels) -> List<Text> {
-  labels.initials.sorted_by(it => Int(it.role)).map(initial => {
-    nearest = all_spots.min_by(spot => (place_of(spot).point() - initial.center).length())
-    "{initial.role.initial()} {nearest?.name() else ""}"
-  })
+  labels.initials
+    .sorted_by(it => Int(it.role))
+    .map(it => "{it.role.initial()} {nearest_mark(it.center).name()}")
 }
 
 test "a shadow wears her initial just while she's apart from a dancer who is on the stage" {
@@ -22,14 +20,14 @@ test "a shadow wears her initial just while she's apart from a dancer who is on 
   expect initials_of(labels_in(stage("clara b1 b3 b1, giselle d1 d3, odile a6"))) == ["G d1"]
 
   // Odile has been caught, and left her shadow on c5.
-  performance = Performance.read(match_b) else panic("that isn't a match")
+  performance = performed(match_b)
   expect initials_of(labels_at(performance, 4.0, :small)) == ["A a1", "O c5", "M f6"]
   expect initials_of(labels_at(performance, 5.0, :small)) == ["A a1", "M f6"]
 }
 
 test "in the middle of a turn, the initials are with the shadows as they're drawn" {
   // Aurora's shadow is leaping from c1 to c3, and Clara is just leaving hers.
-  performance = Performance.read("c1c3d6d5b1a1") else panic("that isn't a match")
+  performance = performed("c1c3d6d5b1a1")
   expect initials_of(labels_at(performance, 2.0, :small)) == ["A c1", "O d6"]
   expect initials_of(labels_at(performance, 2.5, :small)) == ["A c2", "C b1", "O d6"]
 }

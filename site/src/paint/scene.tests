@@ -1,10 +1,6 @@
-import ../performance { improvise }
+import ../performance { improvise, performed }
 import ../spot { mark }
 import ./acting { corps_pose }
-
-fn performed(notation: Str) -> Performance {
-  Performance.read(notation) else panic("that isn't a match")
-}
 
 fn figure_at(notation: Str, playhead: F64, role: Role) -> Figure {
   figures = scene_at(performed(notation), playhead, corps_pose).figures
