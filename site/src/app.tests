@@ -1,8 +1,6 @@
 import test_tabs { css, wait }
-import ./helpers {
-  casting_c, click_squares, detail_of, headline_of, open_duet, open_page, players_of, resume,
-  square,
-}
+import ./helpers { click_squares, detail_of, headline_of, open_duet, open_page, players_of, resume, square }
+import ./notations { casting_c }
 
 with test_tabs
 

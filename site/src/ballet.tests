@@ -1,15 +1,16 @@
 import test_tabs { css, wait }
 import ./helpers {
-  brightness, click_squares, color_near, detail_of, headline_of, match_a, match_c, open_duet,
-  open_page, quick_win, start_match,
+  brightness, click_squares, color_near, detail_of, headline_of, make_moves, open_duet, open_page,
+  start_match,
 }
+import ./notations { match_a, match_c, quick_win }
 
 with test_tabs
 
 test "a finished match replays from its first step to its curtain call" {
   set_time_limit(120s)
   tab = open_duet()
-  click_squares(tab, quick_win)
+  make_moves(tab, quick_win)
   expect headline_of(tab) == "Sun wins by 3 catches to 0." and tab.is_disabled("Hint")
 
   tab.click("Watch the ballet")

@@ -1,4 +1,4 @@
-import ./helpers { casting_b, casting_c, returned_c }
+import ./notations { casting_b, casting_c, returned_c }
 import ./spot { mark, pause }
 
 fn casting_of(notation: [u8]) -> Casting {

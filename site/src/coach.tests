@@ -1,8 +1,8 @@
 import test_tabs { TestColor, wait }
 import ./helpers {
-  brightness, casting_b, click_squares, color_near, detail_of, headline_of, open_duet, resume,
-  square,
+  brightness, click_squares, color_near, detail_of, headline_of, open_duet, resume, square,
 }
+import ./notations { casting_b }
 
 with test_tabs
 

@@ -1,5 +1,6 @@
 import test_tabs { BrowserTab, css }
-import ./helpers { cues_left_of, headline_of, match_a, resume, square }
+import ./helpers { cues_left_of, headline_of, resume, square }
+import ./notations { match_a }
 
 with test_tabs
 

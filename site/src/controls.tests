@@ -1,9 +1,6 @@
 import test_tabs { BrowserTab, becomes_true, css, wait }
-import ./helpers {
-  casting_c, click_squares, cues_left_of, delay_button, go_back, headline_of, is_within, lines_of,
-  match_c, offer_in, open_page, players_of, rehearse, resume, scores_of, sheets_of, start_match,
-  use_window,
-}
+import ./helpers { click_squares, cues_left_of, delay_button, go_back, headline_of, is_within, lines_of, offer_in, open_page, players_of, rehearse, resume, scores_of, sheets_of, start_match, use_window }
+import ./notations { casting_c, match_c }
 
 with test_tabs
 

@@ -1,8 +1,6 @@
 import test_tabs { BoundingBox, BrowserTab, css, wait }
-import ./helpers {
-  busy_match, click_squares, headline_of, is_within, lines_of, match_a, open_duet, open_page,
-  resume,
-}
+import ./helpers { click_squares, headline_of, is_within, lines_of, open_duet, open_page, resume }
+import ./notations { busy_match, match_a }
 
 with test_tabs
 

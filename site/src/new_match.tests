@@ -1,10 +1,7 @@
 import random
 import test_tabs { BrowserTab, becomes_true, css, wait }
-import ./helpers {
-  click_squares, detail_of, go_back, headline_of, is_within, make_entrances, match_a, match_b,
-  match_c, offer_in, open_page, players_of, rehearse, resume, scores_of, sheets_of, start_match,
-  use_window,
-}
+import ./helpers { click_squares, detail_of, go_back, headline_of, is_within, make_entrances, offer_in, open_page, players_of, rehearse, resume, scores_of, sheets_of, start_match, use_window }
+import ./notations { match_a, match_b, match_c, quick_win }
 import ./spot { all_spots }
 
 with test_tabs
@@ -65,7 +62,7 @@ test "a finished match is kept too, with its level and sides" {
   set_time_limit(5m)
   (page_dances, button, side) =
     each(("moon", "Face the Soloist", "Sun"), ("sun", "Dance again", "Moon"))
-  tab = resume("c1c3d6d4c3e5e6d5e5c5c6b5c5a5", page_dances: page_dances)
+  tab = resume(quick_win, page_dances: page_dances)
   before = sheets_of(tab)
   tab.click(button)
   expect offer_in(tab) == ["You as {side} against the Understudy, with 7 turns played."]
@@ -248,7 +245,7 @@ test "Dance again and Face the… keep a cast match's opening, and cast afresh" 
     each(("moon", "Face the Soloist", "Sun"), ("sun", "Dance again", "Moon"))
 
   // This casting is the classic opening, so the same seven moves win it.
-  notation = "1c11d62b12e62e12b63d13c6c1c3d6d4c3e5e6d5e5c5c6b5c5a5"
+  notation = "1c11d62b12e62e12b63d13c6{quick_win}"
   tab = resume(notation, page_dances: page_dances, opening: "cast")
   tab.click(button)
   expect headline_of(tab) == "Aurora is next, with 8 of Sun's 8 left."

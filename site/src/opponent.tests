@@ -1,8 +1,5 @@
 import test_tabs { BrowserTab, css, wait }
-import ./helpers {
-  click_squares, cues_left_of, detail_of, headline_of, lines_of, make_entrances, open_page,
-  players_of, resume, square, start_match,
-}
+import ./helpers { click_squares, cues_left_of, detail_of, headline_of, lines_of, make_entrances, open_page, players_of, resume, square, start_match }
 
 with test_tabs
 

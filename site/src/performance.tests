@@ -1,5 +1,5 @@
 import ./casting { cast_at_random }
-import ./helpers { casting_b, match_b }
+import ./notations { casting_b, match_b, miscast }
 import ./spot { Step, mark, pause }
 import ./staging { move_of }
 
@@ -123,17 +123,6 @@ test "a cast match is never read as a classic one" {
   expect Performance.read("", opening: :cast)?.next_to_enter() == Role.aurora
   expect Performance.read("c1c3", opening: :cast) is none
 }
-
-// Sun adds up to 7, Aurora is on row 2, two dancers are on c5, there are seven entrances, there are
-// nine, and an entrance follows a move.
-pub const miscast: List<Text> = [
-  "2a13c53d11f61c12b61f12e6a1a3",
-  "3a23c53d11f61c12b61f12e6a2a3",
-  "3a13c53d11f61c12b61f12c5a1a3",
-  "3a13c53d11f61c12b61f1a1a3",
-  "3a13c53d11f61c12b61f12e61b1a1a3",
-  "3a13c53d11f61c12b61f1a1a32e6",
-]
 
 expect miscast.all(notation => Performance.read(notation) is none)
 

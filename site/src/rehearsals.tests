@@ -1,8 +1,6 @@
 import test_tabs { BrowserTab, css, wait }
-import ./helpers {
-  click_squares, cues_left_of, detail_of, headline_of, match_a, match_b, open_duet, open_page,
-  rehearse, resume, sheets_of, square,
-}
+import ./helpers { click_squares, cues_left_of, detail_of, headline_of, open_duet, open_page, rehearse, resume, sheets_of, square }
+import ./notations { match_a, match_b }
 
 with test_tabs
 

@@ -1,9 +1,7 @@
 import random
 import test_tabs { BrowserTab, css, wait }
-import ./helpers {
-  busy_match, click_squares, detail_of, go_back, headline_of, lines_of, open_duet, open_page,
-  rehearse, resume,
-}
+import ./helpers { click_squares, detail_of, go_back, headline_of, lines_of, open_duet, open_page, rehearse, resume }
+import ./notations { busy_match }
 import ./performance { Performance, performed }
 
 with test_tabs

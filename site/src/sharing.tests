@@ -1,6 +1,6 @@
 import test_tabs { css }
-import ./helpers { casting_b, click_squares, detail_of, headline_of, match_b, open_duet, open_page }
-import ./performance { miscast }
+import ./helpers { click_squares, detail_of, headline_of, open_duet, open_page }
+import ./notations { casting_b, match_b, miscast }
 
 with test_tabs
 

@@ -1,7 +1,6 @@
 import test_tabs { BrowserTab, TestColor, css, wait }
-import ../helpers {
-  brightness, busy_match, color_near, detail_of, match_a, match_c, open_page, resume,
-}
+import ../helpers { brightness, color_near, detail_of, open_page, resume }
+import ../notations { busy_match, match_a, match_c, quick_win }
 import ../performance { Performance, entrances_of, improvise, performed }
 import ../staging { stage }
 import ./labels { labels_at, labels_in }
@@ -169,9 +168,8 @@ test "a ballet shows the squares and the steps just while it's stopped with its 
 
 test "a curtain call shows neither, though steps are still pending" with test_tabs {
   set_time_limit(120s)
-  notation = "c1c3d6d4c3e5e6d5e5c5c6b5c5a5"
-  show = performed(notation)
-  tab = open_page("/?ballet={notation}")
+  show = performed(quick_win)
+  tab = open_page("/?ballet={quick_win}")
   tab.type("Turn", "6")
   expect study(tab, show.positions[6]) == (true, 2)
   tab.type("Turn", "7")

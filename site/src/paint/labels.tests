@@ -1,4 +1,4 @@
-import ../helpers { match_b }
+import ../notations { match_b }
 import ../performance { improvise, performed }
 import ../position { Position }
 import ../staging { stage }
