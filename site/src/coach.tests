@@ -71,7 +71,7 @@ test "warnings and previews go by the delay that was cast" {
   expect detail_of(tab) == "Odile to c3.{risk_words}"
 }
 
-test "so do the hint and the opponent" {
+test "the hint and the opponent go by the delay that was cast" {
   set_time_limit(120s)
   (delay, to) = each((3, "e5"), (1, "e3"))
   tab = resume(four_turns_of_b(delay), opening: "cast")

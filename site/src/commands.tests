@@ -1,5 +1,5 @@
-import test_tabs { BrowserTab, css }
-import ./helpers { cues_left_of, headline_of, resume, square }
+import test_tabs { BrowserTab }
+import ./helpers { click_squares, cues_left_of, headline_of, open_duet, resume, square }
 import ./notations { match_a }
 
 with test_tabs
@@ -36,10 +36,25 @@ test "every shortcut acts once however long it's held, and so does Enter on a bu
   }
 }
 
-test "an arrow key still repeats" {
+test "a held arrow key repeats, unlike a shortcut" {
   set_time_limit(120s)
   tab = resume(match_a)
   tab.focus(square("a1"))
   hold(tab, "right", 3)
   expect tab.is_focused(square("e1"))
+}
+
+test "the shortcuts work, but don't change the game behind a ballet or a dialog" {
+  tab = open_duet()
+  click_squares(tab, "c1 c3 d6")
+  tab.press("escape")
+  expect headline_of(tab) == "Moon's cue. Choose a dancer."
+  tab.click("Watch the ballet")
+  for key in ["u", "escape", "?", "u"] { tab.press(key) }
+
+  expect tab.is_visible("3 catches win.")
+  tab.click("Close")
+  expect headline_of(tab) == "Moon's cue. Choose a dancer."
+  tab.press("u")
+  expect headline_of(tab) == "Sun's cue. Choose a dancer."
 }

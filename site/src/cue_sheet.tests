@@ -77,7 +77,7 @@ test "both troupes' queues show whichever the page dances, and while it thinks" 
   expect lines_of(tab) == busy_lines
 }
 
-test "both troupes' queues show on a phone at Moon's cue too, with a dancer chosen" {
+test "both troupes' queues show on a phone at Moon's cue, with a dancer chosen" {
   tab = resume(busy_match)
   tab.resize(360, 800)
   click_squares(tab, "c1 c2 d6")

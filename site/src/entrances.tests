@@ -1,5 +1,8 @@
 import test_tabs { BrowserTab, css, wait }
-import ./helpers { click_squares, color_near, delay_button, detail_of, headline_of, is_amber, is_blue, lines_of, make_entrances, open_page, resume, scores_of, square, tutu_on }
+import ./helpers {
+  click_squares, color_near, delay_button, detail_of, headline_of, is_amber, is_blue, lines_of,
+  make_entrances, open_page, resume, scores_of, square, tutu_on,
+}
 import ./notations { match_b, miscast }
 
 with test_tabs

@@ -42,7 +42,7 @@ test "Moon's answer refutes every first move that doesn't work" {
   expect can_pass(lesson, start)
 }
 
-test "following the hints passes each rehearsal" {
+test "following the hints passes each rehearsal against Moon's own answers" {
   lesson = Lesson.all[each(0..Lesson.all.size)]
   seed = each(0..3)
   var position = lesson.start()
@@ -64,7 +64,7 @@ fn hints_pass(lesson: Lesson, position: Position, seed: Int) -> Bool {
   hints_pass(lesson, position.after(choice.move), seed)
 }
 
-test "the hints also hold up against every other defense" {
+test "following the hints passes each rehearsal against every defense" {
   set_time_limit(120s)
   lesson = Lesson.all[each(0..Lesson.all.size)]
   expect hints_pass(lesson, lesson.start(), each(0..5))

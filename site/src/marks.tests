@@ -1,5 +1,8 @@
 import test_tabs { css, wait }
-import ./helpers { brightness, click_squares, color_near, detail_of, headline_of, is_amber, is_blue, open_duet, resume, scores_of, square, tutu_on }
+import ./helpers {
+  brightness, click_squares, color_near, detail_of, headline_of, is_amber, is_blue, open_duet,
+  resume, scores_of, square, tutu_on,
+}
 
 with test_tabs
 

@@ -1,5 +1,8 @@
 import test_tabs { BrowserTab, css, wait }
-import ./helpers { click_squares, cues_left_of, detail_of, headline_of, lines_of, make_entrances, open_page, players_of, resume, square, start_match }
+import ./helpers {
+  click_squares, cues_left_of, detail_of, headline_of, lines_of, make_entrances, open_page,
+  players_of, resume, square, start_match,
+}
 
 with test_tabs
 
@@ -59,16 +62,6 @@ test "each level looks further ahead than the last" {
   start_match(tab, level, side: "moon")
   wait(1s)
   expect tab.has_text(css(".sun .search"), ", {depth} ahead.")
-}
-
-test "canceling the dialog leaves the match alone" {
-  tab = open_page()
-  click_squares(tab, "c1 c3")
-  tab.click("New match")
-  tab.click(css("input[value=prima]"))
-  tab.click("Cancel")
-  expect detail_of(tab) == "Aurora leaps to c3."
-  expect tab.texts(css(".moon h2")) == ["Moon The Understudy"]
 }
 
 test "a hidden tab leaves the answer to one that's showing" {

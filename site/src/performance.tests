@@ -86,7 +86,7 @@ test "whole matches agree with a model whose shadows walk by their own queues" (
   expect performance.now().score.sun.catches == gone
 }
 
-test "notation reads back" (choices: List<u8>, cast_seed: u32) {
+test "any match's notation reads back" (choices: List<u8>, cast_seed: u32) {
   performance = improvise(choices, cast_seed: each(none, some(cast_seed)))
   expect Performance.read(performance.notation()) == performance
 }

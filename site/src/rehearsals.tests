@@ -1,5 +1,8 @@
 import test_tabs { BrowserTab, css, wait }
-import ./helpers { click_squares, cues_left_of, detail_of, headline_of, open_duet, open_page, rehearse, resume, sheets_of, square }
+import ./helpers {
+  click_squares, cues_left_of, detail_of, headline_of, open_duet, open_page, rehearse, resume,
+  sheets_of, square,
+}
 import ./notations { match_a, match_b }
 
 with test_tabs
@@ -158,4 +161,10 @@ test "no rehearsal follows Coda, and Teach me goes once it has been passed" {
   expect headline_of(tab) == "Brava!" and not tab.is_visible("Next rehearsal")
   tab.click("Back to the match")
   expect not tab.is_visible("Teach me")
+}
+
+test "a newcomer is offered the first rehearsal" {
+  tab = open_page()
+  tab.click("Teach me")
+  expect headline_of(tab) == "The leap. Catch 1 rival in 1 cue."
 }

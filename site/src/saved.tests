@@ -1,6 +1,8 @@
 import random
 import test_tabs { BrowserTab, css, wait }
-import ./helpers { click_squares, detail_of, go_back, headline_of, lines_of, open_duet, open_page, rehearse, resume }
+import ./helpers {
+  click_squares, detail_of, go_back, headline_of, lines_of, open_duet, open_page, rehearse, resume,
+}
 import ./notations { busy_match }
 import ./performance { Performance, performed }
 

@@ -166,7 +166,8 @@ test "a ballet shows the squares and the steps just while it's stopped with its 
   expect tab.is_visible("Intermission") and study(tab, positions[10]) == (true, 3)
 }
 
-test "a curtain call shows neither, though steps are still pending" with test_tabs {
+test "a curtain call shows no squares and no arrows, though steps are still pending"
+    with test_tabs {
   set_time_limit(120s)
   show = performed(quick_win)
   tab = open_page("/?ballet={quick_win}")

@@ -101,7 +101,10 @@ test "in a huddle, each label is on just its own arrow, and covers no word and n
   for position in huddle(seed, false).positions { expect faults_in(position, :small) == [] }
 }
 
-test "the same holds in a cast match, in any lettering" (seed: u32, lettering: Lettering) {
+test "in a cast huddle, every label and initial can be read, in any lettering" (
+  seed: u32,
+  lettering: Lettering,
+) {
   set_time_limit(5m)
   for position in huddle(seed, true).positions { expect faults_in(position, lettering) == [] }
 }
@@ -110,7 +113,7 @@ test "the same holds in a cast match, in any lettering" (seed: u32, lettering: L
 fn any_lettering() -> Lettering { Lettering.all[each(0..Lettering.all.size)] }
 
 // Each of these defeated a simpler layout.
-test "the same holds in the tightest knots that have been found" {
+test "every label and initial can be read in the tightest knots that have been found" {
   set_time_limit(5m)
   performance = performed(
     each(
@@ -128,7 +131,7 @@ test "the same holds in the tightest knots that have been found" {
   expect faults_in(performance.now(), any_lettering()) == []
 }
 
-test "the same holds through the first cue of each rehearsal" {
+test "every label and initial can be read through the first cue of each rehearsal" {
   start = Lesson.all[each(0..Lesson.all.size)].start()
   lettering = any_lettering()
   expect faults_in(start, lettering) == []

@@ -1,5 +1,9 @@
+// Change places, and the return match that it starts.
 import test_tabs { BrowserTab, becomes_true, css, wait }
-import ./helpers { click_squares, cues_left_of, delay_button, go_back, headline_of, is_within, lines_of, offer_in, open_page, players_of, rehearse, resume, scores_of, sheets_of, start_match, use_window }
+import ./helpers {
+  click_squares, cues_left_of, delay_button, go_back, headline_of, is_within, lines_of, offer_in,
+  open_page, players_of, rehearse, resume, scores_of, sheets_of, start_match, use_window,
+}
 import ./notations { casting_c, match_c }
 
 with test_tabs
@@ -50,7 +54,7 @@ test "a return match has its own link, and changing places again gives casting C
   expect sheets_of(tab) == first
 }
 
-test "Undo takes off just Nikiya, and the finished match is the previous one" {
+test "Undo in a return match takes off just Nikiya, and the finished match is the previous one" {
   set_time_limit(120s)
   tab = resume(match_c)
   finished = sheets_of(tab)
@@ -64,7 +68,7 @@ test "Undo takes off just Nikiya, and the finished match is the previous one" {
   expect tab.count(css(".queue", text: "Yet to enter")) == 8
 }
 
-test "after a classic win, the same level has Sun in a classic match, and moves first" {
+test "Change places after a classic win gives the same level Sun, and the first move" {
   set_time_limit(120s)
   tab = resume("c1c3b6d4c3e5c6d5e5c5e6c4", page_dances: "moon", level: "soloist")
   click_squares(tab, "c5 c3")
@@ -87,7 +91,7 @@ test "whoever lost match C as Moon to the Prima has the first cue, with her own 
   expect headline_of(tab) == "Your cue, Sun. Choose a dancer."
 }
 
-test "a match that runs to its last cue and is drawn has a return match too" {
+test "a match that runs to its last cue and is drawn has a return match" {
   set_time_limit(120s)
   tab = resume(casting_c + "a1a2b6b5a2a1b5b6".repeat(12))
   expect headline_of(tab) == "It's a draw, on catches and on roses."
