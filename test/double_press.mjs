@@ -2,9 +2,8 @@
 // The second press of a double click or tap never sets off a different control from the first.
 import assert from "node:assert/strict";
 import { withTab } from "./support/chromium.mjs";
+import { matchA, matchC, returnedC } from "./support/notations.mjs";
 
-const matchA = "b1d3c6c4e1c3b6b5c1d2e6e5d2f4e5c5f4e3c5a5";
-const matchC = "3a12b63d11f61c13c61f12e6f1d3e6c4d3b5c6c5b5d5f6e5d5f5";
 const classicWin = "c1c3b6d4c3e5c6d5e5c5e6c4c5c3";
 const soloist = { level: "soloist", troupe: "moon" };
 
@@ -28,7 +27,7 @@ async function checkTicket(tab, way, usuallyAcross) {
   };
 
   await tab.resume(matchC);
-  assert.equal((await pressTwice("Change places")).notation, "2e13f61a13c63d11d62b11a6");
+  assert.equal((await pressTwice("Change places")).notation, returnedC);
   assert.equal(await tab.run(hasWarnings), true);
 
   await tab.resume(classicWin, soloist);

@@ -4,9 +4,8 @@
 import assert from "node:assert/strict";
 import { withTab } from "./support/chromium.mjs";
 import { holdClock } from "./support/clock.mjs";
+import { castingC, matchC } from "./support/notations.mjs";
 
-const castingC = "3a12b63d11f61c13c61f12e6";
-const matchC = `${castingC}f1d3e6c4d3b5c6c5b5d5f6e5d5f5`;
 const underStage = ".center .controls button:enabled";
 
 // The saved match, the buttons that lead from it to the screen, and the controls to press there.

@@ -3,9 +3,9 @@
 // could be saved over another, with no room to keep that one elsewhere.
 import assert from "node:assert/strict";
 import { withTab } from "./support/chromium.mjs";
+import { busyMatch, matchA, matchC } from "./support/notations.mjs";
+import { repeatableRandom } from "./support/random.mjs";
 
-const matchA = "b1d3c6c4e1c3b6b5c1d2e6e5d2f4e5c5f4e3c5a5";
-const matchC = "3a12b63d11f61c13c61f12e6f1d3e6c4d3b5c6c5b5d5f6e5d5f5";
 const newMatch = ["New match", "Raise the curtain"];
 const goBack = ["New match", "Back to the previous match"];
 
@@ -70,7 +70,7 @@ async function checkGoingBackFromOldTexts(tab, isFull) {
 const newText = notation => JSON.stringify({ notation, opening: "classic", kept_delays: [] });
 
 // Each match here has its own first move, by which it's known, and Sun has the cue in it.
-const [short, middling] = ["c1c2d6d5", "d1d3c6c4b1a2e6f5d3e4c4b3"];
+const short = "c1c2d6d5";
 const firstMoves = notations => notations.filter(it => it).map(it => it.slice(0, 4));
 
 // Whatever was saved, whatever has been done since the storage filled, and however little room is
@@ -98,9 +98,8 @@ async function checkGoingBack(tab, { match, previous, deeds, room }) {
 }
 
 function* drawCases(count) {
-  let seed = 1;
-  const pick = items => items[(seed = (seed * 48271) % 2147483647) % items.length];
-  const notations = [short, middling, matchA];
+  const { pick } = repeatableRandom();
+  const notations = [short, busyMatch, matchA];
   const move = ["d1", "e2"];
   for (let i = 0; i < count; i++) {
     const current = pick([short, matchA]);

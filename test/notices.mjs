@@ -2,9 +2,8 @@
 // A notice can be read whole and closed, and a link that couldn't be copied can be selected.
 import assert from "node:assert/strict";
 import { withTab } from "./support/chromium.mjs";
+import { castingC, matchC } from "./support/notations.mjs";
 
-const castingC = "3a12b63d11f61c13c61f12e6";
-const matchC = `${castingC}f1d3e6c4d3b5c6c5b5d5f6e5d5f5`;
 const longestMatch = castingC + "a1a2b6b5a2a1b5b6".repeat(12);
 
 // This runs in the page. It finds those words, and the button that goes with them. It gives the

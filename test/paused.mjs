@@ -5,10 +5,8 @@ import assert from "node:assert/strict";
 import { withTab } from "./support/chromium.mjs";
 import { holdClock, letPass } from "./support/clock.mjs";
 import { openEyes } from "./support/eyes.mjs";
+import { matchA, matchC } from "./support/notations.mjs";
 import { checkStoppedBallet } from "./support/stage.mjs";
-
-const matchA = "b1d3c6c4e1c3b6b5c1d2e6e5d2f4e5c5f4e3c5a5";
-const matchC = "3a12b63d11f61c13c61f12e6f1d3e6c4d3b5c6c5b5d5f6e5d5f5";
 
 async function checkBallet(tab, notation, end) {
   await tab.visit(`/?ballet=${notation}`);

@@ -3,11 +3,8 @@
 import assert from "node:assert/strict";
 import { withTab } from "./support/chromium.mjs";
 import { openEyes, readCoordinates, readSheets, readStage } from "./support/eyes.mjs";
+import { castingB, castingC, matchA, matchB } from "./support/notations.mjs";
 import { checkMatchAround, expectStage } from "./support/stage.mjs";
-
-const matchA = "b1d3c6c4e1c3b6b5c1d2e6e5d2f4e5c5f4e3c5a5";
-const castingB = "3a13c53d11f61c12b61f12e6";
-const castingC = "3a12b63d11f61c13c61f12e6";
 
 async function checkMatchA(tab) {
   await tab.resume(matchA);
@@ -28,7 +25,7 @@ async function checkMatchA(tab) {
 }
 
 async function checkMatchB(tab) {
-  await tab.resume(`${castingB}a1a3c5d4a3c5f6f4c5e5`);
+  await tab.resume(matchB);
   await expectStage(tab, {
     tags: [
       "b6 Sylvia 2", "c1 Kitri 1", "d1 Clara 3", "e5 Aurora 3",

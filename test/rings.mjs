@@ -1,9 +1,9 @@
 #!/usr/bin/env node
 // A press inside a painted ring goes to that ring's square, with a mouse or a finger.
 import assert from "node:assert/strict";
+import { afterPainting } from "./support/canvas.mjs";
 import { withTab } from "./support/chromium.mjs";
-
-const matchA = "b1d3c6c4e1c3b6b5c1d2e6e5d2f4e5c5f4e3c5a5";
+import { matchA } from "./support/notations.mjs";
 
 // This runs in the page. It's a point of the window, so many pixels below a square's mark. `up` is
 // in the picture's own units.
@@ -58,21 +58,12 @@ async function checkPreview(tab) {
 
 // This runs in the page, before the page does. It notes each frame's rings, which are the only
 // ovals that are stroked.
-function watchRings() {
-  const pen = CanvasRenderingContext2D.prototype;
-  const after = (name, note) => {
-    const paint = pen[name];
-    pen[name] = function (...args) {
-      paint.apply(this, args);
-      note(this, ...args);
-    };
-  };
-
+function watchRings(afterPainting) {
   let oval;
-  after("setTransform", () => (window.rings = []));
-  after("beginPath", () => (oval = null));
-  after("ellipse", (_, x, y, across, down) => (oval = { x, y, across, down }));
-  after("stroke", it => oval && rings.push({ ...oval, rim: it.lineWidth / 2 }));
+  afterPainting("setTransform", () => (window.rings = []));
+  afterPainting("beginPath", () => (oval = null));
+  afterPainting("ellipse", (_, x, y, across, down) => (oval = { x, y, across, down }));
+  afterPainting("stroke", it => oval && rings.push({ ...oval, rim: it.lineWidth / 2 }));
 }
 
 // This runs in the page. It chooses each dancer in turn, and tries every pixel in and around each
@@ -126,7 +117,7 @@ async function checkEveryPixel(tab, width) {
 }
 
 await withTab(async tab => {
-  await tab.runInEveryPage(watchRings);
+  await tab.runInEveryPage(watchRings, afterPainting);
   for (const width of [320, 360, 1366]) await checkEveryPixel(tab, width);
 
   await tab.resize(360, 740);

@@ -3,6 +3,8 @@
 import assert from "node:assert/strict";
 import { withTab } from "./support/chromium.mjs";
 import { holdClock, letPass } from "./support/clock.mjs";
+import { castingC } from "./support/notations.mjs";
+import { repeatableRandom } from "./support/random.mjs";
 
 // The Soloist answers this with a catch, which has ten notes.
 const beforeCatch = "b1d3c6c4e1c3b6b5c1d2e6e5d2f4e5c5f4e3";
@@ -81,9 +83,8 @@ const written = [[16, 0], [16, 1], ...sparkles];
 // The speakers come and go, and frames are held up, as in a tab that's hidden for a moment. A note
 // starts just if they're there when the dance passes it, and it's within half a bar of its beat.
 async function checkOutages(tab) {
-  let seed = 1;
-  const below = limit => (seed = (seed * 48271) % 2147483647) % limit;
-  await tab.resume("3a12b63d11f61c13c61f12e6f1d3e6c4");
+  const { below } = repeatableRandom();
+  await tab.resume(`${castingC}f1d3e6c4`);
   for (let round = 0; round < 12; round++) {
     for (const name of ["d3", "b5"]) await clickSquare(tab, name);
     await untilAwake(tab);

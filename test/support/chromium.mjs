@@ -40,15 +40,21 @@ function connect(chromium) {
   };
 }
 
+// A function goes to the page as text, so it can use only its arguments. Those are plain values, or
+// other such functions.
+function writeCall(code, args) {
+  return `(${code})(${args.map(it => (typeof it === "function" ? it : JSON.stringify(it)))})`;
+}
+
 class Tab {
   constructor(send, origin) {
     Object.assign(this, { send, origin });
   }
 
-  // Runs a function in the page. It's sent as text, so it can use only its arguments.
+  // Runs a function in the page.
   async run(code, ...args) {
     const { result, exceptionDetails } = await this.send("Runtime.evaluate", {
-      expression: `(${code})(...${JSON.stringify(args)})`,
+      expression: writeCall(code, args),
       awaitPromise: true,
       returnByValue: true,
     });
@@ -57,9 +63,9 @@ class Tab {
   }
 
   // Runs a function in each page that's visited from now on, before the page's own script.
-  async runInEveryPage(code) {
+  async runInEveryPage(code, ...args) {
     await this.send("Page.enable");
-    await this.send("Page.addScriptToEvaluateOnNewDocument", { source: `(${code})()` });
+    await this.send("Page.addScriptToEvaluateOnNewDocument", { source: writeCall(code, args) });
   }
 
   resize(width, height, deviceScaleFactor = 1) {

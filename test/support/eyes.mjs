@@ -1,25 +1,19 @@
 // Reads the page as a person sees it, which a page test can't do: the words on the canvas, and
 // whether words stand out from what's behind them.
+import { afterPainting } from "./canvas.mjs";
 
 // This runs in the page, before the page does. It notes the words and dotted lines of each frame.
-function watchCanvas() {
-  const pen = CanvasRenderingContext2D.prototype;
-  const after = (name, note) => {
-    const paint = pen[name];
-    pen[name] = function (...args) {
-      paint.apply(this, args);
-      if (this.canvas.matches(".stage canvas")) note(this, ...args);
-    };
-  };
-
+function watchCanvas(afterPainting) {
   let path = [];
-  after("setTransform", () => (window.frame = { words: [], dotted: {} }));
-  after("beginPath", () => (path = []));
-  after("lineTo", (_, x, y) => path.push({ x, y }));
+  afterPainting("setTransform", () => (window.frame = { words: [], dotted: {} }));
+  afterPainting("beginPath", () => (path = []));
+  afterPainting("lineTo", (_, x, y) => path.push({ x, y }));
 
   // A line that's stroked twice, for its edge and its color, counts once.
-  after("stroke", it => it.getLineDash()[0] === 1 && (frame.dotted[JSON.stringify(path)] = path));
-  after("fillText", (it, text, x, y) => {
+  afterPainting("stroke", it => {
+    if (it.getLineDash()[0] === 1) frame.dotted[JSON.stringify(path)] = path;
+  });
+  afterPainting("fillText", (it, text, x, y) => {
     const { font, textAlign, textBaseline } = it;
     frame.words.push({ text, x, y, style: { font, textAlign, textBaseline } });
   });
@@ -38,7 +32,7 @@ function watchCanvas() {
 let squares;
 
 export async function openEyes(tab) {
-  await tab.runInEveryPage(watchCanvas);
+  await tab.runInEveryPage(watchCanvas, afterPainting);
   const features = [{ name: "prefers-reduced-motion", value: "reduce" }];
   await tab.send("Emulation.setEmulatedMedia", { features });
   await tab.visit("/");

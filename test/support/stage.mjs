@@ -1,6 +1,7 @@
 // Compares what's painted on the stage with what should be, in one position or all through a match.
 import assert from "node:assert/strict";
 import { readSheets, readStage } from "./eyes.mjs";
+import { repeatableRandom } from "./random.mjs";
 
 // On a phone, a tag has just the initial of its name.
 export async function expectStage(tab, { tags, ...rest }, about) {
@@ -37,10 +38,9 @@ function stageFromSheets() {
 
 // This runs in the page. It makes the move that's aimed at, and then aims at the nearest to
 // `center` of a few random ones. It returns false once the match is over.
-async function playOn(center) {
+async function playOn(center, repeatableRandom) {
   const squares = kind => [...document.querySelectorAll(kind)];
-  const random = () => (window.seed = ((window.seed ?? 1) * 48271) % 2147483647);
-  const pick = items => items[random() % items.length];
+  const { pick } = (window.random ??= repeatableRandom());
   const farness = ({ dataset: { mark } }) =>
     Math.hypot(mark.charCodeAt(0) - center.charCodeAt(0), mark[1] - center[1]);
   const click = async button => {
@@ -71,7 +71,7 @@ async function checkAgainstSheets(tab) {
 // turn with a move aimed at, and at the end, under the petals.
 export async function checkMatchAround(tab, center, casting = "") {
   await tab.resume(casting);
-  while (await tab.run(playOn, center)) await checkAgainstSheets(tab);
+  while (await tab.run(playOn, center, repeatableRandom)) await checkAgainstSheets(tab);
 
   await tab.visit("/");
   await checkAgainstSheets(tab);
