@@ -7,20 +7,13 @@ import { matchA, matchC, returnedC } from "./support/notations.mjs";
 const classicWin = "c1c3b6d4c3e5c6d5e5c5e6c4c5c3";
 const soloist = { level: "soloist", troupe: "moon" };
 
-// This runs in the page. `across` is from 0 at the control's left edge to 1 at its right.
-function pointOn(words, across) {
-  const controls = [...document.querySelectorAll("button, label")];
-  const control = controls.find(it => it.textContent === words);
-  const { x, y, width, height } = control.getBoundingClientRect();
-  return { x: x + width * across, y: y + height / 2 };
-}
-
 const savedMatch = () => JSON.parse(localStorage.getItem("match"));
 const hasWarnings = () => document.querySelector("[role=switch]").checked;
 
-async function checkTicket(tab, way, usuallyAcross) {
+// `way` is how each control is pressed, and `usuallyAcross` is how far from its left edge.
+async function checkButtonsUnderStage(tab, way, usuallyAcross) {
   const pressTwice = async (words, across = usuallyAcross) => {
-    const point = await tab.run(pointOn, words, across);
+    const point = await tab.pointOn(words, { across });
     await tab.press(point, way);
     await tab.press(point, { ...way, after: 150, clickCount: way.secondCount });
     return tab.run(savedMatch);
@@ -48,16 +41,14 @@ async function checkTicket(tab, way, usuallyAcross) {
     await tab.resume(notation);
     assert.equal((await pressTwice("Undo")).notation, notation.slice(0, -8));
   }
-
-  await tab.run(() => localStorage.clear());
 }
 
 await withTab(async tab => {
   // A browser may or may not count the two clicks as a double one.
   await tab.resize(1366, 768);
-  await checkTicket(tab, { secondCount: 2 }, 0.5);
-  await checkTicket(tab, { secondCount: 1 }, 0.2);
+  await checkButtonsUnderStage(tab, { secondCount: 2 }, 0.5);
+  await checkButtonsUnderStage(tab, { secondCount: 1 }, 0.2);
   await tab.resize(360, 740);
-  await checkTicket(tab, { secondCount: 1 }, 0.5);
-  await checkTicket(tab, { isTouch: true }, 0.5);
+  await checkButtonsUnderStage(tab, { secondCount: 1 }, 0.5);
+  await checkButtonsUnderStage(tab, { isTouch: true }, 0.5);
 });

@@ -19,16 +19,10 @@ const screens = [
   [matchC, ["Rehearsals"], "dialog li:nth-child(3n) button, dialog footer button"],
 ];
 
-// This runs in the page. It draws a point of that control, or gives null after the last one.
-function drawPoint(selector, index, seed) {
-  const control = document.querySelectorAll(selector)[index];
-  if (!control) return null;
-  control.scrollIntoView({ block: "nearest" });
-  const { x, y, width, height } = control.getBoundingClientRect();
-  const [across, down] = [0.618, 0.755].map(step => 0.15 + 0.7 * ((seed * step) % 1));
-  window.pressed = control;
-  return { x: x + width * across, y: y + height * down, name: control.textContent };
-}
+// These run in the page.
+const remember = ({ selector, index }) => {
+  window.pressed = document.querySelectorAll(selector)[index];
+};
 
 const isStillThere = ({ x, y }) => pressed.contains(document.elementFromPoint(x, y));
 
@@ -43,23 +37,28 @@ let seed = 0;
 
 async function checkScreen(tab, isTouch, [notation, buttons, selector]) {
   for (let index = 0; ; index++) {
-    await tab.openWith({ match: JSON.stringify({ notation }) });
+    seed++;
+    await tab.resume(notation);
     await tab.use(...buttons);
-    const point = await tab.run(drawPoint, selector, index, ++seed);
-    if (!point) return assert.ok(index > 0);
+    const name = (await tab.texts(selector))[index];
+    if (name === undefined) return assert.ok(index > 0);
+
+    // These strides scatter the presses over the controls, and keep them off the very edge.
+    const [across, down] = [0.618, 0.755].map(stride => 0.15 + 0.7 * ((seed * stride) % 1));
+    const point = await tab.pointOn({ selector, index }, { across, down });
+    await tab.run(remember, { selector, index });
     await tab.press(point, { isTouch });
-    if (point.name === "Undo" || (await tab.run(isStillThere, point))) continue;
+    if (name === "Undo" || (await tab.run(isStillThere, point))) continue;
 
     // A hand isn't quite steady.
     const before = await tab.run(readPage);
     await tab.press({ x: point.x + 2, y: point.y - 1 }, { isTouch, after: 50 + (seed % 6) * 50 });
-    assert.deepEqual([point, await tab.run(readPage)], [point, before]);
+    assert.deepEqual([name, point, await tab.run(readPage)], [name, point, before]);
   }
 }
 
 await withTab(async tab => {
   await holdClock(tab);
-  await tab.visit("/");
   for (const [width, height, isTouch] of [[1000, 560, false], [360, 740, true]]) {
     await tab.resize(width, height);
     for (const screen of screens) await checkScreen(tab, isTouch, screen);

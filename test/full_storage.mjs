@@ -24,6 +24,10 @@ function fillStorage(room = 0, key = "filler", mostAtOnce = 2 ** 13) {
   localStorage.setItem(key, filler.slice(room));
 }
 
+// The ballast takes up most of the storage all along, which leaves little to fill each time.
+const loadBallast = tab => tab.run(fillStorage, 5000, "ballast", 2 ** 23);
+const openBesideBallast = (tab, texts) => tab.openWith(texts, ["ballast"]);
+
 const freeStorage = () => localStorage.removeItem("filler");
 const scores = async tab => (await tab.texts(".sheet dd")).join(" ");
 const hasNotice = tab => tab.run(() => document.body.innerText.includes("couldn't be saved"));
@@ -36,7 +40,7 @@ const savedMoves = () =>
 const oldText = notation => JSON.stringify({ notation, opening: "classic" });
 
 async function checkNewMatch(tab) {
-  await tab.resume(matchA);
+  await openBesideBallast(tab, { match: JSON.stringify({ opponent: null, notation: matchA }) });
   await tab.run(fillStorage);
   await tab.use(...newMatch);
   assert.equal(await scores(tab), "0 0 24 0 0 24");
@@ -45,7 +49,7 @@ async function checkNewMatch(tab) {
 }
 
 async function checkGoingBackFromUnsavedMove(tab, long, isFreed) {
-  await tab.openWith({ match: oldText(long) });
+  await openBesideBallast(tab, { match: oldText(long) });
   const longScores = await scores(tab);
   await tab.use("New match");
   await tab.run(() => document.querySelector("[value=classic]").click());
@@ -59,7 +63,7 @@ async function checkGoingBackFromUnsavedMove(tab, long, isFreed) {
 }
 
 async function checkGoingBackFromOldTexts(tab, isFull) {
-  await tab.openWith({ match: oldText("c1c2"), previous: oldText(matchA) });
+  await openBesideBallast(tab, { match: oldText("c1c2"), previous: oldText(matchA) });
   if (isFull) await tab.run(fillStorage);
   await tab.use(...goBack);
   assert.deepEqual([await scores(tab), await hasNotice(tab)], ["0 9 19 0 5 19", isFull]);
@@ -77,7 +81,7 @@ const firstMoves = notations => notations.filter(it => it).map(it => it.slice(0,
 // left, each match is still saved after going back. What showed is saved too once there's room.
 async function checkGoingBack(tab, { match, previous, deeds, room }) {
   const about = JSON.stringify({ match, previous, deeds, room });
-  await tab.openWith({ match, previous });
+  await openBesideBallast(tab, { match, previous });
   await tab.run(fillStorage, room);
   await tab.use(...deeds);
   const before = firstMoves(await tab.run(savedMoves));
@@ -115,16 +119,16 @@ function* drawCases(count) {
 }
 
 await withTab(async tab => {
-  // A small window paints quickly, and the ballast leaves little to fill each time.
+  // A small window paints quickly.
   await tab.resize(200, 200);
-  await tab.visit("/");
-  await tab.run(fillStorage, 5000, "ballast", 2 ** 23);
+  await loadBallast(tab);
 
   await checkNewMatch(tab);
-  for (const flag of [false, true]) {
-    for (const long of [matchA, matchC]) await checkGoingBackFromUnsavedMove(tab, long, flag);
-    await checkGoingBackFromOldTexts(tab, flag);
+  for (const isFreed of [false, true]) {
+    for (const long of [matchA, matchC]) await checkGoingBackFromUnsavedMove(tab, long, isFreed);
   }
+
+  for (const isFull of [false, true]) await checkGoingBackFromOldTexts(tab, isFull);
 
   // Here, the room that dropping the previous match frees would go to a record of the slots' own.
   const damaged = `"${"?".repeat(60)}"`;

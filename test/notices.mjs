@@ -21,7 +21,7 @@ async function lookFor(words) {
   await Promise.allSettled(document.getAnimations().map(it => it.finished));
 
   const node = find();
-  const pointOn = (element, { left, top, right, bottom }) => {
+  const visibleMiddle = (element, { left, top, right, bottom }) => {
     const point = { x: (left + right) / 2, y: (top + bottom) / 2 };
     const isInWindow = left >= 0 && top >= 0 && right <= innerWidth && bottom <= innerHeight;
     return isInWindow && element.contains(document.elementFromPoint(point.x, point.y)) && point;
@@ -31,14 +31,15 @@ async function lookFor(words) {
     const range = new Range();
     range.setStart(node, i);
     range.setEnd(node, i + 1);
-    return character === " " || pointOn(node.parentElement, range.getBoundingClientRect());
+    if (character === " ") return true;
+    return visibleMiddle(node.parentElement, range.getBoundingClientRect());
   });
 
   const button = node.parentElement.closest(":has(button)").querySelector("button");
   return {
     unseen: [...node.data].filter((_, i) => !points[i]).join(""),
     onWords: points[node.data.indexOf(words)],
-    onButton: pointOn(button, button.getBoundingClientRect()),
+    onButton: visibleMiddle(button, button.getBoundingClientRect()),
   };
 }
 
@@ -69,7 +70,8 @@ async function checkLink(tab, notation) {
 
 // The first Escape closes just the link's dialog, and the second leaves the ballet.
 async function checkEscape(tab) {
-  const readPage = async () => [...(await tab.texts(".detail")), (await tab.texts("dialog")).length];
+  const countDialogs = async () => (await tab.texts("dialog")).length;
+  const readPage = async () => [...(await tab.texts(".detail")), await countDialogs()];
   await tab.resume(matchC);
   const inGame = await readPage();
   await tab.use("Watch the ballet");

@@ -6,11 +6,15 @@ import { withTab } from "./support/chromium.mjs";
 import { matchA } from "./support/notations.mjs";
 
 // This runs in the page. It's a point of the window, so many pixels below a square's mark. `up` is
-// in the picture's own units.
+// in the picture's own units. It has its own copy of the numbers in site/src/paint/layout.stet,
+// since the squares' buttons are what's being tested, and so can't say where a mark is painted.
 function pointNear(name, { below = 0, up = 0 }) {
+  const [frontEdge, frontCellWidth, foreshortening, horizonDistance] = [790, 146, 0.055, 2420];
+  const [column, row] = ["abcdef".indexOf(name[0]), name[1] - 1];
+  const scale = 1 / (1 + foreshortening * (row + 0.5));
+  const x = 500 + (column - 2.5) * frontCellWidth * scale;
+  const y = frontEdge - horizonDistance * (1 - scale) - up;
   const stage = document.querySelector(".stage canvas").getBoundingClientRect();
-  const scale = 1 / (1 + 0.055 * (name[1] - 0.5));
-  const [x, y] = [500 + (name.charCodeAt(0) - 99.5) * 146 * scale, 790 - 2420 * (1 - scale) - up];
   const zoom = stage.width / 1000;
   return { x: stage.x + x * zoom, y: stage.y + y * zoom + below };
 }

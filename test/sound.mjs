@@ -47,14 +47,7 @@ async function dance(tab, beats) {
   for (let beat = 0; beat < beats; beat++) await letPass(tab, 251);
 }
 
-async function clickSquare(tab, name) {
-  const point = await tab.run(name => {
-    const square = document.querySelector(`[data-mark=${name}]`);
-    const { x, y, width, height } = square.getBoundingClientRect();
-    return { x: x + width / 2, y: y + height / 2 };
-  }, name);
-  await tab.press(point);
-}
+const clickSquare = async (tab, name) => tab.press(await tab.pointOn(name));
 
 async function checkFirstClick(tab) {
   await tab.resume(beforeCatch, soloist);

@@ -46,6 +46,13 @@ function writeCall(code, args) {
   return `(${code})(${args.map(it => (typeof it === "function" ? it : JSON.stringify(it)))})`;
 }
 
+// This runs in the page. A control is named by its words or its square, or is { selector, index }.
+function findControl(target) {
+  if (target.selector) return document.querySelectorAll(target.selector)[target.index];
+  const controls = [...document.querySelectorAll("button, label")];
+  return controls.find(it => [it.textContent, it.ariaLabel, it.dataset.mark].includes(target));
+}
+
 class Tab {
   constructor(send, origin) {
     Object.assign(this, { send, origin });
@@ -80,32 +87,42 @@ class Tab {
     });
   }
 
-  // Opens the page on a saved match, which is between friends unless there's an opponent.
-  async resume(notation, opponent = null) {
-    await this.visit("/");
-    const saved = JSON.stringify({ opponent, notation });
-    await this.run(text => localStorage.setItem("match", text), saved);
-    await this.visit("/");
-  }
+  // Opens the page again with just these texts in its storage, beside any that it's told to spare.
+  async openWith(texts, sparedKeys = []) {
+    await this.run((texts, sparedKeys) => {
+      for (const key of Object.keys(localStorage)) {
+        if (!sparedKeys.includes(key)) localStorage.removeItem(key);
+      }
 
-  // Opens the page again with just these in its storage, beside any ballast that a test keeps.
-  async openWith(texts) {
-    await this.run(texts => {
-      for (const key of Object.keys(localStorage)) if (key !== "ballast") delete localStorage[key];
       Object.assign(localStorage, texts);
-    }, texts);
+    }, texts, sparedKeys);
     await this.visit("/");
   }
 
-  // Sets off each button in turn, with no pointer. It's named by its words, or by its square.
-  async use(...names) {
-    for (const name of names) {
-      await this.run(async name => {
-        const buttons = [...document.querySelectorAll("button")];
-        buttons.find(it => [it.textContent, it.ariaLabel, it.dataset.mark].includes(name)).click();
+  // Opens the page on a saved match, which is between friends unless there's an opponent.
+  resume(notation, opponent = null) {
+    return this.openWith({ match: JSON.stringify({ opponent, notation }) });
+  }
+
+  // Sets off each control in turn, with no pointer.
+  async use(...targets) {
+    for (const target of targets) {
+      await this.run(async (findControl, target) => {
+        findControl(target).click();
         await new Promise(requestAnimationFrame);
-      }, name);
+      }, findControl, target);
     }
+  }
+
+  // Brings a control into view, and gives a point of the window that's on it. `across` and `down`
+  // run from 0 at its top left corner to 1 at its bottom right.
+  async pointOn(target, { across = 0.5, down = 0.5 } = {}) {
+    const { x, y, width, height } = await this.run((findControl, target) => {
+      const control = findControl(target);
+      control.scrollIntoView({ block: "nearest" });
+      return control.getBoundingClientRect().toJSON();
+    }, findControl, target);
+    return { x: x + width * across, y: y + height * down };
   }
 
   // Clicks or taps a point of the window, so many milliseconds after the last time. The events
@@ -152,6 +169,7 @@ class Tab {
   }
 }
 
+// The tab starts on the page, with nothing saved.
 export async function withTab(use, moreFlags = []) {
   const server = await serve(process.env.SITE);
   const profile = await mkdtemp(join(tmpdir(), "shadow-"));
@@ -168,7 +186,9 @@ export async function withTab(use, moreFlags = []) {
     const { targetId } = await send("Target.createTarget", { url: "about:blank" });
     const { sessionId } = await send("Target.attachToTarget", { targetId, flatten: true });
     const origin = `http://127.0.0.1:${server.address().port}`;
-    await use(new Tab((method, params) => send(method, params, sessionId), origin));
+    const tab = new Tab((method, params) => send(method, params, sessionId), origin);
+    await tab.visit("/");
+    await use(tab);
   } finally {
     send("Browser.close");
     await exit;
