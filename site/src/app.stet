@@ -12,7 +12,7 @@ import ./help { Help }
 import ./new_match { NewMatch }
 import ./opponent
 import ./orchestra { SoundButton }
-import ./paint/scene { position_at }
+import ./playhead { position_at }
 import ./presses
 import ./prompter { Prompter, Surtitles }
 import ./rehearsals { Rehearsals }

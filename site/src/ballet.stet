@@ -1,6 +1,6 @@
 // The replay: which performance is showing, and how far it has got.
-import ./paint/scene
 import ./performance { Performance }
+import ./playhead { advance, keep_time, landed, turn_at }
 
 pub table Tempo | title: Str | seconds_per_bar: F64 {
   adagio        | "Adagio"   | 1.9
@@ -18,14 +18,14 @@ pub var is_playing = false
 pub var tempo = Tempo.andante
 
 pub live length = @show?.moves.size else 0
-pub live turn = @show.map(it => scene.turn_at(it, @playhead)) else 0
+pub live turn = @show.map(it => turn_at(it, @playhead)) else 0
 pub live is_curtain_down = not @is_playing and @playhead == overture
 pub live is_dancing = @is_playing and @playhead >= 0.0 and @turn < @length
 
 // A step in the air is neither pending nor taken, so a paused ballet shows it landed. The playhead
 // stays where it was, so that Play skips no note.
 pub live shown_playhead = match @show {
-  some(show) if not @is_playing => scene.landed(show, @playhead)
+  some(show) if not @is_playing => landed(show, @playhead)
   else => @playhead
 }
 
@@ -64,13 +64,8 @@ pub fn set_tempo(to: Tempo) { @tempo = to }
 task perform {
   run while @is_playing
 
-  var last_frame = await Window.next_frame()
-  while @turn < @length {
-    now = await Window.next_frame()
-    bars = (now - last_frame) / 1000.0 / @tempo.seconds_per_bar
-    @playhead = scene.advance(@show else return, @playhead, bars)
-    last_frame = now
-  }
-
-  @is_playing = false
+  await keep_time(seconds => {
+    @playhead = advance(@show else return, @playhead, seconds / @tempo.seconds_per_bar)
+    if @turn == @length { @is_playing = false }
+  })
 }

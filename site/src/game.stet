@@ -7,8 +7,8 @@ import ./entrances
 import ./lessons { Lesson }
 import ./matches { Match }
 import ./narration
-import ./paint/scene
 import ./performance { Opening, Performance }
+import ./playhead { advance, keep_time, turn_at }
 import ./position { Move }
 import ./saved
 import ./score { Outcome }
@@ -28,7 +28,7 @@ pub var playhead = F64(@on_stage.performance.moves.size)
 pub live opponent = @on_stage.opponent
 pub live performance = @on_stage.performance
 pub live position = @performance.now()
-pub live shown_turn = scene.turn_at(@performance, @playhead)
+pub live shown_turn = turn_at(@performance, @playhead)
 pub live is_settled = @shown_turn == @performance.moves.size
 pub live verdict = @lesson?.verdict(@position)
 pub live turns_left = @lesson?.turns_left(@position) else @position.turns_left()
@@ -138,11 +138,7 @@ pub fn skip_to_end() { @playhead = F64(@performance.moves.size) }
 task animate {
   run while not @is_settled
 
-  var last_frame = await Window.next_frame()
-  loop {
-    now = await Window.next_frame()
-    @playhead =
-      scene.advance(@performance, @playhead, (now - last_frame) / 1000.0 / seconds_per_bar)
-    last_frame = now
-  }
+  await keep_time(seconds => {
+    @playhead = advance(@performance, @playhead, seconds / seconds_per_bar)
+  })
 }

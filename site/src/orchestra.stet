@@ -2,7 +2,7 @@
 import icons { Icon }
 import ./ballet
 import ./game
-import ./paint/scene { bars_into_turn }
+import ./playhead { bars_into_turn }
 import ./settings
 import ./speakers { Speakers }
 import ./waltz { Tone }

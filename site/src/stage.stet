@@ -14,6 +14,7 @@ import ./paint/picture
 import ./selection
 
 live guides = Guides {
+  is_settled: game.is_settled,
   is_players_turn: game.is_players_turn,
   outcome: game.outcome,
   selected: selection.dancer,

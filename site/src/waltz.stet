@@ -1,6 +1,7 @@
 // Turns a match into music. Each step sounds a note, and its shadow sounds the same note when it
 // gets there, so every match is a canon.
 import ./performance { Performance }
+import ./playhead { bars_in_turn }
 import ./spot { Spot }
 
 pub type Voice = dancer | shadow | sparkle | accompaniment
@@ -54,9 +55,4 @@ pub fn accompaniment(performance: Performance, turn: Size) -> List<Tone> {
   }
 
   tones
-}
-
-// A step takes one bar. A catch takes two more, for the curtsy and the exit.
-pub fn bars_in_turn(performance: Performance, turn: Size) -> Int {
-  if turn < performance.moves.size and not performance.caught_in(turn).is_empty() { 3 } else { 1 }
 }

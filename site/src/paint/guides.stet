@@ -17,6 +17,8 @@ import ./pose { crown }
 import ./scene { Figure, Scene, Stance }
 
 pub data Guides {
+  // Whether the picture has caught up with the last move.
+  is_settled: Bool,
   is_players_turn: Bool,
   outcome: Outcome?,
   selected: Role?,

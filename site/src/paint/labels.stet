@@ -3,13 +3,14 @@ import browser
 import random
 import ../cast { Role }
 import ../performance { Performance }
+import ../playhead { position_at }
 import ./arrows { Arrow, PendingStep, clearest_route, paint_pending_steps, steps_in }
 import ./brush { Pen, color_of, fill_badge }
 import ./clutter { Crowd, untidy }
 import ./layout { Area, Point, point }
 import ./lettering { Lettering }
 import ./pose { resting }
-import ./scene { position_at, scene_at }
+import ./scene { scene_at }
 
 pub data Initial { role: Role, center: Point }
 pub data Labels { initials: List<Initial> = [], arrows: List<Arrow> = [] }

@@ -1,9 +1,10 @@
 // The lights of the ballet, and the petals that fall at the end.
 import browser
+import ../performance { Performance }
+import ../playhead { turn_at }
 import ./brush { Color, Pen, color_of, fade, fill_oval, glow, lamplight, stroke_lines, trace_lines }
 import ./layout { Place, picture_height, picture_width, place_of, point }
-import ./scene { Scene, turn_at }
-import ../performance { Performance }
+import ./scene { Scene }
 
 pub fn dim_house(pen: Pen) {
   pen.fill_style = "#07031499"

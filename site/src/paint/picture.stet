@@ -1,6 +1,7 @@
 // Puts each picture together, from the back to the front.
 import browser
 import ../performance { Performance }
+import ../playhead { turn_at }
 import ./acting
 import ./brush { Pen }
 import ./company
@@ -11,7 +12,7 @@ import ./labels { Labels, paint_labels }
 import ./lettering { Lettering }
 import ./lighting
 import ./pose { resting }
-import ./scene { ease, lead_at, scene_at, turn_at }
+import ./scene { ease, lead_at, scene_at }
 import ./theater
 
 pub fn paint_game(
@@ -24,12 +25,11 @@ pub fn paint_game(
   seconds: F64,
 ) {
   position = performance.now()
-  is_settled = turn_at(performance, playhead) == performance.moves.size
-  ending = if is_settled { guides.outcome } else { none }
+  ending = if guides.is_settled { guides.outcome } else { none }
   var scene = scene_at(performance, playhead, _ => resting)
   if ending is some(outcome) {
     acting.take_bows(edit scene, outcome, seconds)
-  } else if is_settled and guides.is_players_turn {
+  } else if guides.is_settled and guides.is_players_turn {
     acting.stand_ready(edit scene, position.to_move(), guides.selected, seconds)
   }
 
@@ -45,9 +45,9 @@ pub fn paint_game(
   theater.paint_proscenium(pen)
 
   // Whatever has to be read goes in front, where no dancer, petal or curtain can hide it.
-  if is_settled { paint_labels(pen, labels, lettering) }
+  if guides.is_settled { paint_labels(pen, labels, lettering) }
   paint_name_tags(pen, scene, lettering)
-  if is_settled { paint_warnings(pen, scene, guides, lettering) }
+  if guides.is_settled { paint_warnings(pen, scene, guides, lettering) }
 }
 
 // A playhead below 0 has the curtain on its way up. `labels` is none unless the ballet has

@@ -1,12 +1,10 @@
 // The choreography: where everyone is, and in what pose, at any instant of a match.
-// A playhead counts turns, so 2.5 is halfway through the third one.
 import math { pi, tau }
 import ../cast { Delay, Role }
 import ../dancer { Dancer }
 import ../performance { Performance }
-import ../position { Position }
+import ../playhead { bars_into_turn, turn_at }
 import ../spot { Spot }
-import ../waltz { bars_in_turn }
 import ./layout { Place, center_stage, place_of }
 import ./pose { Pose, arabesque, curtsy, leap, pirouette, resting }
 
@@ -34,41 +32,6 @@ pub fn Figure.separation(self) -> F64 {
 pub data Burst { role: Role, place: Place, progress: F64 }
 
 pub data Scene { figures: List<Figure> = [], bursts: List<Burst> = [] }
-
-pub fn turn_at(performance: Performance, playhead: F64) -> Int {
-  playhead.floor().to_int_clamped(0, performance.moves.size)
-}
-
-pub fn bars_into_turn(performance: Performance, playhead: F64) -> F64 {
-  turn = turn_at(performance, playhead)
-  (playhead - F64(turn)) * F64(bars_in_turn(performance, turn))
-}
-
-// A turn's step lands at the end of its first bar, and any catch comes after that.
-fn landing_in(performance: Performance, turn: Size) -> F64 {
-  F64(turn) + 1.0 / F64(bars_in_turn(performance, turn))
-}
-
-// The position whose queues go with the shadows, as they last landed.
-pub fn position_at(performance: Performance, playhead: F64) -> read Position {
-  turn = turn_at(performance, playhead)
-  performance.positions[if playhead < landing_in(performance, turn) { turn } else { turn + 1 }]
-}
-
-// Brings a step that has begun to its landing.
-pub fn landed(performance: Performance, playhead: F64) -> F64 {
-  turn = turn_at(performance, playhead)
-  if playhead > F64(turn) { max(playhead, landing_in(performance, turn)) } else { playhead }
-}
-
-// Moves a playhead on. It stops where the next turn starts, so even a long frame skips none.
-pub fn advance(performance: Performance, playhead: F64, bars: F64) -> F64 {
-  turn = turn_at(performance, playhead)
-  min(
-    playhead + bars / F64(bars_in_turn(performance, turn)),
-    min(playhead.floor() + 1.0, F64(performance.moves.size)),
-  )
-}
 
 // Where the main spotlight is. As a turn begins, it swings over from the last dancer to this one.
 pub fn lead_at(performance: Performance, playhead: F64) -> Place {

@@ -1,4 +1,5 @@
 import ../performance { improvise, performed }
+import ../playhead { landed, position_at }
 import ../spot { mark }
 import ./acting { corps_pose }
 
