@@ -15,7 +15,12 @@ import ./sharing
 
 pub view GameControls() {
   <div class="controls">
-    <button id="undo" disabled={not game.can_undo} on.click={game.undo()}>
+    // Undo may slide away between the two presses of a double click, as its row closes up.
+    <button
+      disabled={not game.can_undo}
+      on.click={game.undo()}
+      on.mount={await presses.repeat_if_missed(element, () => game.undo())}
+    >
       <Icon name={icons.undo_2}/>"Undo"
     </button>
     <button disabled={not game.is_players_turn} on.click={coach.give_hint()}>

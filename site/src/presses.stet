@@ -1,7 +1,6 @@
 // Keeps the second press of a double click or tap from setting off whatever the first has left at
 // that spot. Stet does so only for some, such as those that the browser counts as double.
 import browser
-import ./game
 
 const double_press_milliseconds = 300.0
 const same_spot_pixels = 10.0
@@ -13,6 +12,9 @@ var last_press: Press? = none
 
 // While a second press is under way, this is the one that it follows.
 var first_press: Press? = none
+
+// The control that the last dropped click was meant for.
+var missed: Element? = none
 
 // These listeners capture, so they come before every control's own. A slider or a select acts as
 // soon as the mouse is down, and not at the click.
@@ -26,6 +28,15 @@ pub fn guard() {
 // scrolling.
 pub fn guard_slider(slider: Element) {
   slider.on_touchstart(event => if is_stray(event) { drop(event) }, passive: false)
+}
+
+// For a control whose second press counts even if the first has moved it from under the pointer.
+pub fn repeat_if_missed(control: Element, act: fn()) {
+  loop {
+    await until @missed == control
+    @missed = none
+    act()
+  }
 }
 
 fn begin(event: MouseEvent) {
@@ -44,9 +55,7 @@ fn finish(event: MouseEvent) {
   if is_stray(event) {
     drop(event)
     control = @first_press?.control
-
-    // Undo may have slid away, as its row closed up.
-    if control?.id == "undo" { game.undo() }
+    @missed = control
   }
 
   @last_press = Press { control, x: event.client_x, y: event.client_y, time: event.time_stamp }
