@@ -2,7 +2,7 @@
 import browser
 import ../cast { Troupe }
 import ../position { Position }
-import ./brush { Pen, color_of, fill_badge, fill_shape, stroke_lines }
+import ./brush { Pen, color_of, fill_badge, fill_shape, ink, stroke_lines }
 import ./clutter { Crowd, heading_of }
 import ./layout { Area, Point, place_of, point }
 import ./lettering { Lettering }
@@ -18,7 +18,7 @@ pub fn paint_pending_steps(pen: Pen, arrows: [Arrow], lettering: Lettering) {
 
   for arrow in arrows {
     color = color_of(arrow.troupe).css()
-    fill_badge(pen, Area { center: arrow.label, reach: lettering.label }, "#1d1020")
+    fill_badge(pen, Area { center: arrow.label, reach: lettering.label }, ink)
     lettering.write(pen, "in {arrow.cues}", arrow.label, 16.0, color)
   }
 }
@@ -103,7 +103,7 @@ fn arc_of(step: PendingStep, shape: Shape) -> List<Point> {
 fn paint_arrow(pen: Pen, arrow: Arrow) {
   color = color_of(arrow.troupe).css()
   pen.set_line_dash([1.0, 9.0])
-  stroke_lines(pen, arrow.arc, "#1d1020", 6.0)
+  stroke_lines(pen, arrow.arc, ink, 6.0)
   stroke_lines(pen, arrow.arc, color, 3.5)
   pen.set_line_dash(List<F64>())
 
@@ -111,6 +111,6 @@ fn paint_arrow(pen: Pen, arrow: Arrow) {
   tip = heading_of(arrow.arc) * 7.0
   barb = point(-tip.y, tip.x)
   head = [end + tip * 1.8, end + barb, end - barb, end + tip * 1.8]
-  stroke_lines(pen, head, "#1d1020", 2.5)
+  stroke_lines(pen, head, ink, 2.5)
   fill_shape(pen, head, color)
 }

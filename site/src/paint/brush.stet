@@ -12,6 +12,9 @@ pub fn rgb(red: Int, green: Int, blue: Int) -> Color { Color { red, green, blue 
 
 pub const lamplight = rgb(255, 226, 170)
 
+// The dark that sets off a troupe's color, in tags, labels and arrows.
+pub const ink = "#1d1020"
+
 pub table color_of(troupe: Troupe) -> Color {
   :sun  => rgb(255, 184, 77)
   :moon => rgb(143, 208, 255)

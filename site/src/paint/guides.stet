@@ -8,9 +8,7 @@ import ../position { Move, Position }
 import ../score { Outcome }
 import ../spot { Spot }
 import ./ballerina { paint_dancer, paint_shadow }
-import ./brush {
-  Pen, color_of, fill_badge, fill_oval, fill_shape, glow, lamplight, rgb, stroke_lines, stroke_oval,
-}
+import ./brush { Color, Pen, color_of, fill_badge, fill_oval, fill_shape, glow, ink, lamplight, rgb, stroke_lines, stroke_oval }
 import ./layout { Area, Place, Point, place_of, point, ring_at, ring_line_width }
 import ./lettering { Lettering }
 import ./pose { crown }
@@ -63,10 +61,10 @@ fn paint_name_tag(pen: Pen, figure: Figure, tag: Area, lettering: Lettering) {
   band = Area { ..tag, reach: tag.reach - point(0.0, 1.5) }
   name = lettering.name_for(figure.role)
   pen.global_alpha = figure.opacity
-  fill_badge(pen, band, "#1d1020")
+  fill_badge(pen, band, ink)
   lettering.write(pen, name, tag.center - point(band.reach.y, 0.0), 15.0, color)
   fill_oval(pen, delay, tag.reach.y, tag.reach.y, color)
-  lettering.write(pen, "{figure.delay}", delay, 19.0, "#1d1020")
+  lettering.write(pen, "{figure.delay}", delay, 19.0, ink)
   pen.global_alpha = 1
 }
 
@@ -84,24 +82,31 @@ pub fn paint_targets(pen: Pen, position: Position, guides: Guides) {
 // She's shown faintly on the ringed mark that's aimed at.
 pub fn paint_entrances(pen: Pen, guides: Guides) {
   role = guides.entering else return
-  for to in guides.entrances {
-    paint_target(pen, Prospect { move: Move { role, to }, catches: [], risks: [] })
-  }
+  for spot in guides.entrances { paint_ring(pen, spot, color_of(role.troupe)) }
 
   if guides.aim is some(aim) and guides.entrances.has(aim) { paint_arrival(pen, role, aim) }
 }
 
 // A star marks a catch and a broken red ring marks a risk, so neither depends on color alone.
 fn paint_target(pen: Pen, prospect: Prospect) {
-  Area { center, reach } = ring_at(place_of(prospect.move.to))
-  size = place_of(prospect.move.to).scale()
-  is_risky = not prospect.risks.is_empty()
-  color = if is_risky { alarm } else { color_of(prospect.move.role.troupe) }
+  Move { role, to } = prospect.move
+  if prospect.risks.is_empty() {
+    paint_ring(pen, to, color_of(role.troupe))
+  } else {
+    paint_ring(pen, to, alarm, is_broken: true)
+  }
+
+  if not prospect.catches.is_empty() {
+    fill_shape(pen, star(point_of(to), 24.0 * place_of(to).scale()), "#fff")
+  }
+}
+
+fn paint_ring(pen: Pen, spot: Spot, color: Color, is_broken: Bool = false) {
+  Area { center, reach } = ring_at(place_of(spot))
   fill_oval(pen, center, reach.x, reach.y, color.css(0.25))
-  if is_risky { pen.set_line_dash([6.0, 9.0]) }
+  if is_broken { pen.set_line_dash([6.0, 9.0]) }
   stroke_oval(pen, center, reach.x, reach.y, color.css(), ring_line_width)
   pen.set_line_dash(List<F64>())
-  if not prospect.catches.is_empty() { fill_shape(pen, star(center, 24.0 * size), "#fff") }
 }
 
 fn star(center: Point, radius: F64) -> List<Point> {

@@ -5,7 +5,7 @@ import ../cast { Role }
 import ../performance { Performance }
 import ../playhead { position_at }
 import ./arrows { Arrow, PendingStep, clearest_route, paint_pending_steps, steps_in }
-import ./brush { Pen, color_of, fill_badge }
+import ./brush { Pen, color_of, fill_badge, ink }
 import ./clutter { Crowd, untidy }
 import ./layout { Area, Point, point }
 import ./lettering { Lettering }
@@ -92,7 +92,7 @@ pub fn paint_labels(pen: Pen, labels: Labels, lettering: Lettering) {
     color = color_of(initial.role.troupe).css()
     rim = Area { center: initial.center, reach: lettering.initial }
     fill_badge(pen, rim, color)
-    fill_badge(pen, Area { ..rim, reach: rim.reach - point(1.5, 1.5) }, "#1d1020")
+    fill_badge(pen, Area { ..rim, reach: rim.reach - point(1.5, 1.5) }, ink)
     lettering.write(pen, initial.role.initial(), initial.center, 16.0, color)
   }
 }
