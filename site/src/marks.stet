@@ -3,7 +3,7 @@ import ./entrances
 import ./game
 import ./narration { describe_spot }
 import ./paint/layout {
-  floor_point, picture_height, picture_width, place_of, ring_at, ring_line_width,
+  Area, Place, place_of, point, ring_at, ring_line_width, square_at, whole_picture,
 }
 import ./selection
 import ./spot { Spot, Step, all_spots, mark }
@@ -21,11 +21,7 @@ pub view Marks() {
 }
 
 view Mark(spot: Spot) {
-  live place = place_of(spot)
-  live left = floor_point(@place.column - 0.5, @place.row).x / picture_width * 100.0
-  live right = floor_point(@place.column + 0.5, @place.row).x / picture_width * 100.0
-  live top = floor_point(@place.column, @place.row + 0.5).y / picture_height * 100.0
-  live bottom = floor_point(@place.column, @place.row - 0.5).y / picture_height * 100.0
+  live box = square_at(place_of(spot)).in_percent_of(whole_picture)
   live is_target = selection.move_to(spot) is not none or entrances.spots_on_offer.has(spot)
   live verb = if game.entering is none { "Move to" } else { "Enter on" }
 
@@ -35,10 +31,10 @@ view Mark(spot: Spot) {
     class.occupied={game.entering is none and game.position.dancer_on(spot) is not none}
     class.own={selection.own_dancer_on(spot) is not none}
     class.target={@is_target}
-    style.left="{@left}%"
-    style.top="{@top}%"
-    style.width="{@right - @left}%"
-    style.height="{@bottom - @top}%"
+    style.left="{@box.corner().x}%"
+    style.top="{@box.corner().y}%"
+    style.width="{@box.size().x}%"
+    style.height="{@box.size().y}%"
     aria-label="{if @is_target { "{@verb} " } else { "" }}{describe_spot(game.position, spot)}"
     tabindex={if @tab_stop == spot { 0 } else { -1 }}
     on.click={choose(spot)}
@@ -52,19 +48,22 @@ view Mark(spot: Spot) {
     on.blur={if @aim == spot { @aim = none }}
     on.keydown={move_focus(spot, event)}
   >
-    if @is_target {
-      ring = ring_at(@place)
-      middle = ring.center.y / picture_height * 100.0
-      width = (2.0 * ring.reach.x + ring_line_width) / picture_width * 100.0
-      height = (2.0 * ring.reach.y + ring_line_width) / picture_height * 100.0
-      <span
-        class="ring"
-        style.top="{(middle - @top) / (@bottom - @top) * 100.0}%"
-        style.width="{width / (@right - @left) * 100.0}%"
-        style.height="{height / (@bottom - @top) * 100.0}%"
-      ></span>
-    }
+    if @is_target { <Ring place={place_of(spot)}/> }
   </button>
+}
+
+// This lies over the painted ring, out to the edge of its line, and takes the presses there.
+view Ring(place: Place) {
+  ring = ring_at(place)
+  outline = Area { ..ring, reach: ring.reach + point(ring_line_width, ring_line_width) * 0.5 }
+  box = outline.in_percent_of(square_at(place))
+
+  <span
+    class="ring"
+    style.top="{box.center.y}%"
+    style.width="{box.size().x}%"
+    style.height="{box.size().y}%"
+  ></span>
 }
 
 fn choose(spot: Spot) {

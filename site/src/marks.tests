@@ -3,6 +3,7 @@ import ./helpers {
   brightness, click_squares, color_near, detail_of, headline_of, is_amber, is_blue, open_duet,
   resume, scores_of, square, tutu_on,
 }
+import ./paint/layout { floor_point, picture_width }
 
 with test_tabs
 

@@ -51,9 +51,9 @@ pub fn fill_oval(pen: Pen, center: Point, half_width: F64, half_height: F64, col
 
 // The area with its corners rounded, for a word to be written on.
 pub fn fill_badge(pen: Pen, area: Area, color: Str) {
-  corner = area.center - area.reach
+  (corner, size) = (area.corner(), area.size())
   pen.begin_path()
-  pen.round_rect(corner.x, corner.y, 2.0 * area.reach.x, 2.0 * area.reach.y, 11.0)
+  pen.round_rect(corner.x, corner.y, size.x, size.y, 11.0)
   pen.fill_style = color
   pen.fill()
 }

@@ -8,7 +8,10 @@ import ../position { Move, Position }
 import ../score { Outcome }
 import ../spot { Spot }
 import ./ballerina { paint_dancer, paint_shadow }
-import ./brush { Color, Pen, color_of, fill_badge, fill_oval, fill_shape, glow, ink, lamplight, rgb, stroke_lines, stroke_oval }
+import ./brush {
+  Color, Pen, color_of, fill_badge, fill_oval, fill_shape, glow, ink, lamplight, rgb, stroke_lines,
+  stroke_oval,
+}
 import ./layout { Area, Place, Point, place_of, point, ring_at, ring_line_width }
 import ./lettering { Lettering }
 import ./pose { crown }
