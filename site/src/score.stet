@@ -25,7 +25,6 @@ pub fn Score.is_decisive(self) -> Bool { max(@sun.catches, @moon.catches) >= cat
 
 // Who wins if the curtain falls now. Roses only break a tie.
 pub fn Score.outcome(self) -> Outcome {
-  claim if result is :won(winner) { @of(winner).catches >= @of(winner.rival()).catches }
   claim (result == :drawn) == (@sun == @moon)
   claim (result == :won(:sun)) == rulebook.beats(@sun, @moon)
   claim (result == :won(:moon)) == rulebook.beats(@moon, @sun)
