@@ -1,7 +1,22 @@
 import test_tabs { css }
-import ./helpers { detail_of, open_page, square }
+import ./helpers { click_squares, detail_of, open_page, players_of, square, start_match }
 
 with test_tabs
+
+test "README.md's first catch goes just as it says" {
+  set_time_limit(120s)
+  tab = open_page()
+  expect players_of(tab) == ["Sun You", "Moon The Understudy"]
+  start_match(tab, "friend", opening: "classic")
+  click_squares(tab, "c1 c3")
+  expect detail_of(tab) == "Aurora leaps to c3."
+  expect tab.name_of(square("c1")) == "c1, Aurora's shadow"
+  click_squares(tab, "d6 d4")
+  expect detail_of(tab) == "Odile leaps to d4. Look after Aurora."
+  click_squares(tab, "c3 e5")
+  expect detail_of(tab) == "Aurora leaps to e5. Aurora and her shadow catch Odile!"
+  expect tab.name_of(square("c3")) == "c3, Aurora's shadow"
+}
 
 test "the page fits a phone, and a finger can play" {
   tab = open_page()
