@@ -1,7 +1,7 @@
 import random
 import test_tabs { wait }
 import ./helpers { click_squares, headline_of, open_duet, open_page, resume }
-import ./performance { Performance, performed }
+import ./performance { performed }
 
 data Silence {}
 

@@ -1,7 +1,7 @@
 import test_tabs { BrowserTab, TestColor, css, wait }
 import ../helpers { brightness, color_near, detail_of, open_page, resume }
 import ../notations { busy_match, match_a, match_c, quick_win }
-import ../performance { Performance, entrances_of, improvise, performed }
+import ../performance { entrances_of, improvise, performed }
 import ../staging { stage }
 import ./labels { labels_at, labels_in }
 import ./layout { nearest_mark, picture_height, picture_width }

@@ -1,7 +1,6 @@
 import random
 import ../lessons { Lesson }
 import ../performance { Performance, opening_for, performed }
-import ../position { Move }
 import ../spot { Spot }
 import ../staging { stage }
 import ./arrows { Arrow }

@@ -1,9 +1,7 @@
 // The parts of the picture that stand still: the backdrop, the floor and the curtains.
 import browser
 import ../spot { all_spots, stage_size }
-import ./brush {
-  Pen, fade, fill_oval, fill_shape, glow, lamplight, rgb, stroke_lines, trace_lines, write,
-}
+import ./brush { Pen, fade, fill_oval, fill_shape, glow, lamplight, rgb, stroke_lines, write }
 import ./layout {
   Area, Point, center_stage, floor_point, picture_height, picture_width, place_of, point,
 }
